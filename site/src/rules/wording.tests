@@ -1,0 +1,12 @@
+import ./look { Part }
+
+expect question(:tail(:forked)) == "Does it have a forked tail?"
+expect labels([:face(:mask), :leg_color(:red)]) == "black mask, red legs"
+
+test "no two features are called the same" {
+  all = Part.all.flat_map(part => part.forms()).map(feature => words(feature))
+  expect Set.of(all.map(each => "{each.label}")).size == all.size
+  expect Set.of(all.map(each => "{each.phrase}")).size == all.size
+  expect Set.of(all.map(each => "{each.epithet}")).size == all.size
+  expect Set.of(all.map(each => "{each.latin}")).size == all.size
+}
