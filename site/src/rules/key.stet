@@ -25,7 +25,7 @@ spec fn asks_evenly(key: Key, birds: [Bird]) -> Bool {
     and asks_evenly(no, birds.filter(bird => not bird.look.has(feature)))
 }
 
-spec fn endings(key: Key) -> Int {
+pub spec fn endings(key: Key) -> Int {
   :question(_, yes, no) = key else return 1
   endings(yes) + endings(no)
 }
