@@ -1,0 +1,71 @@
+// Finds each bird's nearest lookalike, and the features that tell the two apart.
+import ./bird { Bird }
+import ./look { Feature, Look, Part }
+
+pub const max_pointers = 3
+
+// Fewer differences make a nearer lookalike. A tie goes to the bird that matches in the more
+// eye-catching part, so two birds are equally near only if they differ in the very same parts.
+fn distance(a: Look, b: Look) -> (Int, List<Bool>) {
+  differs = Part.all.map(part => a.feature(part) != b.feature(part))
+  (differs.count(it => it), differs)
+}
+
+spec fn is_nearest(candidate: Bird, look: Look, birds: [Bird]) -> Bool {
+  candidate.look != look and every other in birds {
+    other.look == look or distance(look, candidate.look) <= distance(look, other.look)
+  }
+}
+
+pub fn nearest_lookalike(look: Look, birds: [Bird]) -> Bird {
+  require any other in birds { other.look != look }
+  claim birds.has(result) and is_nearest(result, look, birds)
+
+  others = birds.filter(other => other.look != look)
+  others.min_by(other => distance(look, other.look)) else panic("there's no other bird")
+}
+
+// The features to point at, on the bird that looks like this.
+pub fn field_marks(look: Look, birds: [Bird]) -> List<Feature> {
+  require any other in birds { other.look != look }
+  claim 1 <= result.size <= 3
+  claim every mark in result { look.has(mark) }
+
+  // This covers every bird that ties for nearest, and not just the one that the page names.
+  claim every other in birds {
+    if is_nearest(other, look, birds) {
+      every mark in result { not other.look.has(mark) }
+    }
+  }
+
+  lookalike = nearest_lookalike(look, birds).look
+  var marks = most_telling(look.differences(lookalike), look, birds)
+  marks.sort_by(mark => (mark.is_plain(), birds.count(bird => bird.look.has(mark))))
+  marks.truncate(min(marks.size, max_pointers))
+  prove every other in birds {
+    every mark in marks {
+      not is_nearest(other, look, birds) or not other.look.has(mark)
+    }
+  } by {
+    ties_share_the_same_features(look, lookalike, other.look, mark)
+  }
+
+  marks
+}
+
+proof fn ties_share_the_same_features(look: Look, a: Look, b: Look, feature: Feature) {
+  claim if distance(look, a) == distance(look, b) and look.has(feature) {
+    a.has(feature) == b.has(feature)
+  }
+}
+
+// Other birds may have just as few differences as the nearest. If some marks rule out all of those
+// runners-up as well, the rest would only mislead.
+fn most_telling(marks: [Feature], look: Look, birds: [Bird]) -> List<Feature> {
+  claim result.is_empty() == marks.is_empty()
+  claim every mark in result { marks.has(mark) }
+
+  runners_up = birds.filter(bird => look.differences(bird.look).size == marks.size)
+  unshared = marks.filter(mark => not runners_up.any(bird => bird.look.has(mark)))
+  if unshared.is_empty() { marks } else { unshared }
+}
