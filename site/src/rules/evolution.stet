@@ -1,0 +1,99 @@
+// How a look changes on the way down from the ancestor: by need, and by chance.
+import random { Rng }
+import ./habitat { Habitat }
+import ./look { Feature, Look, Part }
+import ./niche { Guild, Niche }
+
+// The parts that chance may change. The bill, the legs and the neck follow from how a bird feeds.
+const ornaments: List<Part> = [:tail, :crest, :throat, :wing, :breast, :face, :leg_color]
+
+// One run of evolution. The same three values always give the same birds.
+pub data Evolution { ancestor: Look, habitat: Habitat, seed: u32 }
+
+// An ancestor is a plain little bird with a color and two ornaments to hand down.
+pub fn ancestor_from(seed: u32) -> Look {
+  var rng = random.new(seed), look = Look {}
+  look.gain(pick(edit rng, Part.plumage.forms(), _ => 1.0))
+  for part in rng.sample(ornaments, 2) {
+    look.gain(pick(edit rng, part.forms().filter(form => not look.has(form)), _ => 1.0))
+  }
+
+  look
+}
+
+// Each branch of the family has dice of its own, so that turning a dial changes only the birds that
+// it matters to.
+pub fn Evolution.dice(self, branch: Str) -> Rng {
+  var index = 0
+  for byte in branch.bytes { index = index *% 31 +% Int(byte) }
+  random.stream(@seed, index & 0xffff_ffff)
+}
+
+pub fn Evolution.guild_forebear(self, guild: Guild) -> Look {
+  var rng = @dice("guild {guild.name}")
+  var look = Look { ..@ancestor, legs: guild.legs(@habitat) }
+  @mutate(edit look, [:plumage], edit rng)
+  @mutate(edit look, ornaments, edit rng)
+  look
+}
+
+pub fn Evolution.genus_forebear(self, parent: Look, niche: Niche) -> Look {
+  var rng = @dice("genus {niche.name}")
+  var look = @adapted(parent, niche)
+  if rng.chance(0.5) { @mutate(edit look, [:plumage], edit rng) }
+  @mutate(edit look, @free_parts(niche), edit rng)
+  look
+}
+
+// A species drifts from its parent until it has two differences from that, and from each neighbor.
+// `elders` counts the species that its genus has already.
+pub fn Evolution.species(self, parent: Look, niche: Niche, elders: Int, neighbors: [Look]) -> Look {
+  claim not neighbors.has(result)
+
+  var rng = @dice("species {niche.name} {elders}")
+  var look = @adapted(parent, niche)
+  if rng.chance(0.3) { @mutate(edit look, [:plumage], edit rng) }
+  while are_too_alike(look, parent) or neighbors.any(other => are_too_alike(look, other)) {
+    @mutate(edit look, @free_parts(niche), edit rng)
+  }
+
+  look
+}
+
+fn are_too_alike(a: Look, b: Look) -> Bool { a.differences(b).size < 2 }
+
+fn Evolution.adapted(self, take look: Look, niche: Niche) -> Look {
+  for feature in niche.adaptations(@habitat) { look.gain(feature) }
+  look
+}
+
+fn Evolution.free_parts(self, niche: Niche) -> List<Part> {
+  settled = niche.adaptations(@habitat).map(feature => feature.part())
+  ornaments.filter(part => not settled.has(part))
+}
+
+// Changes one of these parts. The ancestor's own ornaments are seldom lost, which is what gives the
+// family its likeness.
+fn Evolution.mutate(self, edit look: Look, parts: [Part], edit rng: Rng) {
+  heirlooms = @ancestor.differences(Look {})
+  part = pick(edit rng, parts, it => if heirlooms.has(look.feature(it)) { 0.2 } else { 1.0 })
+  forms = part.forms().filter(form => not look.has(form))
+  look.gain(pick(edit rng, forms, form => advantage(form, @habitat)))
+}
+
+// Colors and streaks that hide a bird are favored, and so are crests that show above tall grass.
+fn advantage(feature: Feature, habitat: Habitat) -> F64 {
+  (water, grass) = (F64(habitat.water), F64(habitat.grass))
+  match feature {
+    :plumage(:sandy | :russet) => 5.0 - water
+    :plumage(:blue) => 1.0 + water
+    :plumage(:green) | :breast(:streaked) | :crest(:fan | :plumes) => 1.0 + grass
+    :plumage(:violet) => 1.0 + F64(habitat.fruit)
+    :plumage(:pink) => 1.0 + F64(habitat.nectar)
+    else => if feature.is_plain() { 1.0 } else { 3.0 }
+  }
+}
+
+fn pick<T: Copy>(edit rng: Rng, items: [T], weight: fn(T) -> F64) -> T {
+  items[rng.weighted(items.map(item => weight(item))) else panic("there's nothing to pick")]
+}

@@ -1,0 +1,33 @@
+test "an ancestor has two ornaments, and no way of feeding yet" (seed: u32) {
+  heirlooms = Look { ..ancestor_from(seed), plumage: :sandy }.differences(Look {})
+  expect heirlooms.size == 2 and heirlooms.all(feature => ornaments.has(feature.part()))
+}
+
+test "chance never undoes an adaptation" (run: Evolution, parent: Look, niche: Niche) {
+  look = run.species(parent, niche, 0, [])
+  expect niche.adaptations(run.habitat).all(feature => look.has(feature))
+}
+
+test "a dozen species fit in the narrowest niche" (run: Evolution) {
+  parent = run.genus_forebear(run.guild_forebear(:percher), :gleaner)
+  var looks = List<Look>()
+  for elders in 0..12 {
+    look = run.species(parent, :gleaner, elders, looks)
+    expect looks.all(other => look.differences(other).size >= 2)
+    looks.push(look)
+  }
+}
+
+test "dry country breeds more sandy birds than wet country does" {
+  counts = [0, 4].map(water => {
+    runs = List.filled_by(300, seed => Evolution {
+      ancestor: Look { plumage: :pink },
+      habitat: Habitat { water },
+      seed: u32(seed),
+    })
+
+    runs.count(run => run.guild_forebear(:walker).plumage == :sandy)
+  })
+
+  expect counts[0] > 2 * counts[1]
+}
