@@ -15,6 +15,7 @@ pub data Bird {
   look: Look,
   guild_forebear: Look,
   genus_forebear: Look,
+  is_locked: Bool = false,
 }
 
 pub spec fn all_look_different(birds: [Bird]) -> Bool {

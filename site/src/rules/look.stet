@@ -140,4 +140,5 @@ pub fn Part.forms(self) -> List<Feature> {
 // A plain feature is only the lack of an ornament, so it makes a poor question, pointer or name.
 pub fn Feature.is_plain(self) -> Bool {
   self is :crest(:bare) | :throat(:plain) | :wing(:plain) | :breast(:plain) | :face(:plain)
+    or self is :tail(:square) | :leg_color(:dark)
 }

@@ -1,0 +1,89 @@
+// The twelve species on a plate, and how they're locked and regrown.
+import ./bird { Bird, all_look_different }
+import ./census { open_niches }
+import ./evolution { Evolution }
+import ./names { name_for }
+import ./niche { Niche }
+
+pub const flock_size = 12
+
+pub type Flock { pub readonly birds: List<Bird> }
+  claim @birds.size == flock_size
+  claim every i, bird in @birds { bird.number == i + 1 }
+  claim all_look_different(@birds)
+
+pub fn Flock.new(run: Evolution) -> Flock { fill(List.filled(flock_size, none), run) }
+
+pub fn Flock.regrow(edit self, run: Evolution) {
+  claim every i, bird in old @birds {
+    if bird.is_locked { @birds[i] == bird } else { not @birds[i].is_locked }
+  }
+
+  self = fill(@birds.map(bird => if bird.is_locked { some(bird) } else { none }), run)
+}
+
+pub fn Flock.set_locked(edit self, number: Int, is_locked: Bool) {
+  require 1 <= number <= flock_size
+  claim every i, bird in old @birds {
+    @birds[i] == if bird.number == number { Bird { ..bird, is_locked } } else { bird }
+  }
+
+  @birds[number - 1].is_locked = is_locked
+}
+
+// Evolves a new species for each empty place.
+fn fill(places: [Bird?], run: Evolution) -> Flock {
+  proved require places.size == flock_size
+  proved require every i, place in places {
+    if place is some(bird) { bird.number == i + 1 }
+  }
+
+  proved require every i, a in places {
+    every j, b in places {
+      if i != j and a is some(one) and b is some(other) { one.look != other.look }
+    }
+  }
+
+  claim every i, place in places {
+    if place is some(bird) { result.birds[i] == bird } else { not result.birds[i].is_locked }
+  }
+
+  var living = places.filter_map(place => place), birds = List<Bird>()
+  var niches = open_niches(run, living.map(bird => bird.niche), flock_size - living.size)
+  for i, place in places {
+    invariant birds.size == i and all_look_different(birds)
+    invariant every bird in birds { living.has(bird) }
+    invariant every j, other in places {
+      if other is some(kept) {
+        living.has(kept) and every k, bird in birds { k == j or bird.look != kept.look }
+      }
+    }
+
+    if place is some(kept) {
+      birds.push(kept)
+    } else {
+      newcomer = hatch(i + 1, niches.remove(0), living, run)
+      living.push(newcomer)
+      birds.push(newcomer)
+    }
+  }
+
+  Flock { birds }
+}
+
+// A newcomer descends from the forebears of its living relatives, if it has any. That's what makes
+// it a true cousin of a locked bird.
+fn hatch(number: Int, niche: Niche, living: [Bird], run: Evolution) -> Bird {
+  claim result.number == number and not result.is_locked
+  claim every other in living { other.look != result.look }
+
+  cousin = living.first_where(bird => bird.niche.guild == niche.guild)
+  guild_forebear = cousin?.guild_forebear else run.guild_forebear(niche.guild)
+  sisters = living.filter(bird => bird.niche == niche)
+  genus_forebear = sisters.first()?.genus_forebear else run.genus_forebear(guild_forebear, niche)
+
+  look = run.species(genus_forebear, niche, sisters.size, living.map(bird => bird.look))
+  var rng = run.dice("name {niche.name}")
+  name = name_for(look, genus_forebear, niche, living, edit rng)
+  Bird { number, name, niche, look, guild_forebear, genus_forebear }
+}

@@ -1,0 +1,51 @@
+import ./habitat { Habitat }
+import ./look { Look }
+
+const marsh = Evolution {
+  ancestor: Look { crest: :fan },
+  habitat: Habitat { water: 3, grass: 2, seeds: 2, insects: 2, worms: 2, fish: 3 },
+  seed: 1,
+}
+
+test "every bird can feed where it evolved, with a body to suit" (run: Evolution) {
+  for bird in Flock(run).birds {
+    expect bird.niche.living(run.habitat) > 0
+    expect bird.niche.adaptations(run.habitat).all(feature => bird.look.has(feature))
+  }
+}
+
+test "the more there is of a food, the more species live on it" (seed: u32) {
+  sippers = [Habitat { nectar: 1, seeds: 4 }, Habitat { nectar: 4, seeds: 1 }].map(
+    habitat => Flock(Evolution { ..marsh, habitat, seed }).birds
+      .count(bird => bird.niche == :sipper)
+  )
+
+  expect sippers[0] < 6 < sippers[1]
+}
+
+test "regrowing puts a new bird in every place but the locked one" {
+  var flock = Flock(marsh)
+  flock.set_locked(5, true)
+  before = copy flock.birds
+  flock.regrow(Evolution { ..marsh, seed: 2 })
+  expect flock.birds.filter(bird => bird.look == before[bird.number - 1].look) == [before[4]]
+}
+
+test "kept birds and newcomers make one family, with no name used twice" (
+  first: Evolution,
+  second: Evolution,
+  locks: [Bool; 12],
+) {
+  var flock = Flock(first)
+  for i, is_locked in locks { flock.set_locked(i + 1, is_locked) }
+  flock.regrow(second)
+  for a in flock.birds {
+    for b in flock.birds[a.number..] {
+      expect a.name.english() != b.name.english() and a.name.latin() != b.name.latin()
+      expect a.look.differences(b.look).size >= 2
+      if a.niche.guild == b.niche.guild { expect a.guild_forebear == b.guild_forebear }
+      if a.niche == b.niche { expect a.genus_forebear == b.genus_forebear }
+      expect (a.name.noun == b.name.noun) == (a.niche == b.niche)
+    }
+  }
+}
