@@ -32,7 +32,7 @@ pub table words(feature: Feature) -> Words {
   :neck(:long)        => Words("long neck", "a long neck", "Long-necked", "longicollis")
   :neck(:short)       => Words("short neck", "a short neck", "Short-necked", "brevicollis")
   :tail(:forked)      => Words("forked tail", "a forked tail", "Fork-tailed", "furcata")
-  :tail(:streamers)   => Words("tail streamers", "tail streamers", "Ribbon-tailed", "taeniura")
+  :tail(:streamers)   => Words("tail streamers", "three tail streamers", "Ribbon-tailed", "taeniura")
   :tail(:cocked)      => Words("cocked tail", "a tail that's cocked up", "Flag-tailed", "vexillaria")
   :tail(:pointed)     => Words("pointed tail", "a tail with a single point", "Pin-tailed", "acuta")
   :tail(:square)      => Words("square tail", "a short, square tail", "Square-tailed", "truncata")
