@@ -12,6 +12,11 @@ pub fn Point.new(x: F64, y: F64) -> Point { Point { x, y } }
 pub fn Point.distance_to(self, other: Point) -> F64 { (@x - other.x).hypot(@y - other.y) }
 pub fn Point.text(self) -> Text { "{@x.to_fixed(1)} {@y.to_fixed(1)}" }
 
+pub data Bounds { left: F64, top: F64, width: F64, height: F64 }
+
+// This is the form that a viewBox takes.
+pub fn Bounds.text(self) -> Text { "{@left} {@top} {@width} {@height}" }
+
 pub data Shape {
   path: Text,
   fill: Literal = "none",

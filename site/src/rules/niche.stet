@@ -1,5 +1,5 @@
 // The ways of feeding, the body that each one calls for, and how well a habitat supports it.
-import ./habitat { Habitat, foods }
+import ./habitat { Dial, Habitat, foods }
 import ./look { Bill, Feature, Legs }
 
 // The great branches of the family, by where they find their food.
@@ -10,22 +10,22 @@ pub table Guild | title: Str {
   percher       | "Perchers"
 }
 
-pub table Niche | guild: Guild | bill: Bill | habit: Str {
-  spearer       | :wader       | :dagger    | "Spears fish in the shallows"
-  sifter        | :wader       | :spoon     | "Sifts the water for fry"
-  sweeper       | :wader       | :upturned  | "Sweeps pools for larvae"
-  prober        | :wader       | :probe     | "Probes the mud for worms"
-  diver         | :swimmer     | :dagger    | "Dives for fish"
-  dabbler       | :swimmer     | :flat      | "Dabbles for floating seeds"
-  stalker       | :walker      | :hooked    | "Runs down locusts"
-  digger        | :walker      | :sickle    | "Digs worms out of the soil"
-  forager       | :walker      | :cone      | "Cracks fallen seeds"
-  gulper        | :percher     | :huge      | "Swallows fruit whole"
-  peeler        | :percher     | :hooked    | "Peels fruit for the pips"
-  sipper        | :percher     | :sickle    | "Sips nectar from flowers"
-  hawker        | :percher     | :fine      | "Catches flies on the wing"
-  gleaner       | :percher     | :fine      | "Picks insects off the stems"
-  scavenger     | :walker      | :hooked    | "Lives on what the wind brings"
+pub table Niche | guild: Guild | bill: Bill | food: Dial? | habit: Str {
+  spearer       | :wader       | :dagger    | :fish       | "Spears fish in the shallows"
+  sifter        | :wader       | :spoon     | :fish       | "Sifts the water for fry"
+  sweeper       | :wader       | :upturned  | :insects    | "Sweeps pools for larvae"
+  prober        | :wader       | :probe     | :worms      | "Probes the mud for worms"
+  diver         | :swimmer     | :dagger    | :fish       | "Dives for fish"
+  dabbler       | :swimmer     | :flat      | :seeds      | "Dabbles for floating seeds"
+  stalker       | :walker      | :hooked    | :insects    | "Runs down locusts"
+  digger        | :walker      | :sickle    | :worms      | "Digs worms out of the soil"
+  forager       | :walker      | :cone      | :seeds      | "Cracks fallen seeds"
+  gulper        | :percher     | :huge      | :fruit      | "Swallows fruit whole"
+  peeler        | :percher     | :hooked    | :fruit      | "Peels fruit for the pips"
+  sipper        | :percher     | :sickle    | :nectar     | "Sips nectar from flowers"
+  hawker        | :percher     | :fine      | :insects    | "Catches flies on the wing"
+  gleaner       | :percher     | :fine      | :insects    | "Picks insects off the stems"
+  scavenger     | :walker      | :hooked    | none        | "Lives on what the wind brings"
 }
 
 // How good a living there is in this way of feeding. Zero means that a bird would starve.

@@ -1,0 +1,25 @@
+import ../rules/look { Part }
+
+fn Label.covers(self, point: Point) -> Bool {
+  (point.x - @center.x).abs() < @reach().x and (point.y - @center.y).abs() < @reach().y
+}
+
+test "a pointer goes from the nearest clearing to its part" {
+  // The head of a small bird is at (31.3, -90.9), and its fine bill is just to the right of that.
+  labels = labels_for(Look {}, [:bill(:fine), :plumage(:sandy)])
+  expect labels.map(label => label.target.text()) == ["57.3 -91.9", "-8.7 -71.6"]
+  expect labels.map(label => label.center.text()) == ["116.0 -138.9", "-68.7 -138.9"]
+}
+
+test "every arrow has room, and runs through no other label" (look: Look, parts: [Part; 3]) {
+  labels = labels_for(look, look.features().filter(feature => parts.has(feature.part())))
+  for label in labels {
+    (from, to) = (label.edge(), label.target)
+    expect not label.covers(to) and from.distance_to(to) > 12.0
+    for step in 0..=20 {
+      share = F64(step) / 20.0
+      point = Point(from.x + (to.x - from.x) * share, from.y + (to.y - from.y) * share)
+      expect labels.all(other => other == label or not other.covers(point))
+    }
+  }
+}

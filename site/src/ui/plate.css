@@ -1,0 +1,54 @@
+.plate {
+  display: grid;
+  grid-template-columns: repeat(2, minmax(0, 1fr));
+  margin: 0;
+  padding: 0;
+  list-style: none;
+}
+
+@container (min-width: 36rem) {
+  .plate { grid-template-columns: repeat(3, minmax(0, 1fr)); }
+}
+
+@container (min-width: 52rem) {
+  .plate { grid-template-columns: repeat(4, minmax(0, 1fr)); }
+}
+
+/* The birds in a row stand on one line, however tall they are. */
+.specimen {
+  display: grid;
+  grid-row: span 2;
+  grid-template-rows: subgrid;
+  padding: 0.5rem 0 0.75rem;
+  text-align: center;
+}
+
+.figure {
+  display: block;
+  align-self: end;
+  width: 100%;
+  overflow: visible;
+}
+
+.pointer text {
+  fill: var(--ink);
+  font-style: italic;
+  text-anchor: middle;
+}
+
+.caption {
+  padding: 0 0.25rem;
+}
+
+.caption h3 {
+  margin: 0;
+  font-size: 1rem;
+  line-height: 1.25;
+}
+
+.caption p {
+  margin: 0;
+  color: var(--faded-ink);
+  font-size: 0.875rem;
+  line-height: 1.3;
+}
