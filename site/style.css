@@ -4,7 +4,7 @@
 
 :root {
   --ink: #33291f;
-  --faded-ink: #6b5d4b;
+  --faded-ink: #655745;
   --red-ink: #9c3a26;
   --paper: #faf4e4;
   --desk: #e6dcc4;
@@ -24,9 +24,17 @@ body,
 }
 
 .desk {
-  max-width: 96rem;
+  display: grid;
+  grid-template-columns: minmax(0, 1fr);
+  gap: 1.25rem;
+  align-items: start;
+  max-width: 100rem;
   margin: 0 auto;
-  padding: 1.25rem;
+  padding: clamp(0.6rem, 2vw, 1.25rem);
+}
+
+@media screen and (min-width: 56rem) {
+  .desk { grid-template-columns: 18rem minmax(0, 1fr); }
 }
 
 .sheet {

@@ -1,8 +1,10 @@
 import ./state
 import ./ui/plate { Plate }
+import ./ui/sidebar { Sidebar }
 
 view Page() {
   <div class="desk light">
+    <Sidebar/>
     <main class="sheet">
       <h2 class="sheet-title">{state.current.title()}</h2>
       <Plate/>

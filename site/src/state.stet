@@ -1,17 +1,16 @@
 // The guide that's on show, and all the ways to change it.
 import ./rules/guide { Guide }
-import ./rules/habitat { Habitat }
+import ./rules/habitat { Dial, Habitat, Level }
+import ./rules/presets { Preset }
 
-const marsh = Habitat {
-  water: 3,
-  grass: 2,
-  seeds: 2,
-  fruit: 2,
-  nectar: 2,
-  insects: 2,
-  worms: 2,
-  fish: 3,
-}
-
-pub var current = Guide(marsh, 7)
+pub var current = Guide(Preset.marsh.habitat(), 7)
 pub live birds = @current.flock.birds
+pub live habitat = @current.run.habitat
+
+pub fn move_to(next: Habitat) { @current.move_to(next) }
+
+pub fn turn(dial: Dial, level: Level) {
+  var next = copy @habitat
+  next.level(dial) = level
+  move_to(next)
+}

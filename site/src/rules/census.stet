@@ -10,7 +10,7 @@ pub fn open_niches(run: Evolution, occupied: [Niche], count: Size) -> List<Niche
   livings = Niche.all.map(niche => niche.living(run.habitat) * luck(run, niche))
   var filled: List<Niche> = occupied
   for _ in 0..count {
-    best = Niche.all.max_by(niche => livings[Int(niche)] / (2 + filled.count(it => it == niche)))
+    best = Niche.all.max_by(niche => livings[Int(niche)] / (1 + filled.count(it => it == niche)))
     filled.push(best else panic("there are no niches"))
   }
 

@@ -12,3 +12,16 @@ pub fn Guide.new(habitat: Habitat, seed: u32) -> Guide {
 }
 
 pub fn Guide.title(self) -> Text { "Birds of the {@place} {@run.habitat.landscape()}" }
+
+// The dice stay as they were, so the birds change only as far as the habitat does.
+pub fn Guide.move_to(edit self, habitat: Habitat) {
+  claim keeps_locked_birds(old self, self)
+
+  if habitat == @run.habitat { return }
+  @run.habitat = habitat
+  @flock.regrow(@run)
+}
+
+spec fn keeps_locked_birds(before: Guide, after: Guide) -> Bool {
+  every i, bird in before.flock.birds { not bird.is_locked or after.flock.birds[i] == bird }
+}

@@ -46,6 +46,8 @@ pub fn Habitat.supply(self, food: Dial) -> Level {
   if food == :fish and @water == 0 { 0 } else { @level(food) }
 }
 
+pub fn Habitat.is_barren(self) -> Bool { foods.all(food => @supply(food) == 0) }
+
 pub fn Habitat.reading(self, dial: Dial) -> Text {
   scale = match dial {
     :water => ["bone dry", "puddles", "shallow pools", "wide shallows", "deep water"]

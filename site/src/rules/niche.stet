@@ -1,5 +1,5 @@
 // The ways of feeding, the body that each one calls for, and how well a habitat supports it.
-import ./habitat { Dial, Habitat, foods }
+import ./habitat { Dial, Habitat }
 import ./look { Bill, Feature, Legs }
 
 // The great branches of the family, by where they find their food.
@@ -47,7 +47,7 @@ pub fn Niche.living(self, habitat: Habitat) -> Int {
     :sipper => habitat.nectar * 6
     :hawker => habitat.insects * [5, 5, 3, 2, 2][grass]
     :gleaner => habitat.insects * [0, 1, 3, 5, 6][grass]
-    :scavenger => if foods.all(food => habitat.supply(food) == 0) { 1 } else { 0 }
+    :scavenger => if habitat.is_barren() { 1 } else { 0 }
   }
 }
 

@@ -1,3 +1,5 @@
+import ./habitat { foods }
+
 fn open_niches(habitat: Habitat) -> List<Niche> {
   Niche.all.filter(niche => niche.living(habitat) > 0)
 }

@@ -1,0 +1,54 @@
+// The controls that describe the habitat.
+import ../art/sprites { sprite }
+import ../rules/habitat { Dial, foods, top_level }
+import ../rules/presets { Preset }
+import ../state
+import ./drawing { Drawing }
+
+pub view Dials() {
+  <div class="dials">
+    <div class="presets" role="group" aria-label="Habitats to start from">
+      for preset in Preset.all {
+        <button
+          class="small"
+          aria-pressed={preset.habitat() == state.habitat}
+          on.click={state.move_to(preset.habitat())}
+        >
+          {preset.label}
+        </button>
+      }
+    </div>
+    <fieldset>
+      <legend>"Land"</legend>
+      <Slider dial={:water}/>
+      <Slider dial={:grass}/>
+    </fieldset>
+    <fieldset>
+      <legend>"Food"</legend>
+      for food in foods { <Slider dial={food}/> }
+    </fieldset>
+    <div class="warnings" role="status">
+      if state.habitat.supply(:fish) < state.habitat.fish {
+        <p>"With no water, the fish feed nobody."</p>
+      }
+      if state.habitat.is_barren() { <p>"There's nothing to eat, so only scavengers evolve."</p> }
+    </div>
+  </div>
+}
+
+view Slider(dial: Dial) {
+  <div class="dial">
+    <svg viewBox="-12 -12 24 24" aria-hidden="true"><Drawing shapes={sprite(dial)}/></svg>
+    <label for="dial-{dial.name}">{dial.label}</label>
+    <input
+      type="range"
+      id="dial-{dial.name}"
+      min="0"
+      max={top_level}
+      aria-valuetext={state.habitat.reading(dial)}
+      value={state.habitat.level(dial)}
+      on.input={state.turn(dial, value)}
+    />
+    <span class="reading" aria-hidden="true">{state.habitat.reading(dial)}</span>
+  </div>
+}

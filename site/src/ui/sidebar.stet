@@ -1,0 +1,11 @@
+import ./dials { Dials }
+
+pub view Sidebar() {
+  <aside class="sidebar">
+    <header>
+      <h1>"Birds of Nowhere"</h1>
+      <p>"Describe a place, and see what evolves."</p>
+    </header>
+    <Dials/>
+  </aside>
+}
