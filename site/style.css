@@ -60,3 +60,29 @@ body,
 .latin {
   font-style: italic;
 }
+
+.hint {
+  margin: 0;
+  color: var(--faded-ink);
+  font-size: 0.875rem;
+  line-height: 1.3;
+}
+
+.button-row {
+  display: flex;
+  gap: 0.3rem;
+}
+
+.button-row > button {
+  flex: 1;
+  padding-inline: 0.25rem;
+}
+
+/* Ordinary buttons are slips of the same paper as the page. */
+button:where(:not(.primary, .ghost, .plain, .link, [role="tab"])) {
+  border: 1px solid var(--rule);
+  background: var(--paper);
+  color: var(--ink);
+
+  &:hover:enabled { border-color: var(--faded-ink); }
+}

@@ -1,3 +1,4 @@
+import widgets/tooltips
 import ./state
 import ./ui/plate { Plate }
 import ./ui/sidebar { Sidebar }
@@ -9,5 +10,6 @@ view Page() {
       <h2 class="sheet-title">{state.current.title()}</h2>
       <Plate/>
     </main>
+    <tooltips.Tooltips/>
   </div>
 }

@@ -14,3 +14,10 @@ pub fn turn(dial: Dial, level: Level) {
   next.level(dial) = level
   move_to(next)
 }
+
+pub fn regrow() { @current.regrow(fresh_seed()) }
+pub fn start_new_family() { @current.start_new_family(fresh_seed()) }
+pub fn set_locked(number: Int, is_locked: Bool) { @current.flock.set_locked(number, is_locked) }
+pub fn unlock_all() { @current.unlock_all() }
+
+fn fresh_seed() -> u32 { u32(Random.below(1 << 32)) }

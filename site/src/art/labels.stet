@@ -5,7 +5,7 @@ import ../rules/wording { words }
 import ./pose { Pose }
 import ./shapes { Frame, Point, Shape, ink, line, paper, patch }
 
-pub const font_size = 17.0
+pub const font_size = 19.0
 
 pub data Label { feature: Feature, center: Point, target: Point }
 
@@ -60,21 +60,36 @@ fn clearings(look: Look) -> List<Point> {
   ]
 }
 
-// Gives each mark a clearing of its own, with as little line as possible in all.
+// Gives each mark a clearing of its own, with no arrow through another's words, and then with as
+// little line as possible in all.
 pub fn labels_for(look: Look, marks: [Feature]) -> List<Label> {
-  shortest_layout(look, marks, clearings(look))
+  best = all_layouts(look, marks, clearings(look)).min_by(
+    layout => (
+      layout.any(label => layout.any(other => other != label and label.runs_through(other))),
+      layout.sum(label => label.awkwardness()),
+    )
+  )
+
+  best else panic("there are more marks than clearings")
 }
 
-fn shortest_layout(look: Look, marks: [Feature], free: [Point]) -> List<Label> {
-  feature = marks.first() else return []
+fn all_layouts(look: Look, marks: [Feature], free: [Point]) -> List<List<Label>> {
+  feature = marks.first() else return [[]]
   target = target_of(feature, look)
-  layouts = free.map(center => {
-    rest = shortest_layout(look, marks[1..], free.filter(other => other != center))
-    [Label { feature, center, target }] + rest
+  free.flat_map(center => {
+    others = all_layouts(look, marks[1..], free.filter(other => other != center))
+    others.map(rest => [Label { feature, center, target }] + rest)
   })
+}
 
-  layouts.min_by(layout => layout.sum(label => label.awkwardness()))
-    else panic("there are more marks than clearings")
+// The arrow misses the other's words if it stays to one side of them, across, down or along itself.
+fn Label.runs_through(self, other: Label) -> Bool {
+  reach = other.reach()
+  half = Point((@target.x - @center.x) / 2.0, (@target.y - @center.y) / 2.0)
+  gap = Point(@center.x + half.x - other.center.x, @center.y + half.y - other.center.y)
+  gap.x.abs() <= reach.x + half.x.abs()
+    and gap.y.abs() <= reach.y + half.y.abs()
+    and (gap.x * half.y - gap.y * half.x).abs() <= reach.x * half.y.abs() + reach.y * half.x.abs()
 }
 
 // A pointer that would cover the eye or cross the bill counts as a much longer one.

@@ -12,6 +12,15 @@ test "a pointer goes from the nearest clearing to its part" {
 }
 
 test "every arrow has room, and runs through no other label" (look: Look, parts: [Part; 3]) {
+  expect_clear_arrows(look, parts)
+}
+
+test "pointers to the throat and the breast keep out of each other's way" {
+  look = Look { legs: each(:stilts, :middling, :stubby), neck: each(:long, :short) }
+  expect_clear_arrows(look, [:throat, :breast, Part.all[each(0..11)]])
+}
+
+fn expect_clear_arrows(look: Look, parts: [Part]) {
   labels = labels_for(look, look.features().filter(feature => parts.has(feature.part())))
   for label in labels {
     (from, to) = (label.edge(), label.target)

@@ -1,6 +1,6 @@
 // One page of the field guide, which is all that a person makes here.
 import ./evolution { Evolution, ancestor_from }
-import ./flock { Flock }
+import ./flock { Flock, flock_size }
 import ./habitat { Habitat }
 import ./names { place_name }
 
@@ -20,6 +20,25 @@ pub fn Guide.move_to(edit self, habitat: Habitat) {
   if habitat == @run.habitat { return }
   @run.habitat = habitat
   @flock.regrow(@run)
+}
+
+pub fn Guide.regrow(edit self, seed: u32) {
+  claim keeps_locked_birds(old self, self)
+
+  @run.seed = seed
+  @flock.regrow(@run)
+}
+
+// A locked bird has to stay a cousin of the rest, so its ancestor can't be replaced.
+pub fn Guide.start_new_family(edit self, seed: u32) {
+  claim keeps_locked_birds(old self, self)
+
+  if @flock.birds.any(bird => bird.is_locked) { return }
+  self = Guide(@run.habitat, seed)
+}
+
+pub fn Guide.unlock_all(edit self) {
+  for number in 1..=flock_size { @flock.set_locked(number, false) }
 }
 
 spec fn keeps_locked_birds(before: Guide, after: Guide) -> Bool {

@@ -3,16 +3,6 @@
   gap: 0.6rem;
 }
 
-.presets {
-  display: flex;
-  gap: 0.25rem;
-}
-
-.presets button {
-  flex: 1;
-  padding-inline: 0;
-}
-
 .presets [aria-pressed="true"] {
   border-color: var(--primary);
   background: #dde7d4;

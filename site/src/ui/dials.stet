@@ -7,7 +7,7 @@ import ./drawing { Drawing }
 
 pub view Dials() {
   <div class="dials">
-    <div class="presets" role="group" aria-label="Habitats to start from">
+    <div class="presets button-row" role="group" aria-label="Habitats to start from">
       for preset in Preset.all {
         <button
           class="small"

@@ -52,3 +52,22 @@
   font-size: 0.875rem;
   line-height: 1.3;
 }
+
+.caption .vagrant {
+  color: var(--red-ink);
+}
+
+.last-line {
+  display: flex;
+  gap: 0.25rem;
+  align-items: center;
+  justify-content: center;
+}
+
+@media screen {
+  .locked {
+    border-radius: 8px;
+    background: #f4e8c9;
+    box-shadow: inset 0 0 0 2px var(--paper), inset 0 0 0 3px var(--rule);
+  }
+}

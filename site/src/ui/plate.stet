@@ -6,6 +6,7 @@ import ../rules/look { Feature }
 import ../rules/pointers { field_marks, nearest_lookalike }
 import ../rules/wording
 import ../state
+import ./breeding { LockButton }
 import ./drawing { Drawing }
 
 pub view Plate() {
@@ -17,13 +18,19 @@ pub view Plate() {
 view Specimen(bird: Bird) {
   live lookalike = nearest_lookalike(bird.look, state.birds)
 
-  <li class="specimen" id="bird-{bird.number}">
+  <li class="specimen" id="bird-{bird.number}" class.locked={bird.is_locked}>
     <Figure bird={bird} marks={field_marks(bird.look, state.birds)}/>
     <div class="caption">
       <h3><span class="numeral">"{bird.number} "</span>{bird.name.english()}</h3>
       <p class="latin">{bird.name.latin()}</p>
       <p class="habit">"{bird.niche.habit}."</p>
-      <p class="lookalike">"Most like no. {@lookalike.number}."</p>
+      if bird.niche.living(state.habitat) == 0 {
+        <p class="vagrant">"A vagrant, with no living here."</p>
+      }
+      <div class="last-line">
+        <p class="lookalike">"Most like no. {@lookalike.number}."</p>
+        <LockButton bird={bird}/>
+      </div>
     </div>
   </li>
 }

@@ -1,3 +1,4 @@
+import ./breeding { Breeding }
 import ./dials { Dials }
 
 pub view Sidebar() {
@@ -7,5 +8,6 @@ pub view Sidebar() {
       <p>"Describe a place, and see what evolves."</p>
     </header>
     <Dials/>
+    <Breeding/>
   </aside>
 }
