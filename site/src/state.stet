@@ -1,23 +1,75 @@
 // The guide that's on show, and all the ways to change it.
+import storage
+import extra/undo { History }
 import ./rules/guide { Guide }
 import ./rules/habitat { Dial, Habitat, Level }
 import ./rules/presets { Preset }
 
-pub var current = Guide(Preset.marsh.habitat(), 7)
+const first_seed: u32 = 7
+
+var history = History<Guide>.new(max_steps: 200)
+
+// All the notches that a dial passes in one drag make a single step to undo.
+var held_dial: Dial? = none
+
+live saved = storage.slot(
+  "guide",
+  Guide(Preset.marsh.habitat(), first_seed),
+  on.outside_change: forget_history(),
+)
+
+pub live current = @saved.value
 pub live birds = @current.flock.birds
 pub live habitat = @current.run.habitat
+pub live can_undo = @history.can_undo()
+pub live can_redo = @history.can_redo()
 
-pub fn move_to(next: Habitat) { @current.move_to(next) }
+pub fn move_to(next: Habitat) { change(it => it.move_to(next)) }
 
 pub fn turn(dial: Dial, level: Level) {
   var next = copy @habitat
   next.level(dial) = level
-  move_to(next)
+  change(it => it.move_to(next), by_dial: dial)
 }
 
-pub fn regrow() { @current.regrow(fresh_seed()) }
-pub fn start_new_family() { @current.start_new_family(fresh_seed()) }
-pub fn set_locked(number: Int, is_locked: Bool) { @current.flock.set_locked(number, is_locked) }
-pub fn unlock_all() { @current.unlock_all() }
+pub fn release_dial() { @held_dial = none }
+pub fn regrow() { change(it => it.regrow(fresh_seed())) }
+pub fn start_new_family() { change(it => it.start_new_family(fresh_seed())) }
+
+pub fn set_locked(number: Int, is_locked: Bool) {
+  change(it => it.flock.set_locked(number, is_locked))
+}
+
+pub fn unlock_all() { change(it => it.unlock_all()) }
+
+pub fn undo_step() {
+  var earlier = copy @current
+  @history.undo(edit earlier)
+  @saved.set(earlier)
+  release_dial()
+}
+
+pub fn redo_step() {
+  var later = copy @current
+  @history.redo(edit later)
+  @saved.set(later)
+  release_dial()
+}
+
+fn change(make_change: fn(edit Guide), by_dial: Dial? = none) {
+  var next = copy @current
+  make_change(edit next)
+  if next == @current { return }
+
+  if by_dial is none or by_dial != @held_dial { @history.record(@current) }
+  @held_dial = by_dial
+  @saved.set(next)
+}
+
+// Once another tab has changed the guide, Undo here would erase its work.
+fn forget_history() {
+  @history.clear()
+  release_dial()
+}
 
 fn fresh_seed() -> u32 { u32(Random.below(1 << 32)) }

@@ -63,14 +63,12 @@ fn clearings(look: Look) -> List<Point> {
 // Gives each mark a clearing of its own, with no arrow through another's words, and then with as
 // little line as possible in all.
 pub fn labels_for(look: Look, marks: [Feature]) -> List<Label> {
-  best = all_layouts(look, marks, clearings(look)).min_by(
+  all_layouts(look, marks, clearings(look)).min_by(
     layout => (
       layout.any(label => layout.any(other => other != label and label.runs_through(other))),
       layout.sum(label => label.awkwardness()),
     )
-  )
-
-  best else panic("there are more marks than clearings")
+  ) else panic("there are more marks than clearings")
 }
 
 fn all_layouts(look: Look, marks: [Feature], free: [Point]) -> List<List<Label>> {

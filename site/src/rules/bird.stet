@@ -1,3 +1,4 @@
+import json { Json }
 import ./look { Look }
 import ./niche { Niche }
 
@@ -23,3 +24,6 @@ pub spec fn all_look_different(birds: [Bird]) -> Bool {
     every earlier in 0..later { birds[earlier].look != birds[later].look }
   }
 }
+
+Bird is Json
+Name is Json

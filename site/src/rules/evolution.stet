@@ -1,4 +1,5 @@
 // How a look changes on the way down from the ancestor: by need, and by chance.
+import json { Json }
 import random { Rng }
 import ./habitat { Habitat }
 import ./look { Feature, Look, Part }
@@ -97,3 +98,5 @@ fn advantage(feature: Feature, habitat: Habitat) -> F64 {
 fn pick<T: Copy>(edit rng: Rng, items: [T], weight: fn(T) -> F64) -> T {
   items[rng.weighted(items.map(item => weight(item))) else panic("there's nothing to pick")]
 }
+
+Evolution is Json

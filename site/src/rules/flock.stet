@@ -1,4 +1,5 @@
 // The twelve species on a plate, and how they're locked and regrown.
+import json { Json }
 import ./bird { Bird, all_look_different }
 import ./census { open_niches }
 import ./evolution { Evolution }
@@ -10,6 +11,7 @@ pub const flock_size = 12
 pub type Flock { pub readonly birds: List<Bird> }
   claim @birds.size == flock_size
   claim every i, bird in @birds { bird.number == i + 1 }
+  // allow(slow-guard): there are only twelve birds to compare.
   claim all_look_different(@birds)
 
 pub fn Flock.new(run: Evolution) -> Flock { fill(List.filled(flock_size, none), run) }
@@ -87,3 +89,5 @@ fn hatch(number: Int, niche: Niche, living: [Bird], run: Evolution) -> Bird {
   name = name_for(look, genus_forebear, niche, living, edit rng)
   Bird { number, name, niche, look, guild_forebear, genus_forebear }
 }
+
+pub Flock is Json

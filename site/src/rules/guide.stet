@@ -1,4 +1,5 @@
 // One page of the field guide, which is all that a person makes here.
+import json { Json }
 import ./evolution { Evolution, ancestor_from }
 import ./flock { Flock, flock_size }
 import ./habitat { Habitat }
@@ -44,3 +45,5 @@ pub fn Guide.unlock_all(edit self) {
 spec fn keeps_locked_birds(before: Guide, after: Guide) -> Bool {
   every i, bird in before.flock.birds { not bird.is_locked or after.flock.birds[i] == bird }
 }
+
+Guide is Json

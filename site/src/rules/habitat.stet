@@ -1,4 +1,5 @@
 // The dials that describe a place.
+import json { Json }
 
 pub const top_level = 4
 
@@ -71,3 +72,5 @@ table landscape_for(water: Level, grass: Level) -> Str {
   _     | 0..=2 => "Lagoon"
   _     | _     => "Reedbeds"
 }
+
+Habitat is Json

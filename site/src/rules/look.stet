@@ -1,5 +1,6 @@
 // All that can be seen of a bird. The drawings, the key and the pointers are made from this alone,
 // so the key can't ask about something that isn't drawn.
+import json { Json }
 
 pub type Plumage = sandy | russet | green | blue | violet | pink
 pub type Bill = fine | cone | hooked | huge | sickle | dagger | probe | upturned | spoon | flat
@@ -142,3 +143,16 @@ pub fn Feature.is_plain(self) -> Bool {
   self is :crest(:bare) | :throat(:plain) | :wing(:plain) | :breast(:plain) | :face(:plain)
     or self is :tail(:square) | :leg_color(:dark)
 }
+
+Look is Json
+Plumage is Json
+Bill is Json
+Legs is Json
+Neck is Json
+Tail is Json
+Crest is Json
+Throat is Json
+Wing is Json
+Breast is Json
+Face is Json
+LegColor is Json

@@ -1,4 +1,5 @@
 // The ways of feeding, the body that each one calls for, and how well a habitat supports it.
+import json { Json }
 import ./habitat { Dial, Habitat }
 import ./look { Bill, Feature, Legs }
 
@@ -79,3 +80,5 @@ pub fn Guild.legs(self, habitat: Habitat) -> Legs {
     :swimmer | :percher => :stubby
   }
 }
+
+Niche is Json

@@ -48,6 +48,7 @@ view Slider(dial: Dial) {
       aria-valuetext={state.habitat.reading(dial)}
       value={state.habitat.level(dial)}
       on.input={state.turn(dial, value)}
+      on.change={state.release_dial()}
     />
     <span class="reading" aria-hidden="true">{state.habitat.reading(dial)}</span>
   </div>

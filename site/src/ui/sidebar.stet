@@ -1,5 +1,6 @@
 import ./breeding { Breeding }
 import ./dials { Dials }
+import ./toolbar { Toolbar }
 
 pub view Sidebar() {
   <aside class="sidebar">
@@ -9,5 +10,6 @@ pub view Sidebar() {
     </header>
     <Dials/>
     <Breeding/>
+    <Toolbar/>
   </aside>
 }

@@ -1,0 +1,75 @@
+import json
+import test_tabs { css, open_tab }
+import ./reading { plate_features }
+
+with test_tabs
+
+test "Undo brings back birds that were regrown by mistake, and Redo takes them away again" {
+  tab = open_tab("/")
+  first = plate_features(tab)
+  tab.click("Marsh")
+  expect tab.is_disabled("Undo") and tab.is_disabled("Redo")
+
+  tab.click("Regrow all twelve")
+  second = plate_features(tab)
+  tab.click("Undo")
+  expect plate_features(tab) == first and tab.is_disabled("Undo")
+  tab.click("Redo")
+  expect plate_features(tab) == second and tab.is_disabled("Redo")
+}
+
+test "each drag of a dial is one step to undo" {
+  tab = open_tab("/")
+  width = tab.bounding_box("Water").width
+  tab.point_at("Water", 0.7 * width, 8.0)
+  tab.pointer_down()
+  for share in [0.5, 0.3] { tab.point_at("Water", share * width, 8.0) }
+  tab.pointer_up()
+  tab.type("Water", "0")
+  tab.click("Undo")
+  expect tab.value("Water") == "1"
+  tab.click("Undo")
+  expect tab.value("Water") == "3" and tab.is_disabled("Undo")
+}
+
+test "the dials, the birds and the locks outlast a reload" {
+  tab = open_tab("/")
+  tab.click("Lock no. 2")
+  tab.click("Prairie")
+  tab.click("Regrow 11 cousins")
+  looks = plate_features(tab)
+  tab.reload()
+  expect plate_features(tab) == looks and tab.value("Grass") == "4"
+  expect tab.attribute("Lock no. 2", "aria-pressed") == "true"
+}
+
+test "a lock that's made in one tab holds in another, whose Undo can't erase it" {
+  (one, other) = (open_tab("/"), open_tab("/"))
+  one.click("Regrow all twelve")
+  other.click("Lock no. 4")
+  kept = plate_features(other)[3]
+  expect one.is_disabled("Undo")
+  one.click("Regrow 11 cousins")
+  expect plate_features(one)[3] == kept and plate_features(other) == plate_features(one)
+}
+
+test "a saved guide with two birds that look the same is set aside" {
+  tab = open_tab("/")
+  first = plate_features(tab)
+  lagoon = Guide(Preset.lagoon.habitat(), 1)
+  looks = lagoon.flock.birds.map(bird => json.encode(bird.look))
+  tab.store(:local, "guide", json.encode(lagoon))
+  expect tab.value("Water") == "4"
+
+  tab.store(:local, "guide", json.encode(lagoon).replace(looks[0], looks[1]))
+  tab.reload()
+  expect plate_features(tab) == first
+}
+
+test "the page goes on working when nothing can be saved" {
+  tab = open_tab("/")
+  tab.set_storage_full(true)
+  tab.click("Lock no. 1")
+  tab.click("Lagoon")
+  expect tab.value("Water") == "4" and tab.count(css(".locked")) == 1
+}
