@@ -86,3 +86,38 @@ button:where(:not(.primary, .ghost, .plain, .link, [role="tab"])) {
 
   &:hover:enabled { border-color: var(--faded-ink); }
 }
+
+.chapter {
+  margin-top: 1.25rem;
+  padding-top: 1.5rem;
+  border-top: 3px double var(--rule);
+}
+
+.chapter h2 {
+  margin: 0;
+  font-size: 1.6rem;
+  font-weight: 400;
+  text-align: center;
+}
+
+.intro {
+  margin: 0.2rem 0 0.9rem;
+  color: var(--faded-ink);
+  font-style: italic;
+  text-align: center;
+  text-wrap: balance;
+}
+
+.letter {
+  display: inline-grid;
+  flex: none;
+  place-items: center;
+  width: 1.35rem;
+  height: 1.35rem;
+  border: 1px solid var(--primary);
+  border-radius: 50%;
+  color: var(--primary);
+  font-size: 0.8rem;
+  font-weight: 700;
+  line-height: 1;
+}

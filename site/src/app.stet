@@ -1,6 +1,7 @@
 import widgets/tooltips
 import ./state
 import ./ui/plate { Plate }
+import ./ui/printed_key { PrintedKey }
 import ./ui/sidebar { Sidebar }
 
 view Page() {
@@ -9,6 +10,7 @@ view Page() {
     <main class="sheet">
       <h2 class="sheet-title">{state.current.title()}</h2>
       <Plate/>
+      <PrintedKey/>
     </main>
     <tooltips.Tooltips/>
   </div>

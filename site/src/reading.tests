@@ -1,5 +1,7 @@
 // Reads the page as a person would, for the tests to compare with answers of their own.
 import test_tabs { BrowserTab, css }
+import ./rules/look { Part }
+import ./rules/wording { words }
 
 // The features of a drawn bird, as its description lists them.
 pub fn features_in(tab: BrowserTab, selector: Str) -> List<Text> {
@@ -12,3 +14,10 @@ pub fn plate_features(tab: BrowserTab) -> List<List<Text>> {
 }
 
 pub fn plate_names(tab: BrowserTab) -> List<Text> { tab.texts(css(".specimen h3")) }
+
+// The feature that a question is about, in the words that a bird's description would use.
+pub fn feature_asked_in(tab: BrowserTab, selector: Str) -> Text {
+  asked = tab.texts(css(selector))[0]
+  features = Part.all.flat_map(part => part.forms())
+  words(features.first_where(it => wording.question(it) == asked) else panic("{asked}")).label
+}

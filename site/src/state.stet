@@ -1,6 +1,7 @@
 // The guide that's on show, and all the ways to change it.
 import storage
 import extra/undo { History }
+import ./rules/couplets { key_to }
 import ./rules/guide { Guide }
 import ./rules/habitat { Dial, Habitat, Level }
 import ./rules/presets { Preset }
@@ -21,6 +22,7 @@ live saved = storage.slot(
 pub live current = @saved.value
 pub live birds = @current.flock.birds
 pub live habitat = @current.run.habitat
+pub live printed_key = key_to(@current.flock.birds)
 pub live can_undo = @history.can_undo()
 pub live can_redo = @history.can_redo()
 

@@ -3,9 +3,11 @@ import ./bird { Bird, all_look_different }
 import ./key { Key, identify }
 import ./look { Feature, Look }
 
-// A couplet's position is counted from 0, though the page numbers them from 1.
 pub type Lead = bird(Bird) | couplet(position: Int)
 pub data Couplet { feature: Feature, yes: Lead, no: Lead }
+
+// The page calls the couplets by letters, since the birds have the numbers.
+pub fn letter(position: Int) -> Text { "{Char(u8(position) + 'A')}" }
 
 pub fn Couplet.lead(self, answer: Bool) -> Lead {
   if answer { @yes } else { @no }
