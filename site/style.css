@@ -121,3 +121,8 @@ button:where(:not(.primary, .ghost, .plain, .link, [role="tab"])) {
   font-weight: 700;
   line-height: 1;
 }
+
+.portrait {
+  display: block;
+  width: 100%;
+}

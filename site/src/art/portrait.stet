@@ -4,7 +4,7 @@ import ./body
 import ./head
 import ./paints { Coat, coat_of, gold, scarlet }
 import ./pose { Pose }
-import ./shapes { Frame, Point, Shape, ink, line, outlined }
+import ./shapes { Bounds, Frame, Point, Shape, ink, line, outlined }
 
 pub fn portrait(look: Look) -> List<Shape> {
   (pose, coat) = (Pose(look), coat_of(look.plumage))
@@ -13,6 +13,12 @@ pub fn portrait(look: Look) -> List<Shape> {
     + pose.head.place(head.crest(look.crest, coat))
     + pose.body.place(body.trunk(look, coat))
     + pose.head.place(head.face(look.face) + head.bill(look.bill))
+}
+
+// This has room for the longest tail, bill and crest, so that all portraits are to one scale.
+pub fn portrait_bounds(look: Look) -> Bounds {
+  top = Pose(look).head.origin.y.round() - 52.0
+  Bounds { left: -154.0, top, width: 280.0, height: 8.0 - top }
 }
 
 table leg_paint(color: LegColor) -> Literal {

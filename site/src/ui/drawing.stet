@@ -1,4 +1,7 @@
+import ../art/portrait { portrait, portrait_bounds }
 import ../art/shapes { Shape }
+import ../rules/look { Look }
+import ../rules/wording
 
 pub view Drawing(shapes: [Shape]) {
   <g stroke-linecap="round" stroke-linejoin="round">
@@ -13,4 +16,16 @@ pub view Drawing(shapes: [Shape]) {
       />
     }
   </g>
+}
+
+// A bird by itself, as wide as its parent.
+pub view Portrait(look: Look) {
+  <svg
+    class="portrait"
+    viewBox={portrait_bounds(look).text()}
+    role="img"
+    aria-label={wording.description(look)}
+  >
+    <Drawing shapes={portrait(look)}/>
+  </svg>
 }

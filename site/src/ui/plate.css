@@ -65,6 +65,15 @@
 }
 
 @media screen {
+  .specimen {
+    transition: opacity 0.3s, filter 0.3s;
+  }
+
+  .ruled-out {
+    opacity: 0.25;
+    filter: grayscale(1);
+  }
+
   .locked {
     border-radius: 8px;
     background: #f4e8c9;

@@ -1,6 +1,7 @@
 // The plate: every bird with its pointers and its caption.
 import ../art/figure { figure, figure_bounds }
 import ../art/labels { font_size, labels_for }
+import ../outing
 import ../rules/bird { Bird }
 import ../rules/look { Feature }
 import ../rules/pointers { field_marks, nearest_lookalike }
@@ -18,7 +19,12 @@ pub view Plate() {
 view Specimen(bird: Bird) {
   live lookalike = nearest_lookalike(bird.look, state.birds)
 
-  <li class="specimen" id="bird-{bird.number}" class.locked={bird.is_locked}>
+  <li
+    class="specimen"
+    id="bird-{bird.number}"
+    class.locked={bird.is_locked}
+    class.ruled-out={outing.rules_out(bird)}
+  >
     <Figure bird={bird} marks={field_marks(bird.look, state.birds)}/>
     <div class="caption">
       <h3><span class="numeral">"{bird.number} "</span>{bird.name.english()}</h3>

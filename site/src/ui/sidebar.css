@@ -29,3 +29,11 @@ header p {
   margin: 0.2rem 0 0;
   color: var(--faded-ink);
 }
+
+.panel {
+  display: grid;
+  grid-template-columns: minmax(0, 1fr);
+  gap: 0.75rem;
+  margin: 0;
+  padding: 0;
+}

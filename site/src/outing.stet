@@ -1,0 +1,33 @@
+// The state of the Identify tab.
+import ./rules/bird { Bird }
+import ./rules/walk { Walk }
+import ./state
+
+pub table Mode | label: Str {
+  habitat      | "Habitat"
+  identify     | "Identify"
+}
+
+// An outing remembers which birds it began with, because its answers mean nothing for any others.
+data Outing { birds: List<Bird> = [], walk: Walk = Walk() }
+
+pub var mode = Mode.habitat
+var latest = Outing {}
+
+// Locking a bird doesn't change the key, so it doesn't end the outing.
+live on_plate = state.birds.map(bird => Bird { ..bird, is_locked: false })
+live current = if @latest.birds == @on_plate { @latest } else { Outing { birds: @on_plate } }
+
+pub live progress = @current.walk
+pub live candidates = state.birds.filter(bird => @progress.allows(bird.look))
+
+pub fn set_mode(next: Mode) { @mode = next }
+
+pub fn rules_out(bird: Bird) -> Bool { @mode == :identify and not @progress.allows(bird.look) }
+
+pub fn answer(is_yes: Bool) {
+  @latest = @current
+  @latest.walk.answer(state.printed_key, is_yes)
+}
+
+pub fn go_back_to(count: Size) { @latest.walk.go_back_to(count) }

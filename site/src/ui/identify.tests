@@ -1,0 +1,64 @@
+import test_tabs { BrowserTab, css, open_tab }
+import ../reading { feature_asked_in, plate_features, plate_names }
+
+with test_tabs
+
+fn open_key() -> BrowserTab {
+  tab = open_tab("/")
+  tab.click("Identify")
+  tab
+}
+
+fn answer_truthfully(tab: BrowserTab, features: [Text]) {
+  while tab.count(css(".question")) > 0 {
+    tab.click(if features.has(feature_asked_in(tab, ".question")) { "Yes" } else { "No" })
+  }
+}
+
+fn not_ruled_out(tab: BrowserTab) -> List<Text> { tab.texts(css(".specimen:not(.ruled-out) h3")) }
+
+test "truthful answers find each bird, and rule out all the others" {
+  tab = open_key()
+  names = plate_names(tab)
+  for i, features in plate_features(tab) {
+    answer_truthfully(tab, features)
+    expect not_ruled_out(tab) == [names[i]]
+    expect tab.texts(css(".verdict")) == ["It's no. {i + 1}, the {names[i].cut(' ').1 else ""}."]
+    tab.click("Start again")
+  }
+}
+
+test "an answer leaves just the birds that fit it, and can be changed" {
+  tab = open_key()
+  asked = feature_asked_in(tab, ".question")
+  lacking = plate_features(tab).count(bird => not bird.has(asked))
+  tab.click("No")
+  second = feature_asked_in(tab, ".question")
+  tab.click("Yes")
+  expect tab.texts(css(".step")) == ["{asked}? No", "{second}? Yes"]
+
+  tab.click(css(".trail li:nth-child(2) button"))
+  expect feature_asked_in(tab, ".question") == second
+  expect tab.texts(css(".remaining")) == ["{lacking} birds left"]
+  expect not_ruled_out(tab).size == lacking
+}
+
+test "the answers outlast a lock and a look at the dials, but not new birds" {
+  tab = open_key()
+  tab.click("Yes")
+  tab.click("Lock no. 1")
+  tab.click("Habitat")
+  expect not_ruled_out(tab).size == 12
+  tab.click("Identify")
+  expect tab.count(css(".step")) == 1
+
+  for step in ["Habitat", "Regrow 11 cousins", "Identify"] { tab.click(step) }
+  expect tab.count(css(".step")) == 0 and tab.is_visible("12 birds left")
+}
+
+test "the keyboard stays on Yes from one question to the next" {
+  tab = open_key()
+  tab.press_in("Yes", "enter")
+  tab.press("enter")
+  expect tab.count(css(".step")) == 2
+}
