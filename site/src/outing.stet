@@ -9,7 +9,7 @@ pub table Mode | label: Str {
 }
 
 // An outing remembers which birds it began with, because its answers mean nothing for any others.
-data Outing { birds: List<Bird> = [], walk: Walk = Walk() }
+data Outing { birds: List<Bird> = [], walk: Walk = Walk(), mystery: Bird? = none }
 
 pub var mode = Mode.habitat
 var latest = Outing {}
@@ -19,6 +19,7 @@ live on_plate = state.birds.map(bird => Bird { ..bird, is_locked: false })
 live current = if @latest.birds == @on_plate { @latest } else { Outing { birds: @on_plate } }
 
 pub live progress = @current.walk
+pub live mystery = @current.mystery
 pub live candidates = state.birds.filter(bird => @progress.allows(bird.look))
 
 pub fn set_mode(next: Mode) { @mode = next }
@@ -31,3 +32,10 @@ pub fn answer(is_yes: Bool) {
 }
 
 pub fn go_back_to(count: Size) { @latest.walk.go_back_to(count) }
+
+pub fn spot_a_bird() {
+  others = @on_plate.filter(bird => bird != @mystery)
+  @latest = Outing { birds: @on_plate, mystery: others[Random.below(others.size)] }
+}
+
+pub fn start_again() { @latest = Outing {} }

@@ -24,3 +24,10 @@ pub fn Walk.go_back_to(edit self, count: Size) {
 }
 
 pub fn Walk.allows(self, look: Look) -> Bool { @steps.all(step => step.fits(look)) }
+
+// Counts the answers that came before the first untrue one, if there is one.
+pub fn Walk.first_mistake(self, look: Look) -> Size? {
+  claim (result is none) == @allows(look)
+
+  @steps.find_where(step => not step.fits(look))
+}

@@ -64,3 +64,37 @@
 .step {
   flex: 1;
 }
+
+.mistaken {
+  color: var(--red-ink);
+}
+
+.spyglass {
+  display: grid;
+  place-items: center;
+  width: 15.5rem;
+  height: 15.5rem;
+  margin: 0 auto;
+  padding: 0 0.75rem;
+  overflow: hidden;
+  border: 6px solid var(--ink);
+  border-radius: 50%;
+  background: linear-gradient(#d9e8e6, #f3f0d8 60%, #cfdcaa);
+  box-shadow: inset 0 0 1.25rem #33291f55;
+}
+
+/* It faces the other way from the birds on the plate, which makes it harder to match at a glance. */
+.spyglass :global(svg) {
+  scale: -0.92 0.92;
+}
+
+@media (prefers-reduced-motion: no-preference) {
+  .spyglass :global(svg) { animation: come-into-focus 0.7s ease-out; }
+}
+
+@keyframes come-into-focus {
+  from {
+    filter: blur(8px);
+    translate: 2.5rem 0;
+  }
+}

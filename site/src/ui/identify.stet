@@ -1,4 +1,5 @@
 // Asks the key's questions one at a time.
+import icons { Icon }
 import ../art/labels { target_of }
 import ../art/portrait { portrait }
 import ../art/shapes { Bounds }
@@ -12,7 +13,11 @@ import ./drawing { Drawing, Portrait }
 
 pub view Identify() {
   <div class="identify" tabindex="-1">
-    <p class="hint">"Think of any bird on the plate, and the key will find it."</p>
+    if outing.mystery is some(bird) {
+      <div class="spyglass" key={bird.number}><Portrait look={bird.look}/></div>
+    } else {
+      <p class="hint">"Think of any bird on the plate, and the key will find it."</p>
+    }
     <div class="slip" aria-live="polite">
       match outing.progress.lead {
         :couplet(position) => <Question position={position}/>
@@ -20,6 +25,18 @@ pub view Identify() {
       }
     </div>
     <Trail/>
+    <div class="button-row">
+      <button class="small" on.click={outing.spot_a_bird()}>
+        <Icon name={icons.binoculars}/>"Spot a mystery bird"
+      </button>
+      <button
+        class="small"
+        disabled={outing.progress.steps.is_empty() and outing.mystery is none}
+        on.click={outing.start_again()}
+      >
+        "Start again"
+      </button>
+    </div>
   </div>
 }
 
@@ -71,9 +88,29 @@ fn close_up(feature: Feature, look: Look) -> Bounds {
 }
 
 view Verdict(bird: Bird) {
-  <div class="found"><Portrait look={bird.look}/></div>
-  <p class="verdict">"It's no. {bird.number}, the " <b>{bird.name.english()}</b> "."</p>
-  <button class="small" on.click={outing.go_back_to(0)}>"Start again"</button>
+  seen = outing.mystery else bird
+
+  if outing.progress.first_mistake(seen.look) is some(count) {
+    <Correction count={count}/>
+  } else {
+    if outing.mystery is none {
+      <div class="found"><Portrait look={bird.look}/></div>
+    }
+    <p class="verdict">
+      if outing.mystery is not none { "Well spotted! " }
+      "It's no. {bird.number}, the " <b>{bird.name.english()}</b> "."
+    </p>
+  }
+}
+
+view Correction(count: Size) {
+  live step = outing.progress.steps[count]
+  live verb = if @step.answer { "doesn't have" } else { "does have" }
+
+  <p class="verdict mistaken">"Look again: it {@verb} {wording.words(@step.feature).phrase}."</p>
+  <button class="primary" on.click={outing.go_back_to(count)}>
+    "Back to question {letter(@step.position)}"
+  </button>
 }
 
 view Trail() {

@@ -1,5 +1,5 @@
 import test_tabs { BrowserTab, css, open_tab }
-import ../reading { feature_asked_in, plate_features, plate_names }
+import ../reading { feature_asked_in, features_in, plate_features, plate_names }
 
 with test_tabs
 
@@ -61,4 +61,36 @@ test "the keyboard stays on Yes from one question to the next" {
   tab.press_in("Yes", "enter")
   tab.press("enter")
   expect tab.count(css(".step")) == 2
+}
+
+test "a mystery bird is one of the twelve, and never the same twice running" {
+  tab = open_key()
+  looks = plate_features(tab)
+  var last = List<Text>()
+  for _ in 0..25 {
+    tab.click("Spot a mystery bird")
+    seen = features_in(tab, ".spyglass svg")
+    expect looks.has(seen) and seen != last
+    last = seen
+  }
+}
+
+test "a wrong answer about a mystery bird is pointed out, and can be put right" {
+  tab = open_key()
+  tab.click("No")
+  tab.click("Spot a mystery bird")
+  seen = features_in(tab, ".spyglass svg")
+  has_it = seen.has(feature_asked_in(tab, ".question"))
+  phrase = tab.texts(css(".question"))[0].replace("Does it have ", "").replace("?", ".")
+  tab.click(if has_it { "No" } else { "Yes" })
+  answer_truthfully(tab, seen)
+  verb = if has_it { "does" } else { "doesn't" }
+  expect tab.texts(css(".verdict")) == ["Look again: it {verb} have {phrase}"]
+
+  tab.click("Back to question A")
+  answer_truthfully(tab, seen)
+  number = 1 + (plate_features(tab).find(seen) else panic("it isn't on the plate"))
+  expect tab.texts(css(".verdict"))[0].starts_with("Well spotted! It's no. {number}, ")
+  tab.click("Start again")
+  expect tab.count(css(".spyglass")) == 0
 }
