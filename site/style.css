@@ -44,14 +44,6 @@ body,
   box-shadow: 0 1px 2px #4a3a1c40, 0 10px 30px #4a3a1c26;
 }
 
-.sheet-title {
-  margin: 0;
-  font-size: clamp(1.5rem, 4cqw, 2.4rem);
-  font-weight: 400;
-  line-height: 1.15;
-  text-align: center;
-}
-
 .numeral {
   color: var(--red-ink);
   font-weight: 700;
@@ -74,7 +66,7 @@ body,
 }
 
 .button-row > button {
-  flex: 1;
+  flex: auto;
   padding-inline: 0.25rem;
 }
 

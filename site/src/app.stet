@@ -1,5 +1,5 @@
 import widgets/tooltips
-import ./state
+import ./ui/heading { Heading }
 import ./ui/plate { Plate }
 import ./ui/printed_key { PrintedKey }
 import ./ui/sidebar { Sidebar }
@@ -8,7 +8,7 @@ view Page() {
   <div class="desk light">
     <Sidebar/>
     <main class="sheet">
-      <h2 class="sheet-title">{state.current.title()}</h2>
+      <Heading/>
       <Plate/>
       <PrintedKey/>
     </main>

@@ -59,7 +59,15 @@ pub fn Habitat.reading(self, dial: Dial) -> Text {
   scale[@level(dial)]
 }
 
-pub fn Habitat.landscape(self) -> Text { landscape_for(@water, @grass) }
+pub fn Habitat.summary(self) -> Text {
+  water = if @water == 0 { "dust" } else { @reading(:water) }
+  grass = if @grass == 0 { "bare ground" } else { "{@reading(:grass).replace(" ", "-")} grass" }
+  "Twelve cousins from a land of {water} and {grass}"
+}
+
+pub fn Habitat.landscape(self) -> Text {
+  if @fruit >= 3 and @water <= 2 { "Groves" } else { landscape_for(@water, @grass) }
+}
 
 table landscape_for(water: Level, grass: Level) -> Str {
   0     | 0     => "Desert"

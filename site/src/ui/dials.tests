@@ -10,6 +10,7 @@ test "a preset sets every dial, and the title follows" {
     == ["puddles", "head high", "teeming", "none", "scarce", "teeming", "some", "none"]
   expect tab.value("Grass") == "4"
   expect tab.texts(css(".sheet-title"))[0].ends_with(" Prairie")
+  expect tab.is_visible("Twelve cousins from a land of puddles and head-high grass")
   expect tab.texts(css(".presets [aria-pressed=true]")) == ["Prairie"]
 }
 

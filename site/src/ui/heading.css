@@ -1,0 +1,15 @@
+.sheet-title {
+  margin: 0;
+  font-size: clamp(1.5rem, 4cqw, 2.4rem);
+  font-weight: 400;
+  line-height: 1.15;
+  text-align: center;
+}
+
+.scene {
+  display: block;
+  width: 100%;
+  min-height: 7rem;
+  margin-bottom: 0.6rem;
+  border: 1px solid var(--faded-ink);
+}

@@ -1,0 +1,21 @@
+// The top of the guide's page: its title, and a view of the country.
+import ../art/scene { scene }
+import ../art/terrain { scene_bounds }
+import ../state
+import ./drawing { Drawing }
+
+pub view Heading() {
+  <header>
+    <h2 class="sheet-title">{state.current.title()}</h2>
+    <p class="intro">{state.habitat.summary()}</p>
+    <svg
+      class="scene"
+      viewBox={scene_bounds.text()}
+      preserveAspectRatio="xMidYMid slice"
+      role="img"
+      aria-label="The twelve birds in their habitat"
+    >
+      <Drawing shapes={scene(state.habitat, state.birds)}/>
+    </svg>
+  </header>
+}
