@@ -3,6 +3,7 @@ import ./ui/heading { Heading }
 import ./ui/plate { Plate }
 import ./ui/printed_key { PrintedKey }
 import ./ui/sidebar { Sidebar }
+import ./ui/species { SpeciesDialog }
 
 view Page() {
   <div class="desk light">
@@ -12,6 +13,7 @@ view Page() {
       <Plate/>
       <PrintedKey/>
     </main>
+    <SpeciesDialog/>
     <tooltips.Tooltips/>
   </div>
 }

@@ -59,7 +59,8 @@ pub fn place_name(seed: u32) -> Text {
     + one_of("ery ow ith amere en ock avel ester oon adry ish ane", edit rng)
 }
 
-fn one_of(choices: Str, edit rng: Rng) -> Text {
+// One of these words, at random.
+pub fn one_of(choices: Str, edit rng: Rng) -> Text {
   options = choices.split(' ').list()
   options[rng.below(options.size)]
 }

@@ -40,7 +40,7 @@ pub table words(feature: Feature) -> Words {
   :crest(:plumes)     => Words("head plumes", "plumes trailing from its head", "Plumed", "plumifera")
   :crest(:fan)        => Words("fan crest", "a crest like a fan", "Crowned", "coronata")
   :crest(:curl)       => Words("curled topknot", "a curled topknot", "Topknot", "cincinnata")
-  :crest(:bare)       => Words("no crest", "a smooth, crestless head", "Smooth-headed", "glabra")
+  :crest(:bare)       => Words("smooth head", "a smooth, crestless head", "Smooth-headed", "glabra")
   :throat(:scarlet)   => Words("scarlet throat", "a scarlet throat", "Ruby-throated", "rubrigula")
   :throat(:golden)    => Words("golden throat", "a golden throat", "Gold-throated", "aurigula")
   :throat(:black)     => Words("black throat", "a black throat", "Black-bibbed", "atrogularis")

@@ -4,6 +4,7 @@
 }
 
 .lock {
+  position: relative;
   border-radius: 50%;
   color: var(--faded-ink);
 }

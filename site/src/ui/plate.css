@@ -16,24 +16,12 @@
 
 /* The birds in a row stand on one line, however tall they are. */
 .specimen {
+  position: relative;
   display: grid;
   grid-row: span 2;
   grid-template-rows: subgrid;
   padding: 0.5rem 0 0.75rem;
   text-align: center;
-}
-
-.figure {
-  display: block;
-  align-self: end;
-  width: 100%;
-  overflow: visible;
-}
-
-.pointer text {
-  fill: var(--ink);
-  font-style: italic;
-  text-anchor: middle;
 }
 
 .caption {
@@ -44,6 +32,27 @@
   margin: 0;
   font-size: 1rem;
   line-height: 1.25;
+}
+
+.name {
+  display: inline;
+  width: auto;
+  padding: 0;
+  background: none;
+  font: inherit;
+  text-align: center;
+}
+
+.name:hover {
+  text-decoration: underline;
+}
+
+/* A click anywhere on the bird is a click on its name. */
+.name::after {
+  position: absolute;
+  inset: 0;
+  content: "";
+  cursor: zoom-in;
 }
 
 .caption p {

@@ -1,14 +1,11 @@
 // The plate: every bird with its pointers and its caption.
-import ../art/figure { figure, figure_bounds }
-import ../art/labels { font_size, labels_for }
 import ../outing
 import ../rules/bird { Bird }
-import ../rules/look { Feature }
 import ../rules/pointers { field_marks, nearest_lookalike }
-import ../rules/wording
 import ../state
 import ./breeding { LockButton }
-import ./drawing { Drawing }
+import ./figure { Figure, NumberedName }
+import ./species
 
 pub view Plate() {
   <ol class="plate" aria-label="The birds">
@@ -27,7 +24,11 @@ view Specimen(bird: Bird) {
   >
     <Figure bird={bird} marks={field_marks(bird.look, state.birds)}/>
     <div class="caption">
-      <h3><span class="numeral">"{bird.number} "</span>{bird.name.english()}</h3>
+      <h3>
+        <button class="plain name" on.click={species.show(bird)}>
+          <NumberedName bird={bird}/>
+        </button>
+      </h3>
       <p class="latin">{bird.name.latin()}</p>
       <p class="habit">"{bird.niche.habit}."</p>
       if bird.niche.living(state.habitat) == 0 {
@@ -39,23 +40,4 @@ view Specimen(bird: Bird) {
       </div>
     </div>
   </li>
-}
-
-pub view Figure(bird: Bird, marks: [Feature]) {
-  <svg
-    class="figure"
-    viewBox={figure_bounds(bird.look).text()}
-    role="img"
-    aria-label="{wording.description(bird.look)}. Pointers mark: {wording.labels(marks)}."
-  >
-    <Drawing shapes={figure(bird)}/>
-    for i, label in labels_for(bird.look, marks) key i {
-      <g class="pointer">
-        <Drawing shapes={label.arrow()}/>
-        <text x={label.center.x} y={label.center.y} dy="0.3em" font-size={font_size}>
-          {label.text()}
-        </text>
-      </g>
-    }
-  </svg>
 }

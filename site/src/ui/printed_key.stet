@@ -2,6 +2,7 @@
 import ../rules/couplets { Lead, letter }
 import ../rules/wording
 import ../state
+import ./figure { NumberedName }
 
 pub view PrintedKey() {
   <section class="chapter" aria-labelledby="key-title">
@@ -26,7 +27,7 @@ view Answer(word: Str, lead: Lead) {
     match lead {
       :couplet(next) => <a class="lead" href="#couplet-{letter(next)}">"go to {letter(next)}"</a>
       :bird(bird) => <b class="lead">
-        <span class="numeral">"{bird.number} "</span>{bird.name.english()}
+        <NumberedName bird={bird}/>
       </b>
     }
   </p>

@@ -1,0 +1,37 @@
+.species {
+  width: min(54rem, 100vw - 1.5rem);
+  max-width: none;
+  background: var(--paper);
+  color: var(--ink);
+}
+
+header {
+  display: flex;
+  flex-wrap: nowrap;
+  align-items: start;
+  justify-content: space-between;
+}
+
+h2 {
+  margin: 0;
+  font-size: 1.8rem;
+  font-weight: 400;
+  line-height: 1.15;
+}
+
+p,
+ul {
+  margin: 0 0 0.4rem;
+}
+
+.pair {
+  display: grid;
+  grid-template-columns: repeat(auto-fit, minmax(min(16rem, 100%), 1fr));
+  gap: 0.5rem 2rem;
+}
+
+.pair > div {
+  display: grid;
+  grid-row: span 2;
+  grid-template-rows: subgrid;
+}

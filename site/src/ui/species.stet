@@ -1,0 +1,58 @@
+// A closer look at one species, beside its nearest lookalike.
+import icons { Icon }
+import widgets/dialog
+import ../rules/account
+import ../rules/bird { Bird }
+import ../rules/pointers { field_marks, nearest_lookalike }
+import ../state
+import ./figure { Figure, NumberedName }
+
+var open_number: Int? = none
+
+pub fn show(bird: Bird) { @open_number = bird.number }
+
+pub view SpeciesDialog() {
+  if @open_number is some(number) {
+    <dialog.Dialog class="species" aria-labelledby="species-name" on.close={@open_number = none}>
+      <Account bird={state.birds[number - 1]}/>
+    </dialog.Dialog>
+  }
+}
+
+view Account(bird: Bird) {
+  live lookalike = nearest_lookalike(bird.look, state.birds)
+
+  <header>
+    <div>
+      <h2 id="species-name"><NumberedName bird={bird}/></h2>
+      <p class="latin">{bird.name.latin()}</p>
+    </div>
+    <button class="ghost icon" aria-label="Close" on.click={@open_number = none}>
+      <Icon name={icons.x}/>
+    </button>
+  </header>
+  <div class="pair">
+    <div class="subject">
+      <Figure bird={bird} marks={field_marks(bird.look, state.birds)}/>
+      <div>
+        <p class="habits"><b>"Habits. "</b>{account.habits(bird)}</p>
+        <p><b>"Voice. "</b>{account.voice(bird.look)}</p>
+      </div>
+    </div>
+    <div class="rival">
+      <Figure bird={@lookalike} marks={[]}/>
+      <div>
+        <p>
+          <b>"Nearest lookalike. "</b>
+          <button class="link" on.click={show(@lookalike)}>
+            <NumberedName bird={@lookalike}/>
+          </button>
+        </p>
+        <p>"To be sure of no. {bird.number}, look for:"</p>
+        <ul>
+          for contrast in account.contrasts(bird.look, @lookalike.look) { <li>{contrast}</li> }
+        </ul>
+      </div>
+    </div>
+  </div>
+}

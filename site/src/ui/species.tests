@@ -1,0 +1,28 @@
+import test_tabs { css, open_tab }
+import ../reading { features_in, plate_features, plate_names }
+
+with test_tabs
+
+test "a species opens beside its lookalike, with the plate's pointers and every difference" {
+  tab = open_tab("/")
+  (names, looks) = (plate_names(tab), plate_features(tab))
+  pointers = tab.texts(css("#bird-1 .pointer text"))
+  caption = tab.texts(css("#bird-1 .lookalike"))
+  tab.click(css("#bird-1 h3 button"))
+  expect tab.texts(css("#species-name")) == [names[0]]
+  expect features_in(tab, ".subject .figure") == looks[0]
+  expect tab.texts(css("dialog .pointer text")) == pointers
+
+  rival = looks.find(features_in(tab, ".rival .figure")) else panic("it isn't on the plate")
+  expect caption == ["Most like no. {rival + 1}."]
+  var contrasts = List<Text>()
+  for i, own in looks[0] {
+    if own != looks[rival][i] { contrasts.push("{own}, not {looks[rival][i]}") }
+  }
+
+  expect tab.texts(css(".rival li")) == contrasts
+  tab.click(css(".rival button"))
+  expect tab.texts(css("#species-name")) == [names[rival]]
+  tab.press("escape")
+  expect tab.count(css("dialog")) == 0
+}
