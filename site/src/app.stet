@@ -1,4 +1,5 @@
 import widgets/tooltips
+import ./ui/family_tree { FamilyTree }
 import ./ui/heading { Heading }
 import ./ui/plate { Plate }
 import ./ui/printed_key { PrintedKey }
@@ -12,6 +13,7 @@ view Page() {
       <Heading/>
       <Plate/>
       <PrintedKey/>
+      <FamilyTree/>
     </main>
     <SpeciesDialog/>
     <tooltips.Tooltips/>

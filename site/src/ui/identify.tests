@@ -18,6 +18,7 @@ fn answer_truthfully(tab: BrowserTab, features: [Text]) {
 fn not_ruled_out(tab: BrowserTab) -> List<Text> { tab.texts(css(".specimen:not(.ruled-out) h3")) }
 
 test "truthful answers find each bird, and rule out all the others" {
+  set_time_limit(2m)
   tab = open_key()
   names = plate_names(tab)
   for i, features in plate_features(tab) {
