@@ -118,3 +118,25 @@ button:where(:not(.primary, .ghost, .plain, .link, [role="tab"])) {
   display: block;
   width: 100%;
 }
+
+/* On paper, the plate is shrunk to fit one page. */
+@media print {
+  html,
+  body,
+  .desk,
+  .sheet {
+    display: block;
+    padding: 0;
+    background: none;
+    box-shadow: none;
+  }
+
+  .sheet {
+    zoom: 0.68;
+  }
+
+  .chapter {
+    border: 0;
+    break-inside: avoid;
+  }
+}

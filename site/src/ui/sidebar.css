@@ -37,3 +37,7 @@ header p {
   margin: 0;
   padding: 0;
 }
+
+@media print {
+  .sidebar { display: none; }
+}

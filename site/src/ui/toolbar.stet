@@ -1,4 +1,6 @@
+import browser
 import icons { Icon }
+import ../art/poster { poster }
 import ../state
 
 pub view Toolbar() {
@@ -10,4 +12,14 @@ pub view Toolbar() {
       <Icon name={icons.redo_2}/>"Redo"
     </button>
   </div>
+  <div class="button-row">
+    <button class="small" on.click={save_picture()}>
+      <Icon name={icons.download}/>"Save picture"
+    </button>
+    <button class="small" on.click={Window.print()}><Icon name={icons.printer}/>"Print"</button>
+  </div>
+}
+
+fn save_picture() {
+  Files.download(File([poster(state.current)], "{state.current.title()}.svg"))
 }

@@ -1,0 +1,108 @@
+// The guide's page as one SVG file, with the habitat, the plate and the key.
+import markup
+import ../rules/bird { Bird }
+import ../rules/couplets { Couplet, Lead, key_to, letter }
+import ../rules/guide { Guide }
+import ../rules/pointers { field_marks, nearest_lookalike }
+import ../rules/wording
+import ./figure { figure, figure_bounds }
+import ./labels { font_size, labels_for }
+import ./scene { scene }
+import ./shapes { Shape, ink, paper }
+import ./terrain { scene_bounds }
+
+const width = 1600.0
+const margin = 50.0
+const plate_top = 410.0
+const plate_columns = 4
+const caption_height = 135.0
+const key_rows = 4
+const couplet_width = 510.0
+const couplet_height = 100.0
+
+pub fn poster(page: Guide) -> Text {
+  var parts: List<Html> = [heading(page)], y = plate_top
+  for row in page.flock.birds.chunks(plate_columns) {
+    y += row.map(bird => -figure_bounds(bird.look).top).max() else 0.0
+    for column, bird in row {
+      x = margin + (width - 2.0 * margin) * (F64(column) + 0.5) / F64(plate_columns)
+      parts.push(moved(x, y, specimen(bird, page.flock.birds)))
+    }
+
+    y += caption_height
+  }
+
+  parts.push(centered(width / 2.0, y + 55.0, 36.0, "Key to the species"))
+  y += 110.0
+  for position, couplet in key_to(page.flock.birds) {
+    (column, row) = (F64(position / key_rows), F64(position % key_rows))
+    x = 2.0 * margin + column * couplet_width
+    parts.push(moved(x, y + row * couplet_height, key_entry(position, couplet)))
+  }
+
+  document(parts, height: y + F64(key_rows) * couplet_height + 20.0).xml()
+}
+
+fn document(parts: [Html], height: F64) -> Html {
+  """
+    <svg xmlns="http://www.w3.org/2000/svg" viewBox="0 0 {width} {height}" fill="{ink}"
+      font-family="Palatino, Georgia, serif" stroke-linecap="round" stroke-linejoin="round">
+    <rect width="{width}" height="{height}" fill="{paper}"/>{parts}</svg>
+    """
+}
+
+fn heading(page: Guide) -> Html {
+  title = centered(width / 2.0, 85.0, 54.0, page.title())
+  summary = centered(width / 2.0, 122.0, 22.0, page.run.habitat.summary(), slant: "italic")
+  """
+    {title}{summary}
+    <svg x="{margin}" y="145" width="1500" height="250" viewBox="{scene_bounds.text()}">
+    {paths(scene(page.run.habitat, page.flock.birds))}</svg>
+    """
+}
+
+fn specimen(bird: Bird, birds: [Bird]) -> Html {
+  var parts = paths(figure(bird))
+  for label in labels_for(bird.look, field_marks(bird.look, birds)) {
+    parts.append(paths(label.arrow()))
+    baseline = label.center.y + 0.3 * font_size
+    parts.push(centered(label.center.x, baseline, font_size, label.text(), slant: "italic"))
+  }
+
+  lookalike = nearest_lookalike(bird.look, birds)
+  parts.push(centered(0.0, 68.0, 24.0, "{bird.number} {bird.name.english()}"))
+  parts.push(centered(0.0, 91.0, 18.0, bird.name.latin(), slant: "italic"))
+  parts.push(centered(0.0, 113.0, 16.0, "{bird.niche.habit}. Most like no. {lookalike.number}."))
+  "{parts}"
+}
+
+fn key_entry(position: Int, couplet: Couplet) -> Html {
+  """
+    <g font-size="20"><text font-weight="bold">{letter(position)}</text>
+    <text x="28">{wording.question(couplet.feature)}</text>
+    <text x="28" y="28">Yes: {lead_text(couplet.yes)}</text>
+    <text x="28" y="56">No: {lead_text(couplet.no)}</text></g>
+    """
+}
+
+fn lead_text(lead: Lead) -> Text {
+  match lead {
+    :couplet(position) => "go to {letter(position)}"
+    :bird(bird) => "{bird.number} {bird.name.english()}"
+  }
+}
+
+fn moved(x: F64, y: F64, content: Html) -> Html { "<g transform='translate({x} {y})'>{content}</g>\n" }
+
+fn centered(x: F64, y: F64, size: F64, words: Str, slant: Literal = "normal") -> Html {
+  "<text x='{x}' y='{y}' font-size='{size}' font-style='{slant}' text-anchor='middle'>{words}</text>"
+}
+
+fn paths(shapes: [Shape]) -> List<Html> { shapes.map(path) }
+
+fn path(shape: Shape) -> Html {
+  """
+    <path d="{shape.path}" fill="{shape.fill}" stroke="{shape.stroke}" stroke-width="{shape.width}"
+      opacity="{shape.opacity}" transform="{shape.transform}"/>
+    """
+}
