@@ -10,8 +10,10 @@ const first_seed: u32 = 7
 
 var history = History<Guide>.new(max_steps: 200)
 
-// All the notches that a dial passes in one drag make a single step to undo.
-var held_dial: Dial? = none
+// All the changes in one drag of a dial, or one spell of typing, make a single step to undo.
+type Gesture = turning(Dial) | typing
+
+var unfinished: Gesture? = none
 
 live saved = storage.slot(
   "guide",
@@ -31,10 +33,11 @@ pub fn move_to(next: Habitat) { change(it => it.move_to(next)) }
 pub fn turn(dial: Dial, level: Level) {
   var next = copy @habitat
   next.level(dial) = level
-  change(it => it.move_to(next), by_dial: dial)
+  change(it => it.move_to(next), gesture: :turning(dial))
 }
 
-pub fn release_dial() { @held_dial = none }
+pub fn name_place(name: Str) { change(it => it.given_name = name, gesture: :typing) }
+pub fn end_gesture() { @unfinished = none }
 pub fn regrow() { change(it => it.regrow(fresh_seed())) }
 pub fn start_new_family() { change(it => it.start_new_family(fresh_seed())) }
 
@@ -48,30 +51,30 @@ pub fn undo_step() {
   var earlier = copy @current
   @history.undo(edit earlier)
   @saved.set(earlier)
-  release_dial()
+  end_gesture()
 }
 
 pub fn redo_step() {
   var later = copy @current
   @history.redo(edit later)
   @saved.set(later)
-  release_dial()
+  end_gesture()
 }
 
-fn change(make_change: fn(edit Guide), by_dial: Dial? = none) {
+fn change(make_change: fn(edit Guide), gesture: Gesture? = none) {
   var next = copy @current
   make_change(edit next)
   if next == @current { return }
 
-  if by_dial is none or by_dial != @held_dial { @history.record(@current) }
-  @held_dial = by_dial
+  if gesture is none or gesture != @unfinished { @history.record(@current) }
+  @unfinished = gesture
   @saved.set(next)
 }
 
 // Once another tab has changed the guide, Undo here would erase its work.
 fn forget_history() {
   @history.clear()
-  release_dial()
+  end_gesture()
 }
 
 fn fresh_seed() -> u32 { u32(Random.below(1 << 32)) }

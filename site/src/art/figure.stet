@@ -12,7 +12,7 @@ pub const figure_width = 350.0
 // This has room for the labels too. Every figure is equally wide, so all are drawn to one scale.
 pub fn figure_bounds(look: Look) -> Bounds {
   top = Pose(look).head.origin.y.round() - 64.0
-  Bounds { left: -172.0, top, width: figure_width, height: 42.0 - top }
+  Bounds { left: -172.0, top, width: figure_width, height: 48.0 - top }
 }
 
 pub fn figure(bird: Bird) -> List<Shape> {

@@ -29,7 +29,7 @@ pub fn target_of(feature: Feature, look: Look) -> Point {
     :tail(_) => pose.tail.point(-31.0, 0.0)
     :crest(:bare) => pose.head.point(0.0, -20.0)
     :crest(:plumes) => pose.head.point(-30.0, -23.0)
-    :crest(:curl) => pose.head.point(6.0, -45.0)
+    :crest(:curl) => pose.head.point(-1.0, -36.0)
     :crest(_) => pose.head.point(0.0, -32.0)
     :throat(_) => if has_long_neck {
       pose.body.point(55.0, -58.0)
@@ -90,7 +90,7 @@ fn Label.runs_through(self, other: Label) -> Bool {
     and (gap.x * half.y - gap.y * half.x).abs() <= reach.x * half.y.abs() + reach.y * half.x.abs()
 }
 
-// A pointer that would cover the eye or cross the bill counts as a much longer one.
+// A pointer that would cover the eye, cross the bill or be too short to see counts as a long one.
 fn Label.awkwardness(self) -> F64 {
   is_in_the_way = match @feature {
     :face(_) => @center.x > @target.x
@@ -98,7 +98,9 @@ fn Label.awkwardness(self) -> F64 {
     else => false
   }
 
-  @center.distance_to(@target) + (if is_in_the_way { 200.0 } else { 0.0 })
+  length = @center.distance_to(@target)
+  is_cramped = length - @center.distance_to(@edge()) < 20.0
+  length + (if is_in_the_way or is_cramped { 200.0 } else { 0.0 })
 }
 
 pub fn Label.text(self) -> Literal { words(@feature).label }

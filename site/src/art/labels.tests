@@ -1,4 +1,4 @@
-import ../rules/look { Part }
+import ../rules/look { Legs, Neck, Part }
 
 fn Label.covers(self, point: Point) -> Bool {
   (point.x - @center.x).abs() < @reach().x and (point.y - @center.y).abs() < @reach().y
@@ -20,11 +20,23 @@ test "pointers to the throat and the breast keep out of each other's way" {
   expect_clear_arrows(look, [:throat, :breast, Part.all[each(0..11)]])
 }
 
+test "a pointer to any feature has room, on a bird of any build" {
+  for feature in Part.all.flat_map(part => part.forms()) {
+    for legs in Legs.all {
+      for neck in Neck.all {
+        var look = Look { legs, neck }
+        look.gain(feature)
+        expect_clear_arrows(look, [feature.part()])
+      }
+    }
+  }
+}
+
 fn expect_clear_arrows(look: Look, parts: [Part]) {
   labels = labels_for(look, look.features().filter(feature => parts.has(feature.part())))
   for label in labels {
     (from, to) = (label.edge(), label.target)
-    expect not label.covers(to) and from.distance_to(to) > 12.0
+    expect not label.covers(to) and from.distance_to(to) > 16.0
     for step in 0..=20 {
       share = F64(step) / 20.0
       point = Point(from.x + (to.x - from.x) * share, from.y + (to.y - from.y) * share)

@@ -92,7 +92,9 @@ fn lead_text(lead: Lead) -> Text {
   }
 }
 
-fn moved(x: F64, y: F64, content: Html) -> Html { "<g transform='translate({x} {y})'>{content}</g>\n" }
+fn moved(x: F64, y: F64, content: Html) -> Html {
+  "<g transform='translate({x} {y})'>{content}</g>\n"
+}
 
 fn centered(x: F64, y: F64, size: F64, words: Str, slant: Literal = "normal") -> Html {
   "<text x='{x}' y='{y}' font-size='{size}' font-style='{slant}' text-anchor='middle'>{words}</text>"

@@ -1,18 +1,25 @@
 // One page of the field guide, which is all that a person makes here.
 import json { Json }
+import unicode
 import ./evolution { Evolution, ancestor_from }
 import ./flock { Flock, flock_size }
 import ./habitat { Habitat }
 import ./names { place_name }
 
-pub data Guide { place: Text, run: Evolution, flock: Flock }
+// `place` is made up. If someone gives the place a name of their own, that is used instead.
+pub data Guide { place: Text, given_name: Text = "", run: Evolution, flock: Flock }
 
 pub fn Guide.new(habitat: Habitat, seed: u32) -> Guide {
   run = Evolution { ancestor: ancestor_from(seed), habitat, seed }
   Guide { place: place_name(seed), run, flock: Flock(run) }
 }
 
-pub fn Guide.title(self) -> Text { "Birds of the {@place} {@run.habitat.landscape()}" }
+pub fn Guide.made_up_name(self) -> Text { "the {@place} {@run.habitat.landscape()}" }
+
+pub fn Guide.title(self) -> Text {
+  name = unicode.trim(@given_name)
+  if name.is_empty() { "Birds of {@made_up_name()}" } else { "Birds of {name}" }
+}
 
 // The dice stay as they were, so the birds change only as far as the habitat does.
 pub fn Guide.move_to(edit self, habitat: Habitat) {
@@ -35,7 +42,7 @@ pub fn Guide.start_new_family(edit self, seed: u32) {
   claim keeps_locked_birds(old self, self)
 
   if @flock.birds.any(bird => bird.is_locked) { return }
-  self = Guide(@run.habitat, seed)
+  self = Guide { ..Guide(@run.habitat, seed), given_name: @given_name }
 }
 
 pub fn Guide.unlock_all(edit self) {

@@ -42,6 +42,14 @@ legend {
   min-width: 0;
 }
 
+#place-name {
+  grid-column: span 2;
+  min-height: 0;
+  height: 1.7rem;
+  padding: 0 0.4rem;
+  background: var(--paper);
+}
+
 .reading {
   color: var(--faded-ink);
   font-size: 0.85rem;

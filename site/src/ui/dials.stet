@@ -1,4 +1,5 @@
 // The controls that describe the habitat.
+import icons { Icon }
 import ../art/sprites { sprite }
 import ../rules/habitat { Dial, foods, top_level }
 import ../rules/presets { Preset }
@@ -20,6 +21,7 @@ pub view Dials() {
     </div>
     <fieldset>
       <legend>"Land"</legend>
+      <PlaceName/>
       <Slider dial={:water}/>
       <Slider dial={:grass}/>
     </fieldset>
@@ -36,6 +38,22 @@ pub view Dials() {
   </div>
 }
 
+view PlaceName() {
+  <div class="dial">
+    <Icon name={icons.feather}/>
+    <label for="place-name">"Name"</label>
+    <input
+      id="place-name"
+      maxlength="36"
+      autocomplete="off"
+      placeholder={state.current.made_up_name()}
+      value={state.current.given_name}
+      on.input={state.name_place(value)}
+      on.change={state.end_gesture()}
+    />
+  </div>
+}
+
 view Slider(dial: Dial) {
   <div class="dial">
     <svg viewBox="-12 -12 24 24" aria-hidden="true"><Drawing shapes={sprite(dial)}/></svg>
@@ -48,7 +66,7 @@ view Slider(dial: Dial) {
       aria-valuetext={state.habitat.reading(dial)}
       value={state.habitat.level(dial)}
       on.input={state.turn(dial, value)}
-      on.change={state.release_dial()}
+      on.change={state.end_gesture()}
     />
     <span class="reading" aria-hidden="true">{state.habitat.reading(dial)}</span>
   </div>

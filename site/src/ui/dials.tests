@@ -50,3 +50,16 @@ test "a place with only fish on dry land says what's wrong, and still has a doze
   expect Set.of(plate_features(tab)).size == 12
   expect tab.texts(css(".habit")).all(habit => habit == "Lives on what the wind brings.")
 }
+
+test "a name of her own outlasts a new ancestor, and a blank one gives the made-up name back" {
+  tab = open_tab("/")
+  made_up = tab.texts(css(".sheet-title"))
+  tab.type("Name", "  ")
+  expect tab.texts(css(".sheet-title")) == made_up
+  tab.type("Name", "Far Tiree")
+  tab.click("New ancestor")
+  expect tab.texts(css(".sheet-title")) == ["Birds of Far Tiree"]
+
+  for _ in 0..2 { tab.click("Undo") }
+  expect tab.texts(css(".sheet-title")) == made_up and tab.value("Name") == ""
+}

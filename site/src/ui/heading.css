@@ -4,6 +4,7 @@
   font-weight: 400;
   line-height: 1.15;
   text-align: center;
+  overflow-wrap: anywhere;
 }
 
 .scene {

@@ -21,3 +21,10 @@ test "the saved picture has the page's title, pointers, names and key, in order"
     from += 1 + (svg[from..].find_bytes(">{words}<") else panic("{words} is missing"))
   }
 }
+
+test "a name with markup in it is saved as plain words" {
+  tab = open_tab("/")
+  tab.type("Name", "<Here> & There")
+  tab.click("Save picture")
+  expect tab.downloads()[0].body.contains(">Birds of &lt;Here&gt; &amp; There<")
+}
