@@ -33,8 +33,17 @@ body,
   padding: clamp(0.6rem, 2vw, 1.25rem);
 }
 
-@media screen and (min-width: 56rem) {
+@media screen and (width >= 56rem) {
   .desk { grid-template-columns: 18rem minmax(0, 1fr); }
+}
+
+/* The end of the page can be scrolled clear of the tray of controls. */
+@media screen and (width < 56rem) {
+  .desk {
+    --tray-height: 40dvh;
+    gap: 0.6rem;
+    padding-bottom: calc(var(--tray-height) + 3.5rem);
+  }
 }
 
 .sheet {

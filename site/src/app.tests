@@ -23,3 +23,32 @@ test "each bird's pointers mark what it has and its nearest lookalike lacks" {
     expect pointers.all(mark => bird.has(mark) and not birds[number - 1].has(mark))
   }
 }
+
+test "on a phone, birds show above the controls, which fold away" {
+  tab = open_tab("/")
+  tab.resize(360, 740)
+  expect not tab.overflows_horizontally(css("html"))
+  scene = tab.bounding_box(css(".scene"))
+  expect scene.y + scene.height < tab.bounding_box(css(".tray")).y
+
+  expect tab.is_visible("Marsh")
+  tab.click("Hide")
+  expect not tab.is_visible("Marsh") and not tab.is_visible("Identify")
+  tab.click("Show the controls")
+  tab.click("Identify")
+  expect tab.is_visible("12 birds left")
+}
+
+test "a printout has the birds and the key, but no controls" {
+  tab = open_tab("/")
+  expect tab.is_visible("Lock no. 1") and tab.is_visible("Print")
+  tab.set_printing(true)
+  expect tab.is_visible(css("#bird-12")) and tab.is_visible("Key to the species")
+  expect not tab.is_visible("Lock no. 1") and not tab.is_visible("Print")
+}
+
+test "the page survives being poked at random" {
+  set_time_limit(2m)
+  tab = open_tab("/")
+  tab.run_random_steps(60)
+}

@@ -13,7 +13,7 @@ pub view Heading() {
       viewBox={scene_bounds.text()}
       preserveAspectRatio="xMidYMid slice"
       role="img"
-      aria-label="The twelve birds in their habitat"
+      aria-label="The birds in their habitat"
     >
       <Drawing shapes={scene(state.habitat, state.birds)}/>
     </svg>

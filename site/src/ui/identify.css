@@ -88,6 +88,20 @@
   scale: -0.92 0.92;
 }
 
+@media (width < 56rem) {
+  .spyglass {
+    width: 10rem;
+    height: 10rem;
+    padding: 0 0.25rem;
+    border-width: 3px;
+  }
+
+  .asking {
+    grid-template-columns: 3.75rem minmax(0, 1fr);
+    min-height: 4rem;
+  }
+}
+
 @media (prefers-reduced-motion: no-preference) {
   .spyglass :global(svg) { animation: come-into-focus 0.7s ease-out; }
 }

@@ -14,7 +14,7 @@ import ./drawing { Drawing, Portrait }
 pub view Identify() {
   <div class="identify" tabindex="-1">
     if outing.mystery is some(bird) {
-      <div class="spyglass" key={bird.number}><Portrait look={bird.look}/></div>
+      <div class="spyglass" id="spyglass" key={bird.number}><Portrait look={bird.look}/></div>
     } else {
       <p class="hint">"Think of any bird on the plate, and the key will find it."</p>
     }
@@ -26,7 +26,7 @@ pub view Identify() {
     </div>
     <Trail/>
     <div class="button-row">
-      <button class="small" on.click={outing.spot_a_bird()}>
+      <button class="small" on.click={raise_spyglass()}>
         <Icon name={icons.binoculars}/>"Spot a mystery bird"
       </button>
       <button
@@ -38,6 +38,12 @@ pub view Identify() {
       </button>
     </div>
   </div>
+}
+
+// On a phone, the button may be a scroll away from the bird.
+fn raise_spyglass() {
+  outing.spot_a_bird()
+  Window.scroll_into_view("spyglass")
 }
 
 view Question(position: Int) {

@@ -15,7 +15,7 @@
   font-size: 0.95rem;
   line-height: 1.4;
   break-inside: avoid;
-  scroll-margin-top: 40vh;
+  scroll-margin-top: 25vh;
 }
 
 .couplet:target {

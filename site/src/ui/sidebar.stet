@@ -1,3 +1,5 @@
+// The controls. They're beside the page in a wide window, and in a tray below it in a narrow one.
+import icons { Icon }
 import widgets/tabs
 import ../outing { Mode }
 import ./breeding { Breeding }
@@ -11,8 +13,17 @@ pub view Sidebar() {
       <h1>"Birds of Nowhere"</h1>
       <p>"Describe a place, and see what evolves."</p>
     </header>
+    <Tray/>
+  </aside>
+}
+
+view Tray() {
+  var is_folded = false
+
+  <div class="tray" class.folded={@is_folded}>
     <tabs.Tabs
       id="tools"
+      class="modes"
       aria-label="Tools"
       items={Mode.all}
       selected={outing.mode}
@@ -20,7 +31,11 @@ pub view Sidebar() {
     >
       view label(mode) { {mode.label} }
     </tabs.Tabs>
-    <tabs.Panel id="tools" class="panel">
+    <button class="fold ghost" on.click={@is_folded = not @is_folded}>
+      if @is_folded { "Show the controls" } else { "Hide" }
+      <Icon name={if @is_folded { icons.chevron_up } else { icons.chevron_down }}/>
+    </button>
+    <tabs.Panel id="tools" class="panel" key={outing.mode.name}>
       match outing.mode {
         :habitat => {
           <Dials/>
@@ -30,5 +45,5 @@ pub view Sidebar() {
         :identify => <Identify/>
       }
     </tabs.Panel>
-  </aside>
+  </div>
 }
