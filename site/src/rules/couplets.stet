@@ -29,6 +29,9 @@ pub fn key_to(birds: [Bird]) -> List<Couplet> {
   proved require birds.size >= 2 and all_look_different(birds)
   claim every bird in birds { follow(result, 0, bird.look) == bird }
   claim result.size == birds.size - 1
+  claim any source: Key {
+    key.asks_evenly(source, birds) and is_written_out(result, source, 0)
+  }
 
   tree = key.build(birds)
   couplets = write_out(tree, 0)
@@ -36,6 +39,7 @@ pub fn key_to(birds: [Bird]) -> List<Couplet> {
     leads_where_the_tree_does(couplets, tree, 0, couplets.size, bird.look)
   }
 
+  prove key.asks_evenly(tree, birds) and is_written_out(couplets, tree, 0)
   couplets
 }
 

@@ -18,7 +18,7 @@ pub spec fn identify(key: Key, look: Look) -> Bird {
 }
 
 // No feature would have split the birds that reach any question more evenly than it does.
-spec fn asks_evenly(key: Key, birds: [Bird]) -> Bool {
+pub spec fn asks_evenly(key: Key, birds: [Bird]) -> Bool {
   :question(feature, yes, no) = key else return true
   is_most_even(birds, feature)
     and asks_evenly(yes, birds.filter(bird => bird.look.has(feature)))

@@ -7,9 +7,13 @@ pub const max_pointers = 3
 // Fewer differences make a nearer lookalike. A tie goes to the bird that matches in the more
 // eye-catching part, so two birds are equally near only if they differ in the very same parts.
 fn distance(a: Look, b: Look) -> (Int, List<Bool>) {
+  claim result.0 == parts_unlike(a, b)
+
   differs = Part.all.map(part => a.feature(part) != b.feature(part))
   (differs.count(it => it), differs)
 }
+
+spec fn parts_unlike(a: Look, b: Look) -> Int { Part.all.count(part => not b.has(a.feature(part))) }
 
 spec fn is_nearest(candidate: Bird, look: Look, birds: [Bird]) -> Bool {
   candidate.look != look and every other in birds {
@@ -20,6 +24,11 @@ spec fn is_nearest(candidate: Bird, look: Look, birds: [Bird]) -> Bool {
 pub fn nearest_lookalike(look: Look, birds: [Bird]) -> Bird {
   require any other in birds { other.look != look }
   claim birds.has(result) and is_nearest(result, look, birds)
+
+  // This doesn't rest on `distance`: nobody who counts features will find a closer match.
+  claim every other in birds {
+    other.look == look or parts_unlike(look, result.look) <= parts_unlike(look, other.look)
+  }
 
   others = birds.filter(other => other.look != look)
   others.min_by(other => distance(look, other.look)) else panic("there's no other bird")
