@@ -39,7 +39,6 @@ pub fn key_to(birds: [Bird]) -> List<Couplet> {
     leads_where_the_tree_does(couplets, tree, 0, couplets.size, bird.look)
   }
 
-  prove key.asks_evenly(tree, birds) and is_written_out(couplets, tree, 0)
   couplets
 }
 

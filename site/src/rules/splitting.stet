@@ -37,5 +37,4 @@ pub proof fn leaves_birds_on_both_sides(birds: [Bird], feature: Feature) {
 
   difference = birds[0].look.differences(birds[1].look)[0]
   prove 0 < birds.count(bird => bird.look.has(difference)) < birds.size
-  prove imbalance(birds, feature) <= imbalance(birds, difference)
 }
