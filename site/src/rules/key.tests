@@ -25,3 +25,8 @@ test "the lack of an ornament is asked about only if that's the most even" {
   masks = [Look { crest: :fan, face: :mask }, Look { crest: :curl }, Look { face: :mask }, Look {}]
   expect most_even_feature(birds_like(masks)) == :face(:mask)
 }
+
+test "of two equally even questions, the one about a shape beats the one about a color" {
+  birds = birds_like([Look { plumage: :pink, crest: :fan }, Look {}])
+  expect most_even_feature(birds) == :crest(:fan)
+}

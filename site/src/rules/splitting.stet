@@ -13,9 +13,11 @@ pub spec fn is_most_even(birds: [Bird], feature: Feature) -> Bool {
   every other: Feature { imbalance(birds, feature) <= imbalance(birds, other) }
 }
 
-// When two questions are equally even, the key asks the one that's earlier here.
-const easiest_first: List<Feature> =
-  Part.all.flat_map(part => part.forms()).sorted_by(feature => feature.is_plain())
+// When two questions are equally even, the key asks the one that's earlier here. Shapes and
+// patterns come before colors, which not everyone can tell apart.
+const easiest_first: List<Feature> = Part.all
+  .flat_map(part => part.forms())
+  .sorted_by(feature => (feature.is_plain(), feature.part() is :plumage | :throat | :leg_color))
 
 fn unevenness(birds: [Bird], feature: Feature) -> Int {
   claim result == imbalance(birds, feature)
