@@ -44,3 +44,28 @@ fn expect_clear_arrows(look: Look, parts: [Part]) {
     }
   }
 }
+
+// The left, top, right and bottom of each part of a short-necked, stubby-legged bird.
+table region_of(part: Part) -> (Int, Int, Int, Int) {
+  :plumage            => (-30, -78, 0, -62)
+  :bill               => (50, -110, 115, -80)
+  :legs or :leg_color => (-15, -15, 15, 0)
+  :neck               => (0, -92, 15, -76)
+  :tail               => (-150, -85, -60, -5)
+  :crest              => (-35, -142, 50, -108)
+  :throat             => (30, -84, 50, -58)
+  :wing               => (-45, -62, 15, -30)
+  :breast             => (20, -56, 48, -25)
+  :face               => (12, -104, 48, -78)
+}
+
+test "each pointer touches the part that it names" {
+  for feature in Part.all.flat_map(part => part.forms()) {
+    var look = Look {}
+    look.gain(feature)
+    if look.legs != :stubby or look.neck != :short { continue }
+    (left, top, right, bottom) = region_of(feature.part())
+    target = target_of(feature, look)
+    expect F64(left) < target.x < F64(right) and F64(top) < target.y < F64(bottom)
+  }
+}

@@ -1,5 +1,5 @@
 import test_tabs { BrowserTab, css, open_tab }
-import ../reading { plate_features }
+import ../reading { feature_asked_in, features_in, plate_features }
 
 with test_tabs
 
@@ -47,4 +47,21 @@ test "in a real browser, the labels stay inside their figure and off each other"
       }
     }
   }
+}
+
+test "an arrow's tip is drawn on its feature" {
+  tab = open_tab("/")
+  expect tab.texts(css("#bird-3 .pointer text"))[0] == "spoon bill"
+
+  // This wader's head is at (44.1, -216.2), and the middle of its bill is some 41 to the right.
+  tip = css("#bird-3 .pointer:nth-child(2) path:last-child")
+  expect (tab.attribute(tip, "transform") else "").starts_with("translate(84.9 -213.7)")
+}
+
+test "the mystery bird is painted as it's described, and a sample shows what's asked" {
+  tab = open_tab("/")
+  for step in ["Identify", "Spot a mystery bird"] { tab.click(step) }
+  expect_painted(tab, ".spyglass", features_in(tab, ".spyglass svg"))
+  expect feature_asked_in(tab, ".question") == "scarlet throat"
+  expect tab.count(css(".sample path[fill='#d6352b']")) == 1
 }
