@@ -117,6 +117,10 @@ pub fn Look.gain(edit self, feature: Feature) {
 // The features that this look has and the other lacks.
 pub fn Look.differences(self, other: Look) -> List<Feature> {
   claim every feature in result { @has(feature) and not other.has(feature) }
+  claim every feature: Feature {
+    if @has(feature) and not other.has(feature) { result.has(feature) }
+  }
+
   claim result.is_empty() == (self == other)
 
   @features().filter(feature => not other.has(feature))

@@ -21,6 +21,17 @@ spec fn is_nearest(candidate: Bird, look: Look, birds: [Bird]) -> Bool {
   }
 }
 
+// The nearest lookalike, and the runners-up that have just as few differences.
+spec fn lookalikes(look: Look, birds: [Bird]) -> [Bird] {
+  birds.filter(bird => has_fewest_differences(bird, look, birds))
+}
+
+spec fn has_fewest_differences(candidate: Bird, look: Look, birds: [Bird]) -> Bool {
+  candidate.look != look and every other in birds {
+    other.look == look or parts_unlike(look, candidate.look) <= parts_unlike(look, other.look)
+  }
+}
+
 pub fn nearest_lookalike(look: Look, birds: [Bird]) -> Bird {
   require any other in birds { other.look != look }
   claim birds.has(result) and is_nearest(result, look, birds)
@@ -47,8 +58,15 @@ pub fn field_marks(look: Look, birds: [Bird]) -> List<Feature> {
     }
   }
 
+  // If any feature rules out the runners-up along with the lookalike, then every pointer does.
+  claim every feature: Feature {
+    if look.has(feature) and all_lack(lookalikes(look, birds), feature) {
+      every mark in result { all_lack(lookalikes(look, birds), mark) }
+    }
+  }
+
   lookalike = nearest_lookalike(look, birds).look
-  var marks = most_telling(look.differences(lookalike), look, birds)
+  var marks = most_telling(look.differences(lookalike), closest_to(look, birds))
   marks.sort_by(mark => (mark.is_plain(), birds.count(bird => bird.look.has(mark))))
   marks.truncate(min(marks.size, max_pointers))
   prove every other in birds {
@@ -68,13 +86,30 @@ proof fn ties_share_the_same_features(look: Look, a: Look, b: Look, feature: Fea
   }
 }
 
-// Other birds may have just as few differences as the nearest. If some marks rule out all of those
-// runners-up as well, the rest would only mislead.
-fn most_telling(marks: [Feature], look: Look, birds: [Bird]) -> List<Feature> {
+fn closest_to(look: Look, birds: [Bird]) -> List<Bird> {
+  require any other in birds { other.look != look }
+  claim identical(result[..], lookalikes(look, birds))
+
+  fewest = distance(look, nearest_lookalike(look, birds).look).0
+  birds.filter(bird => bird.look != look and distance(look, bird.look).0 == fewest)
+}
+
+// If some marks rule out all of the closest birds, the rest would only mislead.
+fn most_telling(marks: [Feature], closest: [Bird]) -> List<Feature> {
   claim result.is_empty() == marks.is_empty()
   claim every mark in result { marks.has(mark) }
+  claim every telling in marks {
+    if all_lack(closest, telling) {
+      every mark in result { all_lack(closest, mark) }
+    }
+  }
 
-  runners_up = birds.filter(bird => look.differences(bird.look).size == marks.size)
-  unshared = marks.filter(mark => not runners_up.any(bird => bird.look.has(mark)))
+  unshared = marks.filter(mark => all_lack(closest, mark))
   if unshared.is_empty() { marks } else { unshared }
+}
+
+fn all_lack(birds: [Bird], feature: Feature) -> Bool {
+  claim result == every bird in birds { not bird.look.has(feature) }
+
+  birds.all(bird => not bird.look.has(feature))
 }

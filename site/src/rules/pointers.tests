@@ -20,6 +20,14 @@ test "a mark that a runner-up shares is dropped, if that leaves one" {
   expect field_marks(look, birds) == [:crest(:fan)]
 }
 
+test "if no feature rules out a runner-up too, the pointers are for the nearest alone" {
+  look = Look { tail: :forked, crest: :fan, wing: :barred, face: :mask }
+  birds =
+    birds_like([look, Look { crest: :fan, face: :mask }, Look { tail: :forked, wing: :barred }])
+  expect nearest_lookalike(look, birds).number == 3
+  expect field_marks(look, birds) == [:crest(:fan), :face(:mask)]
+}
+
 test "of many differences, the pointers take ornaments before plain parts" {
   look = Look { wing: :barred, face: :mask, leg_color: :red }
   birds = birds_like([look, Look { crest: :fan }])
