@@ -2,8 +2,6 @@
 import ./bird { Bird }
 import ./look { Feature, Look, Part }
 
-pub const max_pointers = 3
-
 // Fewer differences make a nearer lookalike. A tie goes to the bird that matches in the more
 // eye-catching part, so two birds are equally near only if they differ in the very same parts.
 fn distance(a: Look, b: Look) -> (Int, List<Bool>) {
@@ -32,6 +30,13 @@ spec fn has_fewest_differences(candidate: Bird, look: Look, birds: [Bird]) -> Bo
   }
 }
 
+// At the most eye-catching part in which just one of the two matches the look, that one is `a`.
+spec fn matches_sooner(look: Look, a: Look, b: Look) -> Bool {
+  part =
+    Part.all.first_where(it => a.has(look.feature(it)) != b.has(look.feature(it))) else return false
+  a.has(look.feature(part))
+}
+
 pub fn nearest_lookalike(look: Look, birds: [Bird]) -> Bird {
   require any other in birds { other.look != look }
   claim birds.has(result) and is_nearest(result, look, birds)
@@ -39,6 +44,13 @@ pub fn nearest_lookalike(look: Look, birds: [Bird]) -> Bird {
   // This doesn't rest on `distance`: nobody who counts features will find a closer match.
   claim every other in birds {
     other.look == look or parts_unlike(look, result.look) <= parts_unlike(look, other.look)
+  }
+
+  // A runner-up can't be the one that matches in the most eye-catching part that settles it.
+  claim every other in birds {
+    if parts_unlike(look, other.look) == parts_unlike(look, result.look) {
+      not matches_sooner(look, other.look, result.look)
+    }
   }
 
   others = birds.filter(other => other.look != look)
@@ -65,10 +77,18 @@ pub fn field_marks(look: Look, birds: [Bird]) -> List<Feature> {
     }
   }
 
-  lookalike = nearest_lookalike(look, birds).look
-  var marks = most_telling(look.differences(lookalike), closest_to(look, birds))
-  marks.sort_by(mark => (mark.is_plain(), birds.count(bird => bird.look.has(mark))))
-  marks.truncate(min(marks.size, max_pointers))
+  // Even if none does, no other three pointers would leave fewer runners-up to be taken for it.
+  spec allowed = look.differences(nearest_lookalike(look, birds).look)
+  claim beats_any_three(result, allowed, lookalikes(look, birds))
+
+  (lookalike, closest) = (nearest_lookalike(look, birds).look, closest_to(look, birds))
+  differences = look.differences(lookalike)
+  candidates = most_telling(differences, closest)
+    .sorted_by(mark => (mark.is_plain(), birds.count(bird => bird.look.has(mark))))
+  marks = best_three(candidates, closest)
+  prove all_lack(closest, marks[0]) or every mark in differences { candidates.has(mark) }
+  prove if all_lack(closest, marks[0]) { mistakable(closest, marks) == 0 }
+  prove beats_any_three(marks, differences, closest)
   prove every other in birds {
     every mark in marks {
       not is_nearest(other, look, birds) or not other.look.has(mark)
@@ -112,4 +132,61 @@ fn all_lack(birds: [Bird], feature: Feature) -> Bool {
   claim result == every bird in birds { not bird.look.has(feature) }
 
   birds.all(bird => not bird.look.has(feature))
+}
+
+// These are the first three candidates, unless a later one rules out a bird that those would miss.
+fn best_three(candidates: [Feature], closest: [Bird]) -> List<Feature> {
+  claim result.size <= 3 and result.is_empty() == candidates.is_empty()
+  claim every mark in result { candidates.has(mark) }
+  claim beats_any_three(result, candidates, closest)
+
+  first: List<Feature> = candidates[..min(3, candidates.size)]
+  if candidates.size <= 3 or mistakable(closest, first) == 0 { return first }
+  proof repeats_rule_out_nothing(candidates, closest)
+  trios(candidates).min_by(marks => (mistakable(closest, marks), -marks.size))
+    else panic("there are no candidates")
+}
+
+fn trios(marks: [Feature]) -> List<List<Feature>> {
+  claim every three in result {
+    1 <= three.size <= 3 and every mark in three { marks.has(mark) }
+  }
+
+  claim every a in marks {
+    every b in marks {
+      every c in marks { result.has(without_repeats(a, b, c)) }
+    }
+  }
+
+  marks.flat_map(a => marks.flat_map(b => marks.map(c => without_repeats(a, b, c))))
+}
+
+fn without_repeats(a: Feature, b: Feature, c: Feature) -> List<Feature> {
+  var marks: List<Feature> = [a]
+  if b != a { marks.push(b) }
+  if c != a and c != b { marks.push(c) }
+  marks
+}
+
+// Counts the birds that have every one of these marks.
+fn mistakable(birds: [Bird], marks: [Feature]) -> Int {
+  birds.count(bird => marks.all(mark => bird.look.has(mark)))
+}
+
+spec fn beats_any_three(marks: [Feature], allowed: [Feature], birds: [Bird]) -> Bool {
+  every a in allowed {
+    every b in allowed {
+      every c in allowed { mistakable(birds, marks) <= mistakable(birds, [a, b, c]) }
+    }
+  }
+}
+
+proof fn repeats_rule_out_nothing(marks: [Feature], birds: [Bird]) {
+  claim every a in marks {
+    every b in marks {
+      every c in marks {
+        mistakable(birds, without_repeats(a, b, c)) == mistakable(birds, [a, b, c])
+      }
+    }
+  }
 }

@@ -28,6 +28,19 @@ test "if no feature rules out a runner-up too, the pointers are for the nearest 
   expect field_marks(look, birds) == [:crest(:fan), :face(:mask)]
 }
 
+test "the one mark that rules out a runner-up isn't crowded out by three that don't" {
+  look = Look { wing: :barred, breast: :banded, face: :mask }
+  birds = birds_like([
+    look,
+    Look { leg_color: :red },
+    Look { ..look, plumage: :pink, tail: :forked, crest: :fan, leg_color: :red },
+    Look { ..look, plumage: :blue, tail: :forked, crest: :fan, throat: :black },
+  ])
+
+  expect nearest_lookalike(look, birds).number == 2
+  expect field_marks(look, birds) == [:wing(:barred), :breast(:banded), :leg_color(:dark)]
+}
+
 test "of many differences, the pointers take ornaments before plain parts" {
   look = Look { wing: :barred, face: :mask, leg_color: :red }
   birds = birds_like([look, Look { crest: :fan }])
