@@ -33,6 +33,8 @@ pub fn key_to(birds: [Bird]) -> List<Couplet> {
     key.asks_evenly(source, birds) and is_written_out(result, source, 0)
   }
 
+  claim terminates
+
   tree = key.build(birds)
   couplets = write_out(tree, 0)
   prove every bird in birds { follow(couplets, 0, bird.look) == identify(tree, bird.look) } by {

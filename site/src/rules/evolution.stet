@@ -1,12 +1,16 @@
 // How a look changes on the way down from the ancestor: by need, and by chance.
 import json { Json }
 import random { Rng }
+import ./elbow_room { differ_twice, is_crowded, max_rivals, set_apart }
 import ./habitat { Habitat }
 import ./look { Feature, Look, Part }
 import ./niche { Guild, Niche }
 
 // The parts that chance may change. The bill, the legs and the neck follow from how a bird feeds.
 const ornaments: List<Part> = [:tail, :crest, :throat, :wing, :breast, :face, :leg_color]
+
+// Chance needs far fewer than this, but nothing says that it must ever succeed.
+const max_mutations = 200
 
 // One run of evolution. The same three values always give the same birds.
 pub data Evolution { ancestor: Look, habitat: Habitat, seed: u32 }
@@ -49,19 +53,22 @@ pub fn Evolution.genus_forebear(self, parent: Look, niche: Niche) -> Look {
 // A species drifts from its parent until it has two differences from that, and from each neighbor.
 // `elders` counts the species that its genus has already.
 pub fn Evolution.species(self, parent: Look, niche: Niche, elders: Int, neighbors: [Look]) -> Look {
+  proved require neighbors.size < max_rivals
   claim not neighbors.has(result)
+  claim differ_twice(result, parent) and every other in neighbors { differ_twice(result, other) }
+  claim terminates
 
   var rng = @dice("species {niche.name} {elders}")
   var look = @adapted(parent, niche)
   if rng.chance(0.3) { @mutate(edit look, [:plumage], edit rng) }
-  while are_too_alike(look, parent) or neighbors.any(other => are_too_alike(look, other)) {
+  rivals = [parent] + neighbors
+  for _ in 0..max_mutations {
+    if not is_crowded(look, rivals) { return look }
     @mutate(edit look, @free_parts(niche), edit rng)
   }
 
-  look
+  set_apart(look, rivals)
 }
-
-fn are_too_alike(a: Look, b: Look) -> Bool { a.differences(b).size < 2 }
 
 fn Evolution.adapted(self, take look: Look, niche: Niche) -> Look {
   for feature in niche.adaptations(@habitat) { look.gain(feature) }

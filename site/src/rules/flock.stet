@@ -55,6 +55,7 @@ fn fill(places: [Bird?], run: Evolution) -> Flock {
   for i, place in places {
     invariant birds.size == i and all_look_different(birds)
     invariant every bird in birds { living.has(bird) }
+    invariant living.size == i + places[i..].count(it => it is not none)
     invariant every j, other in places {
       if other is some(kept) {
         living.has(kept) and every k, bird in birds { k == j or bird.look != kept.look }
@@ -76,6 +77,7 @@ fn fill(places: [Bird?], run: Evolution) -> Flock {
 // A newcomer descends from the forebears of its living relatives, if it has any. That's what makes
 // it a true cousin of a locked bird.
 fn hatch(number: Int, niche: Niche, living: [Bird], run: Evolution) -> Bird {
+  proved require living.size < flock_size
   claim result.number == number and not result.is_locked
   claim every other in living { other.look != result.look }
 

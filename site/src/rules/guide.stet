@@ -10,6 +10,8 @@ import ./names { place_name }
 pub data Guide { place: Text, given_name: Text = "", run: Evolution, flock: Flock }
 
 pub fn Guide.new(habitat: Habitat, seed: u32) -> Guide {
+  claim terminates
+
   run = Evolution { ancestor: ancestor_from(seed), habitat, seed }
   Guide { place: place_name(seed), run, flock: Flock(run) }
 }
@@ -24,6 +26,7 @@ pub fn Guide.title(self) -> Text {
 // The dice stay as they were, so the birds change only as far as the habitat does.
 pub fn Guide.move_to(edit self, habitat: Habitat) {
   claim keeps_locked_birds(old self, self)
+  claim terminates
 
   if habitat == @run.habitat { return }
   @run.habitat = habitat
@@ -32,6 +35,7 @@ pub fn Guide.move_to(edit self, habitat: Habitat) {
 
 pub fn Guide.regrow(edit self, seed: u32) {
   claim keeps_locked_birds(old self, self)
+  claim terminates
 
   @run.seed = seed
   @flock.regrow(@run)
@@ -40,6 +44,7 @@ pub fn Guide.regrow(edit self, seed: u32) {
 // A locked bird has to stay a cousin of the rest, so its ancestor can't be replaced.
 pub fn Guide.start_new_family(edit self, seed: u32) {
   claim keeps_locked_birds(old self, self)
+  claim terminates
 
   if @flock.birds.any(bird => bird.is_locked) { return }
   self = Guide { ..Guide(@run.habitat, seed), given_name: @given_name }

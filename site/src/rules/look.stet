@@ -114,6 +114,10 @@ pub fn Look.gain(edit self, feature: Feature) {
   }
 }
 
+pub spec fn parts_unlike(a: Look, b: Look) -> Int {
+  Part.all.count(part => not b.has(a.feature(part)))
+}
+
 // The features that this look has and the other lacks.
 pub fn Look.differences(self, other: Look) -> List<Feature> {
   claim every feature in result { @has(feature) and not other.has(feature) }
@@ -122,8 +126,9 @@ pub fn Look.differences(self, other: Look) -> List<Feature> {
   }
 
   claim result.is_empty() == (self == other)
+  claim result.size == parts_unlike(self, other)
 
-  @features().filter(feature => not other.has(feature))
+  Part.all.filter(part => not other.has(@feature(part))).map(part => @feature(part))
 }
 
 pub fn Part.forms(self) -> List<Feature> {

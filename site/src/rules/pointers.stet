@@ -1,6 +1,6 @@
 // Finds each bird's nearest lookalike, and the features that tell the two apart.
 import ./bird { Bird }
-import ./look { Feature, Look, Part }
+import ./look { Feature, Look, Part, parts_unlike }
 
 // Fewer differences make a nearer lookalike. A tie goes to the bird that matches in the more
 // eye-catching part, so two birds are equally near only if they differ in the very same parts.
@@ -10,8 +10,6 @@ fn distance(a: Look, b: Look) -> (Int, List<Bool>) {
   differs = Part.all.map(part => a.feature(part) != b.feature(part))
   (differs.count(it => it), differs)
 }
-
-spec fn parts_unlike(a: Look, b: Look) -> Int { Part.all.count(part => not b.has(a.feature(part))) }
 
 spec fn is_nearest(candidate: Bird, look: Look, birds: [Bird]) -> Bool {
   candidate.look != look and every other in birds {
@@ -60,6 +58,7 @@ pub fn nearest_lookalike(look: Look, birds: [Bird]) -> Bird {
 // The features to point at, on the bird that looks like this.
 pub fn field_marks(look: Look, birds: [Bird]) -> List<Feature> {
   require any other in birds { other.look != look }
+  claim terminates
   claim 1 <= result.size <= 3
   claim every mark in result { look.has(mark) }
 

@@ -1,0 +1,12 @@
+test "one difference is too few, and two are enough" {
+  expect is_crowded(Look { crest: :fan }, [Look { bill: :cone, tail: :forked }, Look {}])
+  expect not is_crowded(Look { crest: :fan, face: :mask }, [Look {}])
+}
+
+test "there's room even when twelve rivals have taken the first twelve pairs of each list" {
+  gleaner = Look { tail: :cocked, wing: :flash }
+  var rivals = List<Look>()
+  for _ in 0..12 { rivals.push(set_apart(gleaner, rivals)) }
+  expect set_apart(gleaner, rivals)
+    == Look { ..gleaner, crest: :bare, leg_color: :red, throat: :plain, breast: :streaked }
+}
