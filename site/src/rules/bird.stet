@@ -1,6 +1,7 @@
 import json { Json }
+import ./habitat { Habitat }
 import ./look { Look }
-import ./niche { Niche }
+import ./niche { Niche, finds_food, suits }
 
 pub data Name { epithet: Text, noun: Text, genus: Text, species: Text }
 
@@ -23,6 +24,12 @@ pub spec fn all_look_different(birds: [Bird]) -> Bool {
   every later in 0..birds.size {
     every earlier in 0..later { birds[earlier].look != birds[later].look }
   }
+}
+
+pub spec fn is_at_home(bird: Bird, habitat: Habitat) -> Bool {
+  bird.niche.living(habitat) > 0
+    and finds_food(bird.niche, habitat)
+    and suits(bird.look, bird.niche, habitat)
 }
 
 Bird is Json

@@ -4,7 +4,7 @@ import random { Rng }
 import ./elbow_room { differ_twice, is_crowded, max_rivals, set_apart }
 import ./habitat { Habitat }
 import ./look { Feature, Look, Part }
-import ./niche { Guild, Niche }
+import ./niche { Guild, Niche, suits }
 
 // The parts that chance may change. The bill, the legs and the neck follow from how a bird feeds.
 const ornaments: List<Part> = [:tail, :crest, :throat, :wing, :breast, :face, :leg_color]
@@ -56,6 +56,7 @@ pub fn Evolution.species(self, parent: Look, niche: Niche, elders: Int, neighbor
   proved require neighbors.size < max_rivals
   claim not neighbors.has(result)
   claim differ_twice(result, parent) and every other in neighbors { differ_twice(result, other) }
+  claim suits(result, niche, @habitat)
   claim terminates
 
   var rng = @dice("species {niche.name} {elders}")
@@ -63,6 +64,8 @@ pub fn Evolution.species(self, parent: Look, niche: Niche, elders: Int, neighbor
   if rng.chance(0.3) { @mutate(edit look, [:plumage], edit rng) }
   rivals = [parent] + neighbors
   for _ in 0..max_mutations {
+    invariant suits(look, niche, @habitat)
+
     if not is_crowded(look, rivals) { return look }
     @mutate(edit look, @free_parts(niche), edit rng)
   }
@@ -71,6 +74,8 @@ pub fn Evolution.species(self, parent: Look, niche: Niche, elders: Int, neighbor
 }
 
 fn Evolution.adapted(self, take look: Look, niche: Niche) -> Look {
+  claim suits(result, niche, @habitat)
+
   for feature in niche.adaptations(@habitat) { look.gain(feature) }
   look
 }
@@ -83,6 +88,10 @@ fn Evolution.free_parts(self, niche: Niche) -> List<Part> {
 // Changes one of these parts. The ancestor's own ornaments are seldom lost, which is what gives the
 // family its likeness.
 fn Evolution.mutate(self, edit look: Look, parts: [Part], edit rng: Rng) {
+  claim every part: Part {
+    parts.has(part) or look.feature(part) == (old look).feature(part)
+  }
+
   heirlooms = @ancestor.differences(Look {})
   part = pick(edit rng, parts, it => if heirlooms.has(look.feature(it)) { 0.2 } else { 1.0 })
   forms = part.forms().filter(form => not look.has(form))

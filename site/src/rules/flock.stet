@@ -1,6 +1,6 @@
 // The twelve species on a plate, and how they're locked and regrown.
 import json { Json }
-import ./bird { Bird, all_look_different }
+import ./bird { Bird, all_look_different, is_at_home }
 import ./census { open_niches }
 import ./evolution { Evolution }
 import ./names { name_for }
@@ -14,12 +14,18 @@ pub type Flock { pub readonly birds: List<Bird> }
   // allow(slow-guard): there are only twelve birds to compare.
   claim all_look_different(@birds)
 
-pub fn Flock.new(run: Evolution) -> Flock { fill(List.filled(flock_size, none), run) }
+pub fn Flock.new(run: Evolution) -> Flock {
+  claim every bird in result.birds { is_at_home(bird, run.habitat) }
+
+  fill(List.filled(flock_size, none), run)
+}
 
 pub fn Flock.regrow(edit self, run: Evolution) {
   claim every i, bird in old @birds {
     if bird.is_locked { @birds[i] == bird } else { not @birds[i].is_locked }
   }
+
+  claim every bird in @birds { bird.is_locked or is_at_home(bird, run.habitat) }
 
   self = fill(@birds.map(bird => if bird.is_locked { some(bird) } else { none }), run)
 }
@@ -50,12 +56,18 @@ fn fill(places: [Bird?], run: Evolution) -> Flock {
     if place is some(bird) { result.birds[i] == bird } else { not result.birds[i].is_locked }
   }
 
+  claim every i, place in places {
+    place is not none or is_at_home(result.birds[i], run.habitat)
+  }
+
   var living = places.filter_map(place => place), birds = List<Bird>()
   var niches = open_niches(run, living.map(bird => bird.niche), flock_size - living.size)
   for i, place in places {
     invariant birds.size == i and all_look_different(birds)
     invariant every bird in birds { living.has(bird) }
     invariant living.size == i + places[i..].count(it => it is not none)
+    invariant every niche in niches { niche.living(run.habitat) > 0 }
+    invariant every j, bird in birds { places[j] is not none or is_at_home(bird, run.habitat) }
     invariant every j, other in places {
       if other is some(kept) {
         living.has(kept) and every k, bird in birds { k == j or bird.look != kept.look }
@@ -77,7 +89,8 @@ fn fill(places: [Bird?], run: Evolution) -> Flock {
 // A newcomer descends from the forebears of its living relatives, if it has any. That's what makes
 // it a true cousin of a locked bird.
 fn hatch(number: Int, niche: Niche, living: [Bird], run: Evolution) -> Bird {
-  proved require living.size < flock_size
+  proved require living.size < flock_size and niche.living(run.habitat) > 0
+  claim is_at_home(result, run.habitat)
   claim result.number == number and not result.is_locked
   claim every other in living { other.look != result.look }
 

@@ -14,6 +14,28 @@ test "every bird can feed where it evolved, with a body to suit" (run: Evolution
   }
 }
 
+test "newcomers can feed, and have bodies to suit, whichever birds are locked" (
+  first: Evolution,
+  second: Evolution,
+  locks: [Bool; 12],
+) {
+  var flock = Flock(first)
+  for i, is_locked in locks { flock.set_locked(i + 1, is_locked) }
+  flock.regrow(second)
+  for bird in flock.birds.filter(it => not it.is_locked) {
+    expect bird.niche.living(second.habitat) > 0
+    expect bird.niche.adaptations(second.habitat).all(feature => bird.look.has(feature))
+  }
+}
+
+test "the poorest living still gets the last place, when eleven locked birds share it" (seed: u32) {
+  desert = Evolution { ..marsh, habitat: Habitat {}, seed }
+  var flock = Flock(desert)
+  for number in 1..=11 { flock.set_locked(number, true) }
+  flock.regrow(desert)
+  expect flock.birds[11].niche == :scavenger
+}
+
 test "the more there is of a food, the more species live on it" (seed: u32) {
   sippers = [Habitat { nectar: 1, seeds: 4 }, Habitat { nectar: 4, seeds: 1 }].map(
     habitat => Flock(Evolution { ..marsh, habitat, seed }).birds

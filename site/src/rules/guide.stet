@@ -1,6 +1,7 @@
 // One page of the field guide, which is all that a person makes here.
 import json { Json }
 import unicode
+import ./bird { is_at_home }
 import ./evolution { Evolution, ancestor_from }
 import ./flock { Flock, flock_size }
 import ./habitat { Habitat }
@@ -10,6 +11,7 @@ import ./names { place_name }
 pub data Guide { place: Text, given_name: Text = "", run: Evolution, flock: Flock }
 
 pub fn Guide.new(habitat: Habitat, seed: u32) -> Guide {
+  claim has_evolved_in(result, habitat)
   claim terminates
 
   run = Evolution { ancestor: ancestor_from(seed), habitat, seed }
@@ -26,6 +28,7 @@ pub fn Guide.title(self) -> Text {
 // The dice stay as they were, so the birds change only as far as the habitat does.
 pub fn Guide.move_to(edit self, habitat: Habitat) {
   claim keeps_locked_birds(old self, self)
+  claim if habitat == old @run.habitat { self == old self } else { has_evolved_in(self, habitat) }
   claim terminates
 
   if habitat == @run.habitat { return }
@@ -35,6 +38,7 @@ pub fn Guide.move_to(edit self, habitat: Habitat) {
 
 pub fn Guide.regrow(edit self, seed: u32) {
   claim keeps_locked_birds(old self, self)
+  claim has_evolved_in(self, old @run.habitat)
   claim terminates
 
   @run.seed = seed
@@ -44,6 +48,12 @@ pub fn Guide.regrow(edit self, seed: u32) {
 // A locked bird has to stay a cousin of the rest, so its ancestor can't be replaced.
 pub fn Guide.start_new_family(edit self, seed: u32) {
   claim keeps_locked_birds(old self, self)
+  claim if any bird in old @flock.birds { bird.is_locked } {
+    self == old self
+  } else {
+    has_evolved_in(self, old @run.habitat)
+  }
+
   claim terminates
 
   if @flock.birds.any(bird => bird.is_locked) { return }
@@ -56,6 +66,11 @@ pub fn Guide.unlock_all(edit self) {
 
 spec fn keeps_locked_birds(before: Guide, after: Guide) -> Bool {
   every i, bird in before.flock.birds { not bird.is_locked or after.flock.birds[i] == bird }
+}
+
+spec fn has_evolved_in(page: Guide, habitat: Habitat) -> Bool {
+  page.run.habitat == habitat
+    and every bird in page.flock.birds { bird.is_locked or is_at_home(bird, habitat) }
 }
 
 Guide is Json

@@ -1,7 +1,7 @@
 // The ways of feeding, the body that each one calls for, and how well a habitat supports it.
 import json { Json }
 import ./habitat { Dial, Habitat }
-import ./look { Bill, Feature, Legs }
+import ./look { Bill, Feature, Legs, Look }
 
 // The great branches of the family, by where they find their food.
 pub table Guild | title: Str {
@@ -29,8 +29,32 @@ pub table Niche | guild: Guild | bill: Bill | food: Dial? | habit: Str {
   scavenger     | :walker      | :hooked    | none        | "Lives on what the wind brings"
 }
 
+// This doesn't rest on the figures in `living`. Nobody lives on a food that isn't there, wades or
+// swims on dry land, or scavenges where there's something better.
+pub spec fn finds_food(niche: Niche, habitat: Habitat) -> Bool {
+  food = niche.food else return habitat.is_barren()
+  needs_water = food == :fish or niche.guild is :wader | :swimmer
+  habitat.level(food) > 0 and (habitat.water > 0 or not needs_water)
+}
+
+// A body suits if it has the bill for its food, the legs for its ground, a neck that reaches, and
+// whatever else the niche calls for.
+pub spec fn suits(look: Look, niche: Niche, habitat: Habitat) -> Bool {
+  look.bill == niche.bill
+    and look.legs == niche.guild.legs(habitat)
+    and (look.legs != :stilts or look.neck == :long)
+    and every feature in niche.adaptations(habitat) { look.has(feature) }
+}
+
+pub proof fn somebody_can_live_in(habitat: Habitat) {
+  claim any niche in Niche.all { niche.living(habitat) > 0 }
+}
+
 // How good a living there is in this way of feeding. Zero means that a bird would starve.
 pub fn Niche.living(self, habitat: Habitat) -> Int {
+  claim result >= 0
+  claim if result > 0 { finds_food(self, habitat) }
+
   // Each list says how well the niche does at each setting of the water or the grass.
   (water, grass) = (habitat.water, habitat.grass)
   match self {
