@@ -1,4 +1,5 @@
 import json { Json }
+import ./elbow_room { differ_twice }
 import ./habitat { Habitat }
 import ./look { Look }
 import ./niche { Niche, finds_food, suits }
@@ -30,6 +31,26 @@ pub spec fn is_at_home(bird: Bird, habitat: Habitat) -> Bool {
   bird.niche.living(habitat) > 0
     and finds_food(bird.niche, habitat)
     and suits(bird.look, bird.niche, habitat)
+}
+
+// Birds of one guild have the same first forebear, and birds of one genus the same second.
+pub spec fn share_forebears(a: Bird, b: Bird) -> Bool {
+  (a.niche.guild != b.niche.guild or a.guild_forebear == b.guild_forebear)
+    and (a.niche != b.niche or a.genus_forebear == b.genus_forebear)
+}
+
+// Any two birds fit on one family tree, have different epithets, and differ in two features or
+// more.
+pub spec fn is_one_family(birds: [Bird]) -> Bool {
+  every a in birds {
+    every b in birds {
+      share_forebears(a, b) and (a.number == b.number or stand_apart(a, b))
+    }
+  }
+}
+
+pub spec fn stand_apart(a: Bird, b: Bird) -> Bool {
+  a.name.epithet != b.name.epithet and differ_twice(a.look, b.look)
 }
 
 Bird is Json

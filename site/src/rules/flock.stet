@@ -1,6 +1,6 @@
 // The twelve species on a plate, and how they're locked and regrown.
 import json { Json }
-import ./bird { Bird, all_look_different, is_at_home }
+import ./bird { Bird, all_look_different, is_at_home, is_one_family, share_forebears, stand_apart }
 import ./census { open_niches }
 import ./evolution { Evolution }
 import ./names { name_for }
@@ -16,6 +16,7 @@ pub type Flock { pub readonly birds: List<Bird> }
 
 pub fn Flock.new(run: Evolution) -> Flock {
   claim every bird in result.birds { is_at_home(bird, run.habitat) }
+  claim is_one_family(result.birds)
 
   fill(List.filled(flock_size, none), run)
 }
@@ -26,6 +27,7 @@ pub fn Flock.regrow(edit self, run: Evolution) {
   }
 
   claim every bird in @birds { bird.is_locked or is_at_home(bird, run.habitat) }
+  claim if is_one_family(old @birds) { is_one_family(@birds) }
 
   self = fill(@birds.map(bird => if bird.is_locked { some(bird) } else { none }), run)
 }
@@ -35,6 +37,8 @@ pub fn Flock.set_locked(edit self, number: Int, is_locked: Bool) {
   claim every i, bird in old @birds {
     @birds[i] == if bird.number == number { Bird { ..bird, is_locked } } else { bird }
   }
+
+  claim if is_one_family(old @birds) { is_one_family(@birds) }
 
   @birds[number - 1].is_locked = is_locked
 }
@@ -60,6 +64,9 @@ fn fill(places: [Bird?], run: Evolution) -> Flock {
     place is not none or is_at_home(result.birds[i], run.habitat)
   }
 
+  spec are_kin = is_one_family(places.filter_map(place => place))
+  claim if are_kin { is_one_family(result.birds) }
+
   var living = places.filter_map(place => place), birds = List<Bird>()
   var niches = open_niches(run, living.map(bird => bird.niche), flock_size - living.size)
   for i, place in places {
@@ -68,6 +75,7 @@ fn fill(places: [Bird?], run: Evolution) -> Flock {
     invariant living.size == i + places[i..].count(it => it is not none)
     invariant every niche in niches { niche.living(run.habitat) > 0 }
     invariant every j, bird in birds { places[j] is not none or is_at_home(bird, run.habitat) }
+    invariant if are_kin { is_one_family(living) }
     invariant every j, other in places {
       if other is some(kept) {
         living.has(kept) and every k, bird in birds { k == j or bird.look != kept.look }
@@ -93,6 +101,10 @@ fn hatch(number: Int, niche: Niche, living: [Bird], run: Evolution) -> Bird {
   claim is_at_home(result, run.habitat)
   claim result.number == number and not result.is_locked
   claim every other in living { other.look != result.look }
+  claim every other in living { stand_apart(result, other) }
+  claim if is_one_family(living) {
+    every other in living { share_forebears(result, other) }
+  }
 
   cousin = living.first_where(bird => bird.niche.guild == niche.guild)
   guild_forebear = cousin?.guild_forebear else run.guild_forebear(niche.guild)

@@ -1,7 +1,7 @@
 // One page of the field guide, which is all that a person makes here.
 import json { Json }
 import unicode
-import ./bird { is_at_home }
+import ./bird { Bird, is_at_home, is_one_family }
 import ./evolution { Evolution, ancestor_from }
 import ./flock { Flock, flock_size }
 import ./habitat { Habitat }
@@ -11,7 +11,7 @@ import ./names { place_name }
 pub data Guide { place: Text, given_name: Text = "", run: Evolution, flock: Flock }
 
 pub fn Guide.new(habitat: Habitat, seed: u32) -> Guide {
-  claim has_evolved_in(result, habitat)
+  claim has_evolved_in(result, habitat) and is_one_family(result.flock.birds)
   claim terminates
 
   run = Evolution { ancestor: ancestor_from(seed), habitat, seed }
@@ -27,7 +27,7 @@ pub fn Guide.title(self) -> Text {
 
 // The dice stay as they were, so the birds change only as far as the habitat does.
 pub fn Guide.move_to(edit self, habitat: Habitat) {
-  claim keeps_locked_birds(old self, self)
+  claim keeps_locked_birds(old self, self) and stays_one_family(old self, self)
   claim if habitat == old @run.habitat { self == old self } else { has_evolved_in(self, habitat) }
   claim terminates
 
@@ -37,7 +37,7 @@ pub fn Guide.move_to(edit self, habitat: Habitat) {
 }
 
 pub fn Guide.regrow(edit self, seed: u32) {
-  claim keeps_locked_birds(old self, self)
+  claim keeps_locked_birds(old self, self) and stays_one_family(old self, self)
   claim has_evolved_in(self, old @run.habitat)
   claim terminates
 
@@ -47,7 +47,7 @@ pub fn Guide.regrow(edit self, seed: u32) {
 
 // A locked bird has to stay a cousin of the rest, so its ancestor can't be replaced.
 pub fn Guide.start_new_family(edit self, seed: u32) {
-  claim keeps_locked_birds(old self, self)
+  claim keeps_locked_birds(old self, self) and stays_one_family(old self, self)
   claim if any bird in old @flock.birds { bird.is_locked } {
     self == old self
   } else {
@@ -61,11 +61,19 @@ pub fn Guide.start_new_family(edit self, seed: u32) {
 }
 
 pub fn Guide.unlock_all(edit self) {
+  claim @run == old @run
+  claim every i, bird in old @flock.birds { @flock.birds[i] == Bird { ..bird, is_locked: false } }
+
   for number in 1..=flock_size { @flock.set_locked(number, false) }
 }
 
 spec fn keeps_locked_birds(before: Guide, after: Guide) -> Bool {
   every i, bird in before.flock.birds { not bird.is_locked or after.flock.birds[i] == bird }
+}
+
+// This isn't a claim on Flock, which would have a saved guide thrown away for failing it.
+spec fn stays_one_family(before: Guide, after: Guide) -> Bool {
+  not is_one_family(before.flock.birds) or is_one_family(after.flock.birds)
 }
 
 spec fn has_evolved_in(page: Guide, habitat: Habitat) -> Bool {

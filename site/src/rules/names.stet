@@ -40,6 +40,8 @@ pub fn name_for(
   neighbors: [Bird],
   edit rng: Rng,
 ) -> Name {
+  claim every bird in neighbors { bird.name.epithet != result.epithet }
+
   (genus, nouns) = genus_words(niche)
   sister = neighbors.first_where(bird => bird.niche == niche)
   noun = sister?.name.noun else one_of(nouns, edit rng)
