@@ -15,7 +15,7 @@ pub fn Couplet.lead(self, answer: Bool) -> Lead {
 
 // Where truthful answers end, from this couplet on. It's none if they lead backward or off the
 // list.
-spec fn follow(couplets: [Couplet], position: Int, look: Look) -> Bird? {
+pub spec fn follow(couplets: [Couplet], position: Int, look: Look) -> Bird? {
   decreases max(0, couplets.size - position)
 
   couplet = couplets.get(position) else return none

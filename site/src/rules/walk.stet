@@ -1,5 +1,6 @@
 // Someone's progress through the key, one answer at a time.
-import ./couplets { Couplet, Lead }
+import ./bird { Bird }
+import ./couplets { Couplet, Lead, follow }
 import ./look { Feature, Look }
 
 pub data Step { key position: Int, feature: Feature, answer: Bool }
@@ -8,9 +9,37 @@ pub fn Step.fits(self, look: Look) -> Bool { look.has(@feature) == @answer }
 
 pub type Walk { pub readonly steps: List<Step>, pub readonly lead: Lead }
 
+// For as long as the answers are true of this bird, the walk is bound to end at it.
+spec fn is_bound_for(walk: Walk, couplets: [Couplet], bird: Bird) -> Bool {
+  can_go_back = every count, step in walk.steps {
+    if every earlier in 0..count { walk.steps[earlier].fits(bird.look) } {
+      follow(couplets, step.position, bird.look) == bird
+    }
+  }
+
+  can_go_on = match walk.lead {
+    :bird(found) => found == bird
+    :couplet(position) => follow(couplets, position, bird.look) == bird
+  }
+
+  can_go_back and (can_go_on or not walk.allows(bird.look))
+}
+
 pub fn Walk.new() -> Walk { Walk { steps: [], lead: :couplet(0) } }
 
+pub proof fn starts_out_right(couplets: [Couplet], bird: Bird) {
+  claim if follow(couplets, 0, bird.look) == bird { is_bound_for(Walk(), couplets, bird) }
+}
+
 pub fn Walk.answer(edit self, couplets: [Couplet], answer: Bool) {
+  claim every bird: Bird {
+    if is_bound_for(old self, couplets, bird) { is_bound_for(self, couplets, bird) }
+  }
+
+  claim if old @lead is :couplet(asked) {
+    @steps == old @steps + [Step { position: asked, feature: couplets[asked].feature, answer }]
+  }
+
   :couplet(position) = @lead else return
   @steps.push(Step { position, feature: couplets[position].feature, answer })
   @lead = couplets[position].lead(answer)
@@ -21,6 +50,17 @@ pub fn Walk.go_back_to(edit self, count: Size) {
   step = @steps.get(count) else return
   @lead = :couplet(step.position)
   @steps.truncate(count)
+}
+
+fn gone_back(take walk: Walk, count: Size) -> Walk {
+  walk.go_back_to(count)
+  walk
+}
+
+pub proof fn can_take_answers_back(walk: Walk, count: Size, couplets: [Couplet], bird: Bird) {
+  claim if is_bound_for(walk, couplets, bird) {
+    is_bound_for(gone_back(walk, count), couplets, bird)
+  }
 }
 
 pub fn Walk.allows(self, look: Look) -> Bool { @steps.all(step => step.fits(look)) }
