@@ -1,6 +1,7 @@
 // Identifies a bird's features from its picture alone, as someone using the key has to. It goes by
 // what the words mean, and shares no table with the drawings or the wording.
 import math { pi }
+import ../rules/look { Part }
 import ./easel { Blot, Color, Layer, blots, color_at }
 import ./shapes { Frame, Point }
 
@@ -21,6 +22,32 @@ pub fn sightings(layers: [Layer]) -> List<Sighting> {
     + bird.face_signs()
     + bird.leg_color_signs()
   signs.filter(sign => sign.is_seen).map(sign => sign.sighting)
+}
+
+// The part of the bird that an arrow touches, if its tip is here.
+pub fn part_at(layers: [Layer], tip: Point) -> Part? {
+  if blots(layers, Frame { origin: tip }, (-2, -2, 2, 2)).all(it => it.color == :blank) {
+    return none
+  }
+
+  bird = Watched(layers)
+  (on_head, on_body) = (seen_from(bird.head, tip), seen_from(bird.body, tip))
+  if on_head.x > 20.0 and on_head.y.abs() < 20.0 { return :bill }
+  if on_head.y < -18.0 { return :crest }
+  if on_head.x.hypot(on_head.y) < 16.0 { return :face }
+  if on_head.x > -8.0 and on_head.y < 40.0 { return :throat }
+  if on_body.x < -60.0 { return :tail }
+  if on_body.y > 33.0 { return :legs }
+  if on_body.x > 12.0 and on_body.y < -30.0 { return :neck }
+  if on_body.y < -23.0 { return :plumage }
+  if on_body.x < 20.0 and on_body.y < 12.0 { :wing } else { :breast }
+}
+
+fn seen_from(frame: Frame, point: Point) -> Point {
+  Frame { origin: Point(0.0, 0.0), degrees: -frame.degrees, scale: 1.0 / frame.scale }.point(
+    point.x - frame.origin.x,
+    point.y - frame.origin.y,
+  )
 }
 
 data Sign { sighting: Sighting, is_seen: Bool }

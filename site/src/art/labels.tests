@@ -1,4 +1,7 @@
 import ../rules/look { Legs, Neck, Part }
+import ./birdwatcher { part_at }
+import ./easel { layers_of }
+import ./portrait { portrait }
 
 fn Label.covers(self, point: Point) -> Bool {
   (point.x - @center.x).abs() < @reach().x and (point.y - @center.y).abs() < @reach().y
@@ -68,4 +71,16 @@ test "each pointer touches the part that it names" {
     target = target_of(feature, look)
     expect F64(left) < target.x < F64(right) and F64(top) < target.y < F64(bottom)
   }
+}
+
+test "each pointer ends on the paint of its part, on a bird of any build" {
+  build = Look { legs: each(:stilts, :middling, :stubby), neck: each(:long, :short) }
+  astray = Part.all.flat_map(part => part.forms()).filter(feature => {
+    var look = copy build
+    look.gain(feature)
+    part = if feature is :leg_color(_) { Part.legs } else { feature.part() }
+    part_at(layers_of(portrait(look)), target_of(feature, look)) != part
+  })
+
+  expect astray == []
 }
