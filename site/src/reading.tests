@@ -1,5 +1,6 @@
 // Reads the page as a person would, for the tests to compare with answers of their own.
 import test_tabs { BrowserTab, css }
+import ./proofreading { Entry, lookalike_in }
 import ./rules/look { Part }
 import ./rules/wording { words }
 
@@ -11,6 +12,15 @@ pub fn features_in(tab: BrowserTab, selector: Str) -> List<Text> {
 
 pub fn plate_features(tab: BrowserTab) -> List<List<Text>> {
   List.filled_by(12, i => features_in(tab, "#bird-{i + 1} .figure"))
+}
+
+pub fn plate_entries(tab: BrowserTab) -> List<Entry> {
+  (features, captions) = (plate_features(tab), tab.texts(css(".specimen .lookalike")))
+  List.filled_by(12, i => Entry {
+    features: features[i],
+    pointers: tab.texts(css("#bird-{i + 1} .pointer text")),
+    lookalike: lookalike_in(captions[i]),
+  })
 }
 
 pub fn plate_names(tab: BrowserTab) -> List<Text> { tab.texts(css(".specimen h3")) }

@@ -1,0 +1,44 @@
+// Checks a plate against the rules for lookalikes and pointers. It works on the words that were
+// read from the plate, and calls none of the code that chose them.
+
+// The features go from the most eye-catching part to the least.
+pub data Entry { features: List<Text>, pointers: List<Text>, lookalike: Int }
+
+pub fn lookalike_in(caption: Str) -> Int {
+  number = caption.cut_text("Most like no. ").1?.strip_suffix(".") else panic("{caption}")
+  number.to_int() else panic("{caption}")
+}
+
+fn Entry.has_all(self, marks: [Text]) -> Bool { marks.all(mark => @features.has(mark)) }
+fn Entry.shared_with(self, other: Entry) -> Int { @features.count(it => other.features.has(it)) }
+
+pub fn expect_true_pointers(plate: [Entry]) {
+  expect plate.size == 12
+  for bird in plate {
+    others = plate.filter(other => other.features != bird.features)
+    most = others.map(other => bird.shared_with(other)).max()
+    closest = others.filter(other => bird.shared_with(other) == most)
+    expect others.size == 11
+
+    // Each feature in turn settles a tie, if only some of the birds have it.
+    var nearest = copy closest
+    for feature in bird.features {
+      matching = nearest.filter(other => other.features.has(feature))
+      if not matching.is_empty() { nearest = matching }
+    }
+
+    lookalike = plate[bird.lookalike - 1]
+    expect nearest.has(lookalike)
+
+    allowed = bird.features.filter(feature => not lookalike.features.has(feature))
+    expect 1 <= bird.pointers.size <= 3 and Set.of(bird.pointers).size == bird.pointers.size
+    expect bird.pointers.all(mark => allowed.has(mark))
+
+    telling = allowed.filter(mark => not closest.any(other => other.features.has(mark)))
+    expect telling.is_empty() or bird.pointers.all(mark => telling.has(mark))
+
+    mistakable = closest.count(other => other.has_all(bird.pointers))
+    trios = allowed.flat_map(a => allowed.flat_map(b => allowed.map(c => [a, b, c])))
+    expect trios.all(marks => closest.count(other => other.has_all(marks)) >= mistakable)
+  }
+}

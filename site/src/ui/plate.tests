@@ -1,0 +1,70 @@
+import random
+import test_tabs { BrowserTab, css, open_tab }
+import ../proofreading { expect_true_pointers }
+import ../reading { plate_entries }
+import ../rules/habitat { Dial }
+
+with test_tabs
+
+fn expect_true_plate(tab: BrowserTab) {
+  entries = plate_entries(tab)
+  expect_true_pointers(entries)
+  for i, entry in entries {
+    spoken = tab.attribute(css("#bird-{i + 1} .figure"), "aria-label") else ""
+    expect spoken.ends_with(" Pointers mark: {entry.pointers.join(", ")}.")
+  }
+}
+
+test "the pointers and captions follow the birds through every kind of change" {
+  set_time_limit(2m)
+  tab = open_tab("/")
+  for step in ["New ancestor", "Lock no. 3", "Regrow 11 cousins", "Undo", "Redo", "Orchard"] {
+    tab.click(step)
+    expect_true_plate(tab)
+  }
+
+  tab.type("Water", "4")
+  expect_true_plate(tab)
+  tab.click("Unlock all")
+  expect_true_plate(tab)
+  tab.reload()
+  expect_true_plate(tab)
+  open_tab("/").click("Prairie")
+  expect tab.value("Grass") == "4"
+  expect_true_plate(tab)
+}
+
+test "a locked bird gets new pointers when its lookalike is regrown, and the old ones on Undo" {
+  tab = open_tab("/")
+  tab.click("Lock no. 1")
+  before = plate_entries(tab)
+  tab.click("Orchard")
+  after = plate_entries(tab)
+  expect after[0].features == before[0].features
+  expect after[0].pointers != before[0].pointers and after[0].lookalike != before[0].lookalike
+  expect_true_pointers(after)
+  tab.click("Undo")
+  expect plate_entries(tab) == before
+}
+
+test "the pointers and captions stay true through a long session" {
+  set_time_limit(3m)
+  tab = open_tab("/")
+  var rng = random.new(5)
+  for _ in 0..40 {
+    buttons: List<Text> = [
+      "Lock no. {rng.between(1, 12)}",
+      css(".breeding .primary"),
+      "Undo",
+      "Redo",
+    ]
+    button = buttons[rng.below(4)]
+    if rng.chance(0.8) and tab.is_enabled(button) {
+      tab.click(button)
+    } else {
+      tab.type(Dial.all[rng.below(8)].label, "{rng.between(0, 4)}")
+    }
+
+    expect_true_pointers(plate_entries(tab))
+  }
+}
