@@ -22,6 +22,17 @@ test "the saved picture has the page's title, pointers, names and key, in order"
   }
 }
 
+test "the saved picture has the page's captions, as they are after a change" {
+  tab = open_tab("/")
+  for step in ["Lock no. 1", "Regrow 11 cousins", "Save picture"] { tab.click(step) }
+  (habits, lookalikes) = (tab.texts(css(".plate .habit")), tab.texts(css(".plate .lookalike")))
+  svg = tab.downloads()[0].text()
+  texts = svg.split('>').list().map(piece => "{piece.cut('<').0}")
+  expect texts.filter(text => text.contains("Most like"))
+    == List.filled_by(12, i => "{habits[i]} {lookalikes[i]}")
+  expect texts.has(tab.texts(css(".sheet header .intro"))[0])
+}
+
 test "a name with markup in it is saved as plain words" {
   tab = open_tab("/")
   tab.type("Name", "<Here> & There")

@@ -1,0 +1,127 @@
+import html
+import ../proofreading { Entry, expect_true_pointers, lookalike_in }
+import ../rules/habitat { Habitat }
+import ../rules/look { Part }
+import ../rules/presets { Preset }
+import ./birdwatcher { Sighting, part_at, sightings }
+import ./easel { Layer }
+import ./shapes { Point }
+
+// Some words in the file, with the paths that were drawn just before them.
+data Piece { words: Text = "", place: Point = Point(0.0, 0.0), layers: List<Layer> = [] }
+
+// What's in each of the file's outermost groups, which are the birds and then the couplets.
+fn groups_in(svg: Str) -> List<List<Piece>> {
+  var groups = List<List<Piece>>(), piece = Piece {}, depth = 0
+  for token in html.tokens(svg) {
+    match token {
+      :start(tag) if tag.name == "g" => {
+        if depth == 0 { groups.push([]) }
+        depth += 1
+      }
+      _ if depth == 0 => continue
+      :start(tag) if tag.name == "path" => piece.layers.push(layer_from(tag))
+      :start(tag) if tag.name == "text" => {
+        piece.words.clear()
+        piece.place = Point(number_in(tag, "x"), number_in(tag, "y"))
+      }
+      :text(words) => piece.words.add(words)
+      :end("text") => groups[groups.size - 1].push(replace(edit piece, Piece {}))
+      :end("g") => depth -= 1
+      else => continue
+    }
+  }
+
+  groups
+}
+
+fn layer_from(tag: html.Tag) -> Layer {
+  values = ["d", "transform", "fill", "stroke"].map(name => "{tag.get(name) else ""}")
+  (thickness, opacity) = (number_in(tag, "stroke-width"), number_in(tag, "opacity"))
+  Layer(values[0], values[1], values[2], values[3], thickness, opacity)
+}
+
+fn number_in(tag: html.Tag, name: Str) -> F64 {
+  (tag.get(name) else "0").to_float() else panic("{name} isn't a number")
+}
+
+// A bird as the file has it. All that's `seen` comes from its drawing.
+data Printed { name: Text, seen: List<Sighting>, pointers: List<Text>, caption: List<Text> }
+
+fn read_bird(pieces: [Piece]) -> Printed {
+  // An arrow is three paths, which are its edge, its shaft and its tip.
+  drawing = pieces[0].layers[..pieces[0].layers.size - 3]
+  seen = sightings(drawing)
+  pointers = pieces.filter(piece => not piece.layers.is_empty())
+  for pointer in pointers {
+    position =
+      seen.find_where(it => it.label == pointer.words) else panic("{pointer.words} isn't drawn")
+    part = if Part.all[position] == :leg_color { Part.legs } else { Part.all[position] }
+    [.., shaft, tip] = pointer.layers else panic("{pointer.words} has no arrow")
+    expect part_at(drawing, tip.lines[0][0]) == part
+    start = shaft.lines[0][0]
+    expect (start.x - pointer.place.x).abs() < 70.0 and (start.y - pointer.place.y).abs() < 20.0
+  }
+
+  caption = pieces[pointers.size..].map(piece => piece.words)
+  Printed { name: caption[0], seen, pointers: pointers.map(it => it.words), caption }
+}
+
+// Takes these birds through the key, by what their drawings show.
+fn follow_key(couplets: [List<Piece>], lead: Str, birds: [Printed]) {
+  wanted = lead.strip_prefix("go to ") else {
+    expect birds.map(bird => bird.name) == [lead]
+    return
+  }
+
+  couplet = couplets.first_where(it => it[0].words == wanted) else panic("there's no {wanted}")
+  for answer in couplet[2..] {
+    (word, some(next)) = answer.words.cut_text(": ") else panic("{answer.words}")
+    fitting = birds.filter(bird => bird.answer_to(couplet[1].words) == word)
+    follow_key(couplets, next, fitting)
+  }
+
+  expect couplet[2..].map(answer => "{answer.words.cut(':').0}") == ["Yes", "No"]
+}
+
+fn Printed.answer_to(self, question: Str) -> Text {
+  if @seen.any(it => question == "Does it have {it.phrase}?") { "Yes" } else { "No" }
+}
+
+fn expect_true_poster(page: Guide) {
+  groups = groups_in(poster(page))
+  expect groups.size == 12 + 11
+  birds = groups[..12].map(pieces => read_bird(pieces))
+  follow_key(groups[12..], "go to A", birds)
+
+  entries = birds.map(bird => Entry {
+    features: bird.seen.map(it => it.label),
+    pointers: bird.pointers,
+    lookalike: lookalike_in(bird.caption[2]),
+  })
+
+  expect_true_pointers(entries)
+  for i, bird in page.flock.birds {
+    expect entries[i].features.join(", ") == wording.description(bird.look)
+    expect birds[i].caption[..3] == [
+      "{i + 1} {bird.name.english()}",
+      bird.name.latin(),
+      "{bird.niche.habit}. Most like no. {entries[i].lookalike}.",
+    ]
+  }
+}
+
+test "the saved picture's key, pointers and captions are true of the birds that it draws" {
+  set_time_limit(2m)
+  (first, seed) = (each(0..4), u32(each(1..=3)))
+  var page = Guide(Preset.all[first].habitat(), seed)
+  expect_true_poster(page)
+
+  for number in [1, 6, 12] { page.flock.set_locked(number, true) }
+  page.move_to(Preset.all[(first + 1) % 4].habitat())
+  expect_true_poster(page)
+}
+
+test "that holds too when all twelve are of one genus, and ties are common" {
+  expect_true_poster(Guide(Habitat {}, u32(each(1..=3))))
+}
