@@ -3,6 +3,7 @@ import markup
 import ../rules/bird { Bird }
 import ../rules/couplets { Couplet, Lead, key_to, letter }
 import ../rules/guide { Guide }
+import ../rules/habitat { Habitat }
 import ../rules/pointers { field_marks, nearest_lookalike }
 import ../rules/wording
 import ./figure { figure, figure_bounds }
@@ -16,6 +17,7 @@ const margin = 50.0
 const plate_top = 410.0
 const plate_columns = 4
 const caption_height = 135.0
+const note_height = 22.0
 const key_rows = 4
 const couplet_width = 510.0
 const couplet_height = 100.0
@@ -26,10 +28,11 @@ pub fn poster(page: Guide) -> Text {
     y += row.map(bird => -figure_bounds(bird.look).top).max() else 0.0
     for column, bird in row {
       x = margin + (width - 2.0 * margin) * (F64(column) + 0.5) / F64(plate_columns)
-      parts.push(moved(x, y, specimen(bird, page.flock.birds)))
+      parts.push(moved(x, y, specimen(bird, page.flock.birds, page.run.habitat)))
     }
 
     y += caption_height
+    if row.any(bird => bird.is_vagrant_in(page.run.habitat)) { y += note_height }
   }
 
   parts.push(centered(width / 2.0, y + 55.0, 36.0, "Key to the species"))
@@ -61,7 +64,7 @@ fn heading(page: Guide) -> Html {
     """
 }
 
-fn specimen(bird: Bird, birds: [Bird]) -> Html {
+fn specimen(bird: Bird, birds: [Bird], habitat: Habitat) -> Html {
   var parts = paths(figure(bird))
   for label in labels_for(bird.look, field_marks(bird.look, birds)) {
     parts.append(paths(label.arrow()))
@@ -73,6 +76,10 @@ fn specimen(bird: Bird, birds: [Bird]) -> Html {
   parts.push(centered(0.0, 68.0, 24.0, "{bird.number} {bird.name.english()}"))
   parts.push(centered(0.0, 91.0, 18.0, bird.name.latin(), slant: "italic"))
   parts.push(centered(0.0, 113.0, 16.0, "{bird.niche.habit}. Most like no. {lookalike.number}."))
+  if bird.is_vagrant_in(habitat) {
+    parts.push(centered(0.0, 113.0 + note_height, 16.0, wording.vagrant_note, slant: "italic"))
+  }
+
   "{parts}"
 }
 

@@ -108,6 +108,10 @@ fn expect_true_poster(page: Guide) {
       bird.name.latin(),
       "{bird.niche.habit}. Most like no. {entries[i].lookalike}.",
     ]
+
+    is_vagrant = bird.niche.living(page.run.habitat) == 0
+    expect birds[i].caption[3..].join("")
+      == if is_vagrant { "A vagrant, with no living here." } else { "" }
   }
 }
 

@@ -62,6 +62,8 @@ pub table words(feature: Feature) -> Words {
   :leg_color(:dark)   => Words("dark legs", "dark legs", "Dark-legged", "nigripes")
 }
 
+pub const vagrant_note = "A vagrant, with no living here."
+
 pub fn question(feature: Feature) -> Text { "Does it have {words(feature).phrase}?" }
 
 pub fn labels(features: [Feature]) -> Text {

@@ -2,6 +2,7 @@
 import ../outing
 import ../rules/bird { Bird }
 import ../rules/pointers { field_marks, nearest_lookalike }
+import ../rules/wording { vagrant_note }
 import ../state
 import ./breeding { LockButton }
 import ./figure { Figure, NumberedName }
@@ -31,8 +32,8 @@ view Specimen(bird: Bird) {
       </h3>
       <p class="latin">{bird.name.latin()}</p>
       <p class="habit">"{bird.niche.habit}."</p>
-      if bird.niche.living(state.habitat) == 0 {
-        <p class="vagrant">"A vagrant, with no living here."</p>
+      if bird.is_vagrant_in(state.habitat) {
+        <p class="vagrant">{vagrant_note}</p>
       }
       <div class="last-line">
         <p class="lookalike">"Most like no. {@lookalike.number}."</p>
