@@ -31,5 +31,8 @@ test "the printed key splits the plate evenly, and names each bird rightly" {
     (names, looks) = (plate_names(tab), plate_features(tab))
     check_from(tab, "go to A", List.filled_by(12, i => (names[i], looks[i])))
     expect tab.texts(css(".couplet .letter")).join("") == "ABCDEFGHIJK"
+    for next in "BCDEFGHIJK".chars {
+      expect tab.texts(css(".lead[href='#couplet-{next}']")) == ["go to {next}"]
+    }
   }
 }
