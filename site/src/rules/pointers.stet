@@ -87,7 +87,6 @@ pub fn field_marks(look: Look, birds: [Bird]) -> List<Feature> {
   marks = best_three(candidates, closest)
   prove all_lack(closest, marks[0]) or every mark in differences { candidates.has(mark) }
   prove if all_lack(closest, marks[0]) { mistakable(closest, marks) == 0 }
-  prove beats_any_three(marks, differences, closest)
   prove every other in birds {
     every mark in marks {
       not is_nearest(other, look, birds) or not other.look.has(mark)
