@@ -23,6 +23,9 @@ const couplet_width = 510.0
 const couplet_height = 100.0
 
 pub fn poster(page: Guide) -> Text {
+  // This covers the scene, the figures and the layout of the labels, which the page draws too.
+  claim terminates
+
   var parts: List<Html> = [heading(page)], y = plate_top
   for row in page.flock.birds.chunks(plate_columns) {
     y += row.map(bird => -figure_bounds(bird.look).top).max() else 0.0

@@ -47,7 +47,12 @@ pub fn Habitat.supply(self, food: Dial) -> Level {
   if food == :fish and @water == 0 { 0 } else { @level(food) }
 }
 
-pub fn Habitat.is_barren(self) -> Bool { foods.all(food => @supply(food) == 0) }
+pub fn Habitat.is_barren(self) -> Bool {
+  claim result
+    == (@seeds + @fruit + @nectar + @insects + @worms == 0 and (@fish == 0 or @water == 0))
+
+  foods.all(food => @supply(food) == 0)
+}
 
 pub fn Habitat.reading(self, dial: Dial) -> Text {
   scale = match dial {

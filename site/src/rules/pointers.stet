@@ -168,6 +168,8 @@ fn without_repeats(a: Feature, b: Feature, c: Feature) -> List<Feature> {
 
 // Counts the birds that have every one of these marks.
 fn mistakable(birds: [Bird], marks: [Feature]) -> Int {
+  claim result == birds.count(bird => every mark in marks { bird.look.has(mark) })
+
   birds.count(bird => marks.all(mark => bird.look.has(mark)))
 }
 

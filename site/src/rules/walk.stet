@@ -52,6 +52,7 @@ pub fn Walk.go_back_to(edit self, count: Size) {
   @steps.truncate(count)
 }
 
+// A claim can't call a method that edits, so the lemma below calls this.
 fn gone_back(take walk: Walk, count: Size) -> Walk {
   walk.go_back_to(count)
   walk
@@ -63,7 +64,11 @@ pub proof fn can_take_answers_back(walk: Walk, count: Size, couplets: [Couplet],
   }
 }
 
-pub fn Walk.allows(self, look: Look) -> Bool { @steps.all(step => step.fits(look)) }
+pub fn Walk.allows(self, look: Look) -> Bool {
+  claim result == every step in @steps { step.answer == look.has(step.feature) }
+
+  @steps.all(step => step.fits(look))
+}
 
 // Counts the answers that came before the first untrue one, if there is one.
 pub fn Walk.first_mistake(self, look: Look) -> Size? {
