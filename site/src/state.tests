@@ -1,5 +1,5 @@
 import json
-import test_tabs { css, open_tab }
+import test_tabs { BrowserTab, css, open_tab }
 import ./reading { plate_features }
 
 with test_tabs
@@ -51,6 +51,23 @@ test "a lock that's made in one tab holds in another, whose Undo can't erase it"
   expect one.is_disabled("Undo")
   one.click("Regrow 11 cousins")
   expect plate_features(one)[3] == kept and plate_features(other) == plate_features(one)
+}
+
+// Saves a lock, a name and a dial as another tab would, while this one is too fast asleep to hear.
+fn miss_a_save(tab: BrowserTab) -> Guide {
+  var missed = Guide(Habitat { ..Preset.lagoon.habitat(), fruit: 1 }, 1)
+  missed.flock.set_locked(4, true)
+  missed.given_name = "Far Tiree"
+  tab.store(:local, "guide", json.encode(missed), is_heard: false)
+  missed
+}
+
+test "a tab that slept through a lock doesn't regrow that bird" {
+  tab = open_tab("/")
+  kept = miss_a_save(tab).flock.birds[3]
+  tab.click("Regrow all twelve")
+  tab.reload()
+  expect tab.texts(css(".locked h3")) == ["4 {kept.name.english()}"]
 }
 
 test "a saved guide with two birds that look the same is set aside" {
