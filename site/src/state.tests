@@ -1,6 +1,6 @@
 import json
 import test_tabs { BrowserTab, css, open_tab }
-import ./reading { plate_features }
+import ./reading { plate_features, plate_names }
 
 with test_tabs
 
@@ -68,6 +68,41 @@ test "a tab that slept through a lock doesn't regrow that bird" {
   tab.click("Regrow all twelve")
   tab.reload()
   expect tab.texts(css(".locked h3")) == ["4 {kept.name.english()}"]
+}
+
+test "whichever control is used in such a tab, it keeps all that it wasn't asked to change" {
+  set_time_limit(2m)
+  tab = open_tab("/")
+  control = each(
+    "Prairie",
+    "Grass",
+    "Name",
+    "Regrow all twelve",
+    "New ancestor",
+    "Lock no. 1",
+    "Unlock all",
+    "Undo",
+    "Redo",
+  )
+
+  for step in ["Orchard", "Lock no. 2"] { tab.click(step) }
+  if control != "Unlock all" { tab.click("Undo") }
+  kept = miss_a_save(tab).flock.birds[3]
+  if control is "Grass" | "Name" { tab.type(control, "3") } else { tab.click(control) }
+
+  tab.reload()
+  expect plate_names(tab)[3] == "4 {kept.name.english()}"
+  expect tab.is_visible(css("#bird-4.locked")) == (control != "Unlock all")
+  expect (tab.value("Name") == "Far Tiree") == (control != "Name")
+  expect (tab.value("Fruit") == "1") == (control != "Prairie")
+}
+
+test "Undo in such a tab goes back as far as the save that it missed" {
+  tab = open_tab("/")
+  tab.click("Orchard")
+  missed = miss_a_save(tab)
+  for step in ["Prairie", "Undo"] { tab.click(step) }
+  expect tab.stored(:local, "guide") == json.encode(missed) and tab.is_disabled("Undo")
 }
 
 test "a saved guide with two birds that look the same is set aside" {
