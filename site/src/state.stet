@@ -31,9 +31,12 @@ pub live can_redo = @history.can_redo()
 pub fn move_to(next: Habitat) { change(it => it.move_to(next)) }
 
 pub fn turn(dial: Dial, level: Level) {
-  var next = copy @habitat
-  next.level(dial) = level
-  change(it => it.move_to(next), gesture: :turning(dial))
+  change(it => it.move_to(turned(it.run.habitat, dial, level)), gesture: :turning(dial))
+}
+
+fn turned(take place: Habitat, dial: Dial, level: Level) -> Habitat {
+  place.level(dial) = level
+  place
 }
 
 pub fn name_place(name: Str) { change(it => it.given_name = name, gesture: :typing) }
@@ -48,27 +51,33 @@ pub fn set_locked(number: Int, is_locked: Bool) {
 pub fn unlock_all() { change(it => it.unlock_all()) }
 
 pub fn undo_step() {
-  var earlier = copy @current
+  var earlier = newest()
   @history.undo(edit earlier)
   @saved.set(earlier)
   end_gesture()
 }
 
 pub fn redo_step() {
-  var later = copy @current
+  var later = newest()
   @history.redo(edit later)
   @saved.set(later)
   end_gesture()
 }
 
 fn change(make_change: fn(edit Guide), gesture: Gesture? = none) {
-  var next = copy @current
+  var next = newest()
   make_change(edit next)
   if next == @current { return }
 
   if gesture is none or gesture != @unfinished { @history.record(@current) }
   @unfinished = gesture
   @saved.set(next)
+}
+
+// A tab that was frozen may not have heard of another's save, so every change starts from this.
+fn newest() -> Guide {
+  @saved.read_again()
+  @current
 }
 
 // Once another tab has changed the guide, Undo here would erase its work.

@@ -125,3 +125,14 @@ test "the page goes on working when nothing can be saved" {
   tab.click("Lagoon")
   expect tab.value("Water") == "4" and tab.count(css(".locked")) == 1
 }
+
+test "changes that couldn't be saved aren't dropped for the last one that could" {
+  tab = open_tab("/")
+  tab.click("Prairie")
+  tab.set_storage_full(true)
+  for step in ["Lock no. 1", "Lagoon", "Orchard", "Undo"] { tab.click(step) }
+  tab.set_storage_full(false)
+  tab.click("Lock no. 2")
+  tab.reload()
+  expect tab.value("Water") == "4" and tab.count(css(".locked")) == 2
+}
