@@ -1,4 +1,4 @@
-import test_tabs { css, open_tab }
+import test_tabs { BrowserTab, css, open_tab }
 import ./reading { plate_features, plate_names }
 
 with test_tabs
@@ -37,6 +37,20 @@ test "on a phone, birds show above the controls, which fold away" {
   tab.click("Show the controls")
   tab.click("Identify")
   expect tab.is_visible("12 birds left")
+}
+
+fn is_focus_in_view(tab: BrowserTab, height: Int) -> Bool {
+  focused = tab.bounding_box(css(":focus"))
+  is_in_tray = tab.count(css(".tray :focus")) == 1
+  is_covered = not is_in_tray and focused.overlaps(tab.bounding_box(css(".tray")))
+  not is_covered and 0.0 < focused.y + focused.height / 2.0 < F64(height)
+}
+
+test "in a narrow window, Tab doesn't leave the first bird's name under the tray" {
+  tab = open_tab("/")
+  tab.resize(800, 700)
+  tab.press_in("Print", "tab")
+  expect tab.is_focused(css("#bird-1 .name")) and is_focus_in_view(tab, 700)
 }
 
 test "a printout has the birds and the key, but no controls" {
