@@ -53,6 +53,18 @@ test "in a narrow window, Tab doesn't leave the first bird's name under the tray
   expect tab.is_focused(css("#bird-1 .name")) and is_focus_in_view(tab, 700)
 }
 
+test "whatever Tab stops at can be seen, in a window of any shape" {
+  set_time_limit(3m)
+  (width, height) = each((360, 740), (640, 360), (1280, 500))
+  tab = open_tab("/")
+  tab.resize(width, height)
+  tab.focus("Habitat")
+  while not tab.is_focused("go to K") {
+    tab.press("tab")
+    expect is_focus_in_view(tab, height)
+  }
+}
+
 test "a printout has the birds and the key, but no controls" {
   tab = open_tab("/")
   expect tab.is_visible("Lock no. 1") and tab.is_visible("Print")
