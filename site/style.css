@@ -37,12 +37,17 @@ body,
   .desk { grid-template-columns: 18rem minmax(0, 1fr); }
 }
 
-/* The end of the page can be scrolled clear of the tray of controls. */
+/* Whatever has the focus is scrolled clear of the tray of controls, and the end of the page can be. */
 @media screen and (width < 56rem) {
-  .desk {
+  html {
     --tray-height: 40dvh;
+    --tray-clearance: calc(var(--tray-height) + 3.5rem);
+    scroll-padding-bottom: var(--tray-clearance);
+  }
+
+  .desk {
     gap: 0.6rem;
-    padding-bottom: calc(var(--tray-height) + 3.5rem);
+    padding-bottom: var(--tray-clearance);
   }
 }
 
