@@ -18,18 +18,36 @@ test "Undo brings back birds that were regrown by mistake, and Redo takes them a
   expect plate_features(tab) == second and tab.is_disabled("Redo")
 }
 
+// Takes hold of the dial at the first of these levels, and lets go at the last.
+fn drag_water(tab: BrowserTab, levels: [Int]) {
+  width = tab.bounding_box("Water").width
+  for i, level in levels {
+    tab.point_at("Water", (0.1 + 0.2 * F64(level)) * width, 8.0)
+    if i == 0 { tab.pointer_down() }
+  }
+
+  tab.pointer_up()
+}
+
 test "each drag of a dial is one step to undo" {
   tab = open_tab("/")
-  width = tab.bounding_box("Water").width
-  tab.point_at("Water", 0.7 * width, 8.0)
-  tab.pointer_down()
-  for share in [0.5, 0.3] { tab.point_at("Water", share * width, 8.0) }
-  tab.pointer_up()
+  drag_water(tab, [3, 2, 1])
   tab.type("Water", "0")
   tab.click("Undo")
   expect tab.value("Water") == "1"
   tab.click("Undo")
   expect tab.value("Water") == "3" and tab.is_disabled("Undo")
+}
+
+test "so is a drag that ends where it began" {
+  tab = open_tab("/")
+  tab.click("Lock no. 2")
+  first = plate_features(tab)
+  drag_water(tab, [3, 2, 3])
+  second = plate_features(tab)
+  drag_water(tab, [3, 0])
+  tab.click("Undo")
+  expect second != first and plate_features(tab) == second
 }
 
 test "the dials, the birds and the locks outlast a reload" {
