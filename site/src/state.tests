@@ -50,6 +50,33 @@ test "so is a drag that ends where it began" {
   expect second != first and plate_features(tab) == second
 }
 
+type Handling = drag_away | drag_and_return | click | arrow_key
+
+fn turn_water_down(tab: BrowserTab, handling: Handling, from: Int) {
+  match handling {
+    :drag_away => drag_water(tab, [from, 0, from - 1])
+    :drag_and_return => drag_water(tab, [from, 0, from])
+    :click => drag_water(tab, [from - 1])
+    :arrow_key => tab.press_in("Water", "left")
+  }
+}
+
+test "however a dial is handled, Undo stops at each guide that she let go at" {
+  set_time_limit(3m)
+  tab = open_tab("/")
+  tab.click("Lock no. 2")
+  var guides = List<Text?>()
+  for handling in [Handling.all[each(0..4)], each(Handling.drag_away, Handling.arrow_key)] {
+    guides.push(tab.stored(:local, "guide"))
+    turn_water_down(tab, handling, tab.value("Water").to_int() else panic("it has no level"))
+  }
+
+  for earlier in guides.reversed() {
+    tab.click("Undo")
+    expect tab.stored(:local, "guide") == earlier
+  }
+}
+
 test "the dials, the birds and the locks outlast a reload" {
   tab = open_tab("/")
   tab.click("Lock no. 2")
