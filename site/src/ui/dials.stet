@@ -54,6 +54,7 @@ view PlaceName() {
   </div>
 }
 
+// A drag that ends where it began has no change event, so letting go ends the gesture too.
 view Slider(dial: Dial) {
   <div class="dial">
     <svg viewBox="-12 -12 24 24" aria-hidden="true"><Drawing shapes={sprite(dial)}/></svg>
@@ -67,6 +68,7 @@ view Slider(dial: Dial) {
       value={state.habitat.level(dial)}
       on.input={state.turn(dial, value)}
       on.change={state.end_gesture()}
+      on.pointerup={state.end_gesture()}
     />
     <span class="reading" aria-hidden="true">{state.habitat.reading(dial)}</span>
   </div>
