@@ -129,3 +129,18 @@ test "the saved picture's key, pointers and captions are true of the birds that 
 test "that holds too when all twelve are of one genus, and ties are common" {
   expect_true_poster(Guide(Habitat {}, u32(each(1..=3))))
 }
+
+// The title is the first text in the file.
+fn title_size_for(name: Str) -> F64 {
+  for token in html.tokens(poster(Guide { ..Guide(Habitat {}, 1), given_name: name })) {
+    if token is :start(tag) and tag.name == "text" { return number_in(tag, "font-size") }
+  }
+
+  panic("there's no title")
+}
+
+test "a long name in Japanese fits across the picture" {
+  // Each of these 31 letters is as wide as it's tall.
+  expect 31.0 * title_size_for("はるかなきたのうみにうかぶ、かぜときりとわたりどりのちいさな島")
+    <= 1600.0
+}
