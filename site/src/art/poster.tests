@@ -144,3 +144,16 @@ test "a long name in Japanese fits across the picture" {
   expect 31.0 * title_size_for("はるかなきたのうみにうかぶ、かぜときりとわたりどりのちいさな島")
     <= 1600.0
 }
+
+test "so does any name that the field allows, and no title is needlessly small" {
+  set_time_limit(2m)
+
+  // The widths are in ems, as Chromium draws them.
+  birds_of = 3.5
+  (glyph, ems) = each(("n", 0.5), ("m", 0.78), ("W", 0.95), ("Ж", 0.9), ("島", 1.0), ("⭐", 1.25))
+  for count in [1, 18, 27, 36] {
+    size = title_size_for(glyph.repeat(count))
+    across = size * (birds_of + ems * F64(count))
+    expect across <= 1600.0 and (size == 54.0 or across > 1000.0)
+  }
+}
