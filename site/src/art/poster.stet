@@ -1,5 +1,6 @@
 // The guide's page as one SVG file, with the habitat, the plate and the key.
 import markup
+import unicode
 import ../rules/bird { Bird }
 import ../rules/couplets { Couplet, Lead, key_to, letter }
 import ../rules/guide { Guide }
@@ -58,13 +59,26 @@ fn document(parts: [Html], height: F64) -> Html {
 }
 
 fn heading(page: Guide) -> Html {
-  title = centered(width / 2.0, 85.0, 54.0, page.title())
+  title = centered(width / 2.0, 85.0, title_size(page.title()), page.title())
   summary = centered(width / 2.0, 122.0, 22.0, page.run.habitat.summary(), slant: "italic")
   """
     {title}{summary}
     <svg x="{margin}" y="145" width="1500" height="250" viewBox="{scene_bounds.text()}">
     {paths(scene(page.run.habitat, page.flock.birds))}</svg>
     """
+}
+
+// Text in an SVG doesn't wrap, so a long title is set smaller.
+fn title_size(title: Str) -> F64 {
+  var ems = 0.0
+  for glyph in title.chars { ems += ems_across(glyph) }
+  min(54.0, ((width - 2.0 * margin) / ems).floor())
+}
+
+// Fonts differ, so this errs on the wide side.
+fn ems_across(glyph: Char) -> F64 {
+  if glyph is ' ' | 'a'..='l' | 'n'..='v' | 'x'..='z' { return 0.6 }
+  if unicode.char_width(glyph) == 2 { 1.25 } else { 1.0 }
 }
 
 fn specimen(bird: Bird, birds: [Bird], habitat: Habitat) -> Html {

@@ -148,7 +148,7 @@ test "a long name in Japanese fits across the picture" {
 test "so does any name that the field allows, and no title is needlessly small" {
   set_time_limit(2m)
 
-  // The widths are in ems, as Chromium draws them.
+  // The widths are in ems, for a font like Times.
   birds_of = 3.5
   (glyph, ems) = each(("n", 0.5), ("m", 0.78), ("W", 0.95), ("Ж", 0.9), ("島", 1.0), ("⭐", 1.25))
   for count in [1, 18, 27, 36] {
