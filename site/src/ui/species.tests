@@ -26,3 +26,12 @@ test "a species opens beside its lookalike, with the plate's pointers and every 
   tab.press("escape")
   expect tab.count(css("dialog")) == 0
 }
+
+test "the differences aren't said to settle the species, since a third bird may have them all" {
+  tab = open_tab("/")
+  tab.click("Lagoon")
+  third = plate_features(tab)[5]
+  tab.click(css("#bird-8 h3 button"))
+  expect tab.texts(css(".rival li")).map(it => third.has("{it.cut(',').0}")) == [true, true]
+  expect tab.texts(css(".rival p"))[1] == "To tell no. 8 from no. 5, look for:"
+}
