@@ -48,7 +48,7 @@ view Account(bird: Bird) {
             <NumberedName bird={@lookalike}/>
           </button>
         </p>
-        <p>"To be sure of no. {bird.number}, look for:"</p>
+        <p>"To tell no. {bird.number} from no. {@lookalike.number}, look for:"</p>
         <ul>
           for contrast in account.contrasts(bird.look, @lookalike.look) { <li>{contrast}</li> }
         </ul>
