@@ -28,6 +28,7 @@ pub fn Guide.title(self) -> Text {
 // The dice stay as they were, so the birds change only as far as the habitat does.
 pub fn Guide.move_to(edit self, habitat: Habitat) {
   claim keeps_locked_birds(old self, self) and stays_one_family(old self, self)
+  claim keeps_names_and_ancestor(old self, self)
   claim if habitat == old @run.habitat { self == old self } else { has_evolved_in(self, habitat) }
   claim terminates
 
@@ -38,7 +39,8 @@ pub fn Guide.move_to(edit self, habitat: Habitat) {
 
 pub fn Guide.regrow(edit self, seed: u32) {
   claim keeps_locked_birds(old self, self) and stays_one_family(old self, self)
-  claim has_evolved_in(self, old @run.habitat)
+  claim keeps_names_and_ancestor(old self, self)
+  claim has_evolved_in(self, old @run.habitat) and @run.seed == seed
   claim terminates
 
   @run.seed = seed
@@ -51,7 +53,7 @@ pub fn Guide.start_new_family(edit self, seed: u32) {
   claim if any bird in old @flock.birds { bird.is_locked } {
     self == old self
   } else {
-    has_evolved_in(self, old @run.habitat)
+    has_evolved_in(self, old @run.habitat) and @given_name == old @given_name
   }
 
   claim terminates
@@ -61,7 +63,7 @@ pub fn Guide.start_new_family(edit self, seed: u32) {
 }
 
 pub fn Guide.unlock_all(edit self) {
-  claim @run == old @run
+  claim @run == old @run and keeps_names_and_ancestor(old self, self)
   claim every i, bird in old @flock.birds { @flock.birds[i] == Bird { ..bird, is_locked: false } }
 
   for number in 1..=flock_size { @flock.set_locked(number, false) }
@@ -69,6 +71,12 @@ pub fn Guide.unlock_all(edit self) {
 
 spec fn keeps_locked_birds(before: Guide, after: Guide) -> Bool {
   every i, bird in before.flock.birds { not bird.is_locked or after.flock.birds[i] == bird }
+}
+
+spec fn keeps_names_and_ancestor(before: Guide, after: Guide) -> Bool {
+  after.place == before.place
+    and after.given_name == before.given_name
+    and after.run.ancestor == before.run.ancestor
 }
 
 // This isn't a claim on Flock, which would have a saved guide thrown away for failing it.

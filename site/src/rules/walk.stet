@@ -38,6 +38,7 @@ pub fn Walk.answer(edit self, couplets: [Couplet], answer: Bool) {
 
   claim if old @lead is :couplet(asked) {
     @steps == old @steps + [Step { position: asked, feature: couplets[asked].feature, answer }]
+      and @lead == if answer { couplets[asked].yes } else { couplets[asked].no }
   }
 
   :couplet(position) = @lead else return
@@ -47,6 +48,12 @@ pub fn Walk.answer(edit self, couplets: [Couplet], answer: Bool) {
 
 // Takes back every answer after the first `count`.
 pub fn Walk.go_back_to(edit self, count: Size) {
+  claim if (old @steps).get(count) is some(undone) {
+    @steps == (old @steps)[..count] and @lead == :couplet(undone.position)
+  } else {
+    self == old self
+  }
+
   step = @steps.get(count) else return
   @lead = :couplet(step.position)
   @steps.truncate(count)
