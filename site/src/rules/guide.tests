@@ -1,0 +1,23 @@
+import ./look { Look, Part }
+
+fn changes_besides(parts: [Part], parent: Look, child: Look) -> Int {
+  child.differences(parent).count(feature => not parts.has(feature.part()))
+}
+
+// The claims say that cousins share their forebears, but not where those came from.
+test "every forebear is within an ornament of its parent, back to the one ancestor" (
+  habitats: [Habitat; 2],
+  seeds: [u32; 2],
+  locks: [Bool; 12],
+) {
+  var page = Guide(habitats[0], seeds[0])
+  for i, is_locked in locks { page.flock.set_locked(i + 1, is_locked) }
+  page.move_to(habitats[1])
+  page.regrow(seeds[1])
+  for bird in page.flock.birds {
+    expect changes_besides([:plumage, :legs], page.run.ancestor, bird.guild_forebear) == 1
+
+    adapted = bird.niche.adaptations(habitats[1]).map(feature => feature.part())
+    expect changes_besides(adapted + [Part.plumage], bird.guild_forebear, bird.genus_forebear) == 1
+  }
+}
