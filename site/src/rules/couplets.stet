@@ -34,6 +34,7 @@ pub fn key_to(birds: [Bird]) -> List<Couplet> {
   }
 
   claim terminates
+  claim never panics except ["deep recursion"]
 
   tree = key.build(birds)
   couplets = write_out(tree, 0)
@@ -46,6 +47,7 @@ pub fn key_to(birds: [Bird]) -> List<Couplet> {
 
 // The couplets for a branch of the key, if the first of them is put at this position.
 fn write_out(branch: Key, position: Int) -> List<Couplet> {
+  proved require 0 <= position and position + key.endings(branch) <= Int.max_value()
   claim result.size == key.endings(branch) - 1
   claim is_written_out(result, branch, position)
 

@@ -31,3 +31,12 @@ test "dry country breeds more sandy birds than wet country does" {
 
   expect counts[0] > 2 * counts[1]
 }
+
+// The proofs leave out the panic in `pick`, since `Rng.weighted` doesn't claim when it succeeds.
+test "the dice always have something to pick" (run: Evolution, look: Look) {
+  for niche in Niche.all { expect not run.free_parts(niche).is_empty() }
+  for part in Part.all {
+    forms = part.forms().filter(form => not look.has(form))
+    expect not forms.is_empty() and forms.all(form => 0.0 < advantage(form, run.habitat) < 100.0)
+  }
+}

@@ -73,6 +73,7 @@ fn fill(places: [Bird?], run: Evolution) -> Flock {
     invariant birds.size == i and all_look_different(birds)
     invariant every bird in birds { living.has(bird) }
     invariant living.size == i + places[i..].count(it => it is not none)
+    invariant niches.size == flock_size - living.size
     invariant every niche in niches { niche.living(run.habitat) > 0 }
     invariant every j, bird in birds { places[j] is not none or is_at_home(bird, run.habitat) }
     invariant if are_kin { is_one_family(living) }

@@ -13,6 +13,7 @@ pub data Guide { place: Text, given_name: Text = "", run: Evolution, flock: Floc
 pub fn Guide.new(habitat: Habitat, seed: u32) -> Guide {
   claim has_evolved_in(result, habitat) and is_one_family(result.flock.birds)
   claim terminates
+  claim never panics except [evolution.pick]
 
   run = Evolution { ancestor: ancestor_from(seed), habitat, seed }
   Guide { place: place_name(seed), run, flock: Flock(run) }
@@ -31,6 +32,7 @@ pub fn Guide.move_to(edit self, habitat: Habitat) {
   claim keeps_names_and_ancestor(old self, self)
   claim if habitat == old @run.habitat { self == old self } else { has_evolved_in(self, habitat) }
   claim terminates
+  claim never panics except [evolution.pick]
 
   if habitat == @run.habitat { return }
   @run.habitat = habitat
@@ -42,6 +44,7 @@ pub fn Guide.regrow(edit self, seed: u32) {
   claim keeps_names_and_ancestor(old self, self)
   claim has_evolved_in(self, old @run.habitat) and @run.seed == seed
   claim terminates
+  claim never panics except [evolution.pick]
 
   @run.seed = seed
   @flock.regrow(@run)
@@ -57,6 +60,7 @@ pub fn Guide.start_new_family(edit self, seed: u32) {
   }
 
   claim terminates
+  claim never panics except [evolution.pick]
 
   if @flock.birds.any(bird => bird.is_locked) { return }
   self = Guide { ..Guide(@run.habitat, seed), given_name: @given_name }

@@ -26,6 +26,8 @@ pub spec fn asks_evenly(key: Key, birds: [Bird]) -> Bool {
 }
 
 pub spec fn endings(key: Key) -> Int {
+  claim result >= 1
+
   :question(_, yes, no) = key else return 1
   endings(yes) + endings(no)
 }

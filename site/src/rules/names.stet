@@ -40,7 +40,16 @@ pub fn name_for(
   neighbors: [Bird],
   edit rng: Rng,
 ) -> Name {
+  proved require neighbors.size < spare_epithets.size
   claim every bird in neighbors { bird.name.epithet != result.epithet }
+  claim never panics
+
+  spec taken = neighbors.map(bird => bird.name.epithet)
+  prove any spare in spare_epithets { not taken.has(spare.0) } by {
+    if every spare in spare_epithets { taken.has(spare.0) } {
+      pigeonhole(spare_epithets, it => it.0, taken)
+    }
+  }
 
   (genus, nouns) = genus_words(niche)
   sister = neighbors.first_where(bird => bird.niche == niche)

@@ -59,6 +59,7 @@ pub fn nearest_lookalike(look: Look, birds: [Bird]) -> Bird {
 pub fn field_marks(look: Look, birds: [Bird]) -> List<Feature> {
   require any other in birds { other.look != look }
   claim terminates
+  claim never panics
   claim 1 <= result.size <= 3
   claim every mark in result { look.has(mark) }
 
