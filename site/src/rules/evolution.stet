@@ -27,7 +27,7 @@ pub fn ancestor_from(seed: u32) -> Look {
 }
 
 // Each branch of the family has dice of its own, so that turning a dial changes only the birds that
-// it matters to.
+// it matters to. A lock can upset that, since it changes the order in which species are grown.
 pub fn Evolution.dice(self, branch: Str) -> Rng {
   var index = 0
   for byte in branch.bytes { index = index *% 31 +% Int(byte) }

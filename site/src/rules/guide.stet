@@ -26,7 +26,7 @@ pub fn Guide.title(self) -> Text {
   if name.is_empty() { "Birds of {@made_up_name()}" } else { "Birds of {name}" }
 }
 
-// The dice stay as they were, so the birds change only as far as the habitat does.
+// The dice stay as they were, so with no locks, the same habitat always gives the same birds.
 pub fn Guide.move_to(edit self, habitat: Habitat) {
   claim keeps_locked_birds(old self, self) and stays_one_family(old self, self)
   claim keeps_names_and_ancestor(old self, self)
