@@ -12,13 +12,18 @@ pub fn lookalike_in(caption: Str) -> Int {
 fn Entry.has_all(self, marks: [Text]) -> Bool { marks.all(mark => @features.has(mark)) }
 fn Entry.shared_with(self, other: Entry) -> Int { @features.count(it => other.features.has(it)) }
 
+// All the birds that tie for fewest differences from this one.
+pub fn Entry.closest_on(self, plate: [Entry]) -> List<Entry> {
+  others = plate.filter(other => other.features != @features)
+  expect others.size == 11
+  most = others.map(other => @shared_with(other)).max()
+  others.filter(other => @shared_with(other) == most)
+}
+
 pub fn expect_true_pointers(plate: [Entry]) {
   expect plate.size == 12
   for bird in plate {
-    others = plate.filter(other => other.features != bird.features)
-    most = others.map(other => bird.shared_with(other)).max()
-    closest = others.filter(other => bird.shared_with(other) == most)
-    expect others.size == 11
+    closest = bird.closest_on(plate)
 
     // Each feature in turn settles a tie, if only some of the birds have it.
     var nearest = copy closest

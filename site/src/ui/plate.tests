@@ -68,3 +68,14 @@ test "the pointers and captions stay true through a long session" {
     expect_true_pointers(plate_entries(tab))
   }
 }
+
+test "on a first visit to the Lagoon, no pointer marks what an equally near bird has" {
+  tab = open_tab("/")
+  tab.click("Lagoon")
+  plate = plate_entries(tab)
+  for bird in plate {
+    for other in bird.closest_on(plate) {
+      expect bird.pointers.filter(mark => other.features.has(mark)) == []
+    }
+  }
+}
