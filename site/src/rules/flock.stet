@@ -5,6 +5,7 @@ import ./census { open_niches }
 import ./evolution { Evolution }
 import ./names { name_for }
 import ./niche { Niche }
+import ./ties { only_locks_catch }
 
 pub const flock_size = 12
 
@@ -17,6 +18,7 @@ pub type Flock { pub readonly birds: List<Bird> }
 pub fn Flock.new(run: Evolution) -> Flock {
   claim every bird in result.birds { is_at_home(bird, run.habitat) }
   claim is_one_family(result.birds)
+  claim only_locks_catch(result.birds.map(bird => bird.look), [])
 
   fill(List.filled(flock_size, none), run)
 }

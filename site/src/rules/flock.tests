@@ -71,3 +71,33 @@ test "kept birds and newcomers make one family, with no name used twice" (
     }
   }
 }
+
+// This follows the owner's words, and calls nothing in ties.stet.
+fn expect_only_locks_catch(birds: [Bird]) {
+  for bird in birds {
+    others = birds.filter(other => other != bird)
+    fewest = others.map(other => bird.look.differences(other.look).size).min()
+    nearest = others.filter(other => bird.look.differences(other.look).size == fewest)
+    if have_every_feature(nearest, bird) {
+      expect bird.is_locked and have_every_feature(nearest.filter(other => other.is_locked), bird)
+    }
+  }
+}
+
+fn have_every_feature(birds: [Bird], of: Bird) -> Bool {
+  of.look.features().all(feature => birds.any(bird => bird.look.has(feature)))
+}
+
+test "growing leaves no bird caught, unless it's locked and locked birds catch it" (
+  first: Evolution,
+  second: Evolution,
+  locks: [Bool; 12],
+) {
+  var flock = Flock(first)
+  expect_only_locks_catch(flock.birds)
+  for i, is_locked in locks { flock.set_locked(i + 1, is_locked) }
+  for run in [Evolution { ..first, seed: second.seed }, second] {
+    flock.regrow(run)
+    expect_only_locks_catch(flock.birds)
+  }
+}
