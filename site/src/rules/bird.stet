@@ -23,6 +23,8 @@ pub data Bird {
 
 pub fn Bird.is_vagrant_in(self, habitat: Habitat) -> Bool { @niche.living(habitat) == 0 }
 
+pub spec fn looks_of(birds: [Bird]) -> [Look] { birds.map(bird => bird.look) }
+
 pub spec fn all_look_different(birds: [Bird]) -> Bool {
   every later in 0..birds.size {
     every earlier in 0..later { birds[earlier].look != birds[later].look }

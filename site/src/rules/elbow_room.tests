@@ -10,3 +10,11 @@ test "there's room even when twelve rivals have taken the first twelve pairs of 
   expect set_apart(gleaner, rivals)
     == Look { ..gleaner, crest: :bare, leg_color: :red, throat: :plain, breast: :streaked }
 }
+
+test "the search changes as little as it can, and only the parts that it's given" {
+  caught = Look { tail: :forked, crest: :fan, wing: :barred, face: :mask }
+  neighbors = [Look { crest: :fan, face: :mask }, Look { tail: :forked, wing: :barred }]
+  expect search_for_room(caught, [:throat, :leg_color], Look {}, neighbors)
+    == Look { ..caught, throat: :scarlet }
+  expect search_for_room(caught, [], Look {}, neighbors) is none
+}

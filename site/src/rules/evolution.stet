@@ -1,16 +1,20 @@
 // How a look changes on the way down from the ancestor: by need, and by chance.
 import json { Json }
 import random { Rng }
-import ./elbow_room { differ_twice, is_crowded, max_rivals, set_apart }
+import ./crowding { Nest, has_room }
+import ./elbow_room {
+  differ_twice, fits_in, is_crowded, max_rivals, search_for_room, set_apart, varies_only_in,
+}
 import ./habitat { Habitat }
 import ./look { Feature, Look, Part }
 import ./niche { Guild, Niche, suits }
+import ./ties { would_catch }
 
 // The parts that chance may change. The bill, the legs and the neck follow from how a bird feeds.
 const ornaments: List<Part> = [:tail, :crest, :throat, :wing, :breast, :face, :leg_color]
 
 // Chance needs far fewer than this, but nothing says that it must ever succeed.
-const max_mutations = 200
+const max_mutations = 1000
 
 // One run of evolution. The same three values always give the same birds.
 pub data Evolution { ancestor: Look, habitat: Habitat, seed: u32 }
@@ -50,27 +54,48 @@ pub fn Evolution.genus_forebear(self, parent: Look, niche: Niche) -> Look {
   look
 }
 
-// A species drifts from its parent until it has two differences from that, and from each neighbor.
-// `elders` counts the species that its genus has already.
+// A species drifts from its parent until it has two differences from that, and from each neighbor,
+// and leaves no bird caught. `elders` counts the species that its genus has already.
 pub fn Evolution.species(self, parent: Look, niche: Niche, elders: Int, neighbors: [Look]) -> Look {
   proved require neighbors.size < max_rivals
   claim not neighbors.has(result)
   claim differ_twice(result, parent) and every other in neighbors { differ_twice(result, other) }
   claim suits(result, niche, @habitat)
+  claim fits_in(result, parent, neighbors)
+    or not has_room(Nest { parent, niche, neighbors }, @habitat)
   claim terminates
 
   var rng = @dice("species {niche.name} {elders}")
-  var look = @adapted(parent, niche)
-  if rng.chance(0.3) { @mutate(edit look, [:plumage], edit rng) }
+  var look = @offshoot(parent, niche, edit rng)
   rivals = [parent] + neighbors
   for _ in 0..max_mutations {
     invariant suits(look, niche, @habitat)
 
-    if not is_crowded(look, rivals) { return look }
-    @mutate(edit look, @free_parts(niche), edit rng)
+    if not is_crowded(look, rivals) {
+      if not would_catch(look, neighbors) { return look }
+
+      // Starting again keeps the family's likeness, but sometimes the only room is farther out.
+      if rng.chance(0.9) { look = @offshoot(parent, niche, edit rng) }
+    }
+
+    @drift(edit look, niche, edit rng)
   }
 
-  set_apart(look, rivals)
+  search_for_room(look, @variable_parts(niche), parent, neighbors) else set_apart(look, rivals)
+}
+
+fn Evolution.offshoot(self, parent: Look, niche: Niche, edit rng: Rng) -> Look {
+  claim suits(result, niche, @habitat)
+
+  var look = @adapted(parent, niche)
+  if rng.chance(0.3) { @mutate(edit look, [:plumage], edit rng) }
+  look
+}
+
+fn Evolution.drift(self, edit look: Look, niche: Niche, edit rng: Rng) {
+  claim if suits(old look, niche, @habitat) { suits(look, niche, @habitat) }
+
+  @mutate(edit look, @free_parts(niche), edit rng)
 }
 
 fn Evolution.adapted(self, take look: Look, niche: Niche) -> Look {
@@ -81,8 +106,23 @@ fn Evolution.adapted(self, take look: Look, niche: Niche) -> Look {
 }
 
 fn Evolution.free_parts(self, niche: Niche) -> List<Part> {
+  claim every part: Part {
+    result.has(part)
+      == (part != :plumage and not niche.adaptations(@habitat).any(it => it.part() == part))
+  }
+
   settled = niche.adaptations(@habitat).map(feature => feature.part())
   ornaments.filter(part => not settled.has(part))
+}
+
+fn Evolution.variable_parts(self, niche: Niche) -> List<Part> {
+  claim every a: Look {
+    every b: Look {
+      if suits(a, niche, @habitat) { suits(b, niche, @habitat) == varies_only_in(result, a, b) }
+    }
+  }
+
+  [Part.plumage] + @free_parts(niche)
 }
 
 // Changes one of these parts. The ancestor's own ornaments are seldom lost, which is what gives the

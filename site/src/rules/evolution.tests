@@ -18,6 +18,14 @@ test "a dozen species fit in the narrowest niche" (run: Evolution) {
   }
 }
 
+test "that niche has room that catches nobody, among any eleven birds" (
+  run: Evolution,
+  neighbors: [Look; 11],
+) {
+  parent = run.genus_forebear(run.guild_forebear(:percher), :gleaner)
+  expect not would_catch(run.species(parent, :gleaner, 0, neighbors), neighbors)
+}
+
 test "dry country breeds more sandy birds than wet country does" {
   counts = [0, 4].map(water => {
     runs = List.filled_by(300, seed => Evolution {

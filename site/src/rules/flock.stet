@@ -1,11 +1,14 @@
 // The twelve species on a plate, and how they're locked and regrown.
 import json { Json }
-import ./bird { Bird, all_look_different, is_at_home, is_one_family, share_forebears, stand_apart }
+import ./bird {
+  Bird, all_look_different, is_at_home, is_one_family, looks_of, share_forebears, stand_apart,
+}
 import ./census { open_niches }
+import ./crowding { Nest, admits_newcomer, avoids_catches, order_is_no_matter }
 import ./evolution { Evolution }
+import ./look { Look }
 import ./names { name_for }
 import ./niche { Niche }
-import ./ties { only_locks_catch }
 
 pub const flock_size = 12
 
@@ -18,7 +21,7 @@ pub type Flock { pub readonly birds: List<Bird> }
 pub fn Flock.new(run: Evolution) -> Flock {
   claim every bird in result.birds { is_at_home(bird, run.habitat) }
   claim is_one_family(result.birds)
-  claim only_locks_catch(result.birds.map(bird => bird.look), [])
+  claim avoids_catches(looks_of(result.birds), [], run.habitat)
 
   fill(List.filled(flock_size, none), run)
 }
@@ -30,8 +33,15 @@ pub fn Flock.regrow(edit self, run: Evolution) {
 
   claim every bird in @birds { bird.is_locked or is_at_home(bird, run.habitat) }
   claim if is_one_family(old @birds) { is_one_family(@birds) }
+  claim avoids_catches(
+    looks_of(@birds),
+    looks_of((old @birds).filter(it => it.is_locked)),
+    run.habitat,
+  )
 
-  self = fill(@birds.map(bird => if bird.is_locked { some(bird) } else { none }), run)
+  places = @birds.map(bird => if bird.is_locked { some(bird) } else { none })
+  prove identical(places.filter_map(place => place), @birds.filter(it => it.is_locked))
+  self = fill(places, run)
 }
 
 pub fn Flock.set_locked(edit self, number: Int, is_locked: Bool) {
@@ -68,6 +78,8 @@ fn fill(places: [Bird?], run: Evolution) -> Flock {
 
   spec are_kin = is_one_family(places.filter_map(place => place))
   claim if are_kin { is_one_family(result.birds) }
+  spec locked = looks_of(places.filter_map(place => place))
+  claim avoids_catches(looks_of(result.birds), locked, run.habitat)
 
   var living = places.filter_map(place => place), birds = List<Bird>()
   var niches = open_niches(run, living.map(bird => bird.niche), flock_size - living.size)
@@ -79,6 +91,8 @@ fn fill(places: [Bird?], run: Evolution) -> Flock {
     invariant every niche in niches { niche.living(run.habitat) > 0 }
     invariant every j, bird in birds { places[j] is not none or is_at_home(bird, run.habitat) }
     invariant if are_kin { is_one_family(living) }
+    invariant avoids_catches(looks_of(living), locked, run.habitat)
+    invariant every bird in living { birds.has(bird) or places[i..].has(some(bird)) }
     invariant every j, other in places {
       if other is some(kept) {
         living.has(kept) and every k, bird in birds { k == j or bird.look != kept.look }
@@ -94,6 +108,7 @@ fn fill(places: [Bird?], run: Evolution) -> Flock {
     }
   }
 
+  proof order_is_no_matter(looks_of(living), looks_of(birds), locked, run.habitat)
   Flock { birds }
 }
 
@@ -109,12 +124,23 @@ fn hatch(number: Int, niche: Niche, living: [Bird], run: Evolution) -> Bird {
     every other in living { share_forebears(result, other) }
   }
 
+  claim every locked: List<Look> {
+    if avoids_catches(looks_of(living), locked, run.habitat) {
+      avoids_catches(looks_of(living) + [result.look], locked, run.habitat)
+    }
+  }
+
   cousin = living.first_where(bird => bird.niche.guild == niche.guild)
   guild_forebear = cousin?.guild_forebear else run.guild_forebear(niche.guild)
   sisters = living.filter(bird => bird.niche == niche)
   genus_forebear = sisters.first()?.genus_forebear else run.genus_forebear(guild_forebear, niche)
 
   look = run.species(genus_forebear, niche, sisters.size, living.map(bird => bird.look))
+  proof admits_newcomer(
+    look,
+    Nest { parent: genus_forebear, niche, neighbors: looks_of(living) },
+    run.habitat,
+  )
   var rng = run.dice("name {niche.name}")
   name = name_for(look, genus_forebear, niche, living, edit rng)
   Bird { number, name, niche, look, guild_forebear, genus_forebear }

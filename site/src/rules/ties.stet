@@ -25,3 +25,35 @@ pub spec fn only_locks_catch(plate: [Look], locked: [Look]) -> Bool {
     not is_caught(look, plate) or (locked.has(look) and is_caught_by(locked, look, plate))
   }
 }
+
+// The newcomer would be caught itself, or would leave a neighbor caught that wasn't before.
+pub spec fn makes_a_catch(newcomer: Look, neighbors: [Look]) -> Bool {
+  plate = neighbors + [newcomer]
+  is_caught(newcomer, plate)
+    or any look in neighbors { is_caught(look, plate) and not is_caught(look, neighbors) }
+}
+
+pub fn would_catch(newcomer: Look, neighbors: [Look]) -> Bool {
+  claim result == makes_a_catch(newcomer, neighbors)
+
+  plate = neighbors + [newcomer]
+  not stands_out(newcomer, plate)
+    or neighbors.any(look => not stands_out(look, plate) and stands_out(look, neighbors))
+}
+
+fn stands_out(look: Look, plate: [Look]) -> Bool {
+  claim result == not is_caught(look, plate)
+
+  nearest = nearest_to(look, plate)
+  Part.all.any(part => not nearest.any(other => other.has(look.feature(part))))
+}
+
+fn nearest_to(look: Look, plate: [Look]) -> List<Look> {
+  claim every other: Look {
+    result.has(other) == (plate.has(other) and is_among_nearest(other, look, plate))
+  }
+
+  others = plate.filter(other => other != look)
+  fewest = others.map(other => look.differences(other).size).min()
+  others.filter(other => look.differences(other).size == fewest)
+}

@@ -69,13 +69,27 @@ test "the pointers and captions stay true through a long session" {
   }
 }
 
-test "on a first visit to the Lagoon, no pointer marks what an equally near bird has" {
-  tab = open_tab("/")
-  tab.click("Lagoon")
+fn expect_none_caught(tab: BrowserTab) {
   plate = plate_entries(tab)
   for bird in plate {
     for other in bird.closest_on(plate) {
       expect bird.pointers.filter(mark => other.features.has(mark)) == []
     }
+  }
+}
+
+test "on a first visit to each preset, no pointer marks what an equally near bird has" {
+  tab = open_tab("/")
+  tab.click(each("Marsh", "Prairie", "Lagoon", "Orchard"))
+  expect_none_caught(tab)
+}
+
+test "nor does any in fifty regrowths of twelve birds that feed alike" {
+  set_time_limit(3m)
+  tab = open_tab("/")
+  for dial in ["Water", "Fruit", "Nectar", "Insects", "Worms", "Fish"] { tab.type(dial, "0") }
+  for _ in 0..50 {
+    tab.click("Regrow all twelve")
+    expect_none_caught(tab)
   }
 }

@@ -1,4 +1,5 @@
 import test_tabs { css, open_tab }
+import ../old_lagoon { old_lagoon, open_saved }
 import ../reading { features_in, plate_features, plate_names }
 
 with test_tabs
@@ -28,8 +29,7 @@ test "a species opens beside its lookalike, with the plate's pointers and every 
 }
 
 test "the differences aren't said to settle the species, since a third bird may have them all" {
-  tab = open_tab("/")
-  tab.click("Lagoon")
+  tab = open_saved(old_lagoon)
   third = plate_features(tab)[5]
   tab.click(css("#bird-8 h3 button"))
   expect tab.texts(css(".rival li")).map(it => third.has("{it.cut(',').0}")) == [true, true]
