@@ -1,5 +1,6 @@
 // The twelve species on a plate, and how they're locked and regrown.
 import json { Json }
+import ./badges { with_badges }
 import ./bird {
   Bird, all_look_different, is_at_home, is_one_family, looks_of, share_forebears, stand_apart,
 }
@@ -9,6 +10,7 @@ import ./evolution { Evolution }
 import ./look { Look }
 import ./names { name_for }
 import ./niche { Niche }
+import ./ties { none_caught, stands_out }
 
 pub const flock_size = 12
 
@@ -21,7 +23,7 @@ pub type Flock { pub readonly birds: List<Bird> }
 pub fn Flock.new(run: Evolution) -> Flock {
   claim every bird in result.birds { is_at_home(bird, run.habitat) }
   claim is_one_family(result.birds)
-  claim avoids_catches(looks_of(result.birds), [], run.habitat)
+  claim none_caught(looks_of(result.birds))
 
   fill(List.filled(flock_size, none), run)
 }
@@ -33,15 +35,24 @@ pub fn Flock.regrow(edit self, run: Evolution) {
 
   claim every bird in @birds { bird.is_locked or is_at_home(bird, run.habitat) }
   claim if is_one_family(old @birds) { is_one_family(@birds) }
-  claim avoids_catches(
-    looks_of(@birds),
-    looks_of((old @birds).filter(it => it.is_locked)),
-    run.habitat,
-  )
+  claim (any bird in old @birds { bird.is_locked }) or none_caught(looks_of(@birds))
+  claim avoids_catches(looks_of(@birds), looks_of(@birds.filter(it => it.is_locked)), run.habitat)
 
   places = @birds.map(bird => if bird.is_locked { some(bird) } else { none })
   prove identical(places.filter_map(place => place), @birds.filter(it => it.is_locked))
   self = fill(places, run)
+  proof have_the_same_locks(old @birds, @birds)
+}
+
+proof fn have_the_same_locks(a: [Bird], b: [Bird]) {
+  require a.size == b.size
+  require every i, bird in a {
+    if bird.is_locked { b[i] == bird } else { not b[i].is_locked }
+  }
+
+  claim identical(a.filter(it => it.is_locked), b.filter(it => it.is_locked))
+
+  if a.size > 0 { have_the_same_locks(a[1..], b[1..]) }
 }
 
 pub fn Flock.set_locked(edit self, number: Int, is_locked: Bool) {
@@ -80,6 +91,7 @@ fn fill(places: [Bird?], run: Evolution) -> Flock {
   claim if are_kin { is_one_family(result.birds) }
   spec locked = looks_of(places.filter_map(place => place))
   claim avoids_catches(looks_of(result.birds), locked, run.habitat)
+  claim if every place in places { place is none } { none_caught(looks_of(result.birds)) }
 
   var living = places.filter_map(place => place), birds = List<Bird>()
   var niches = open_niches(run, living.map(bird => bird.niche), flock_size - living.size)
@@ -109,6 +121,13 @@ fn fill(places: [Bird?], run: Evolution) -> Flock {
   }
 
   proof order_is_no_matter(looks_of(living), looks_of(birds), locked, run.habitat)
+
+  // Only an overcrowded plate needs badges.
+  looks = birds.map(bird => bird.look)
+  if places.all(place => place is none) and not looks.all(look => stands_out(look, looks)) {
+    return Flock { birds: with_badges(birds) }
+  }
+
   Flock { birds }
 }
 

@@ -1,11 +1,13 @@
 // One page of the field guide, which is all that a person makes here.
 import json { Json }
 import unicode
-import ./bird { Bird, is_at_home, is_one_family }
+import ./bird { Bird, is_at_home, is_one_family, looks_of }
+import ./crowding { avoids_catches }
 import ./evolution { Evolution, ancestor_from }
 import ./flock { Flock, flock_size }
 import ./habitat { Habitat }
 import ./names { place_name }
+import ./ties { none_caught }
 
 // `place` is made up. If someone gives the place a name of their own, that is used instead.
 pub data Guide { place: Text, given_name: Text = "", run: Evolution, flock: Flock }
@@ -89,8 +91,11 @@ spec fn stays_one_family(before: Guide, after: Guide) -> Bool {
 }
 
 spec fn has_evolved_in(page: Guide, habitat: Habitat) -> Bool {
+  birds = page.flock.birds
   page.run.habitat == habitat
-    and every bird in page.flock.birds { bird.is_locked or is_at_home(bird, habitat) }
+    and (every bird in birds { bird.is_locked or is_at_home(bird, habitat) })
+    and ((any bird in birds { bird.is_locked }) or none_caught(looks_of(birds)))
+    and avoids_catches(looks_of(birds), looks_of(birds.filter(it => it.is_locked)), habitat)
 }
 
 Guide is Json

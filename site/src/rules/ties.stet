@@ -19,6 +19,10 @@ pub spec fn is_caught_by(catchers: [Look], look: Look, plate: [Look]) -> Bool {
 
 pub spec fn is_caught(look: Look, plate: [Look]) -> Bool { is_caught_by(plate, look, plate) }
 
+pub spec fn none_caught(plate: [Look]) -> Bool {
+  every look in plate { not is_caught(look, plate) }
+}
+
 // Nobody is caught, except a locked bird whose locked nearest birds catch it by themselves.
 pub spec fn only_locks_catch(plate: [Look], locked: [Look]) -> Bool {
   every look in plate {
@@ -41,7 +45,7 @@ pub fn would_catch(newcomer: Look, neighbors: [Look]) -> Bool {
     or neighbors.any(look => not stands_out(look, plate) and stands_out(look, neighbors))
 }
 
-fn stands_out(look: Look, plate: [Look]) -> Bool {
+pub fn stands_out(look: Look, plate: [Look]) -> Bool {
   claim result == not is_caught(look, plate)
 
   nearest = nearest_to(look, plate)
