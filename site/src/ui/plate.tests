@@ -1,5 +1,6 @@
 import random
 import test_tabs { BrowserTab, css, open_tab }
+import ../old_lagoon { old_lagoon, open_saved }
 import ../proofreading { expect_true_pointers }
 import ../reading { plate_entries }
 import ../rules/habitat { Dial }
@@ -92,4 +93,11 @@ test "nor does any in fifty regrowths of twelve birds that feed alike" {
     tab.click("Regrow all twelve")
     expect_none_caught(tab)
   }
+}
+
+test "a caught bird in an older guide keeps its pointers, and says which bird to compare" {
+  tab = open_saved(old_lagoon)
+  expect tab.texts(css("#bird-8 h3, #bird-8 .pointer text"))
+    == ["forked tail", "black mask", "8 Dagger-billed Dunkard"]
+  expect tab.texts(css("#bird-8 .lookalike")) == ["Most like no. 5. Compare no. 6."]
 }
