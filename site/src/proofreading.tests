@@ -2,11 +2,19 @@
 // read from the plate, and calls none of the code that chose them.
 
 // The features go from the most eye-catching part to the least.
-pub data Entry { features: List<Text>, pointers: List<Text>, lookalike: Int }
+pub data Entry { features: List<Text>, pointers: List<Text>, lookalike: Int, compared: List<Int> }
 
 pub fn lookalike_in(caption: Str) -> Int {
-  number = caption.cut_text("Most like no. ").1?.strip_suffix(".") else panic("{caption}")
-  number.to_int() else panic("{caption}")
+  rest = caption.cut_text("Most like no. ").1 else panic("{caption}")
+  rest.cut('.').0.to_int() else panic("{caption}")
+}
+
+pub fn compared_in(caption: Str) -> List<Int> {
+  rest = caption.cut_text("Compare").1 else return []
+  numbers =
+    rest.replace(",", "").replace(".", "").split(' ').list().filter_map(word => word.to_int())
+  expect not numbers.is_empty()
+  numbers
 }
 
 fn Entry.has_all(self, marks: [Text]) -> Bool { marks.all(mark => @features.has(mark)) }
@@ -38,6 +46,9 @@ pub fn expect_true_pointers(plate: [Entry]) {
     allowed = bird.features.filter(feature => not lookalike.features.has(feature))
     expect 1 <= bird.pointers.size <= 3 and Set.of(bird.pointers).size == bird.pointers.size
     expect bird.pointers.all(mark => allowed.has(mark))
+
+    sharing = closest.filter(other => bird.pointers.any(mark => other.features.has(mark)))
+    expect bird.compared.map(number => plate[number - 1]) == sharing
 
     telling = allowed.filter(mark => not closest.any(other => other.features.has(mark)))
     expect telling.is_empty() or bird.pointers.all(mark => telling.has(mark))

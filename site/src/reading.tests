@@ -1,6 +1,6 @@
 // Reads the page as a person would, for the tests to compare with answers of their own.
 import test_tabs { BrowserTab, css }
-import ./proofreading { Entry, lookalike_in }
+import ./proofreading { Entry, compared_in, lookalike_in }
 import ./rules/look { Part }
 import ./rules/wording { words }
 
@@ -20,6 +20,7 @@ pub fn plate_entries(tab: BrowserTab) -> List<Entry> {
     features: features[i],
     pointers: tab.texts(css("#bird-{i + 1} .pointer text")),
     lookalike: lookalike_in(captions[i]),
+    compared: compared_in(captions[i]),
   })
 }
 

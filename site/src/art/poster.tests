@@ -1,5 +1,7 @@
 import html
-import ../proofreading { Entry, expect_true_pointers, lookalike_in }
+import json
+import ../old_lagoon { old_lagoon }
+import ../proofreading { Entry, compared_in, expect_true_pointers, lookalike_in }
 import ../rules/habitat { Habitat }
 import ../rules/look { Part }
 import ../rules/presets { Preset }
@@ -98,6 +100,7 @@ fn expect_true_poster(page: Guide) {
     features: bird.seen.map(it => it.label),
     pointers: bird.pointers,
     lookalike: lookalike_in(bird.caption[2]),
+    compared: compared_in(bird.caption.join(" ")),
   })
 
   expect_true_pointers(entries)
@@ -110,8 +113,8 @@ fn expect_true_poster(page: Guide) {
     ]
 
     is_vagrant = bird.niche.living(page.run.habitat) == 0
-    expect birds[i].caption[3..].join("")
-      == if is_vagrant { "A vagrant, with no living here." } else { "" }
+    notes = birds[i].caption[if entries[i].compared.is_empty() { 3 } else { 4 }..]
+    expect notes.join("") == if is_vagrant { "A vagrant, with no living here." } else { "" }
   }
 }
 
@@ -129,6 +132,8 @@ test "the saved picture's key, pointers and captions are true of the birds that 
 test "that holds too when all twelve are of one genus, and ties are common" {
   expect_true_poster(Guide(Habitat {}, u32(each(1..=3))))
 }
+
+test "and when a bird is caught" { expect_true_poster(json.decode<Guide>(old_lagoon)) }
 
 // The title is the first text in the file.
 fn title_size_for(name: Str) -> F64 {

@@ -100,4 +100,5 @@ test "a caught bird in an older guide keeps its pointers, and says which bird to
   expect tab.texts(css("#bird-8 h3, #bird-8 .pointer text"))
     == ["forked tail", "black mask", "8 Dagger-billed Dunkard"]
   expect tab.texts(css("#bird-8 .lookalike")) == ["Most like no. 5. Compare no. 6."]
+  expect_true_plate(tab)
 }
