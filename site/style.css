@@ -67,6 +67,11 @@ body,
   font-style: italic;
 }
 
+.compare {
+  display: inline-block;
+  color: var(--red-ink);
+}
+
 .hint {
   margin: 0;
   color: var(--faded-ink);

@@ -1,6 +1,7 @@
 // The guide's page as one SVG file, with the habitat, the plate and the key.
 import markup
 import unicode
+import ../rules/account { comparison }
 import ../rules/bird { Bird }
 import ../rules/couplets { Couplet, Lead, key_to, letter }
 import ../rules/guide { Guide }
@@ -35,8 +36,8 @@ pub fn poster(page: Guide) -> Text {
       parts.push(moved(x, y, specimen(bird, page.flock.birds, page.run.habitat)))
     }
 
-    y += caption_height
-    if row.any(bird => bird.is_vagrant_in(page.run.habitat)) { y += note_height }
+    lines = row.map(bird => notes(bird, page.flock.birds, page.run.habitat).size).max() else 0
+    y += caption_height + F64(lines) * note_height
   }
 
   parts.push(centered(width / 2.0, y + 55.0, 36.0, "Key to the species"))
@@ -93,11 +94,19 @@ fn specimen(bird: Bird, birds: [Bird], habitat: Habitat) -> Html {
   parts.push(centered(0.0, 68.0, 24.0, "{bird.number} {bird.name.english()}"))
   parts.push(centered(0.0, 91.0, 18.0, bird.name.latin(), slant: "italic"))
   parts.push(centered(0.0, 113.0, 16.0, "{bird.niche.habit}. Most like no. {lookalike.number}."))
-  if bird.is_vagrant_in(habitat) {
-    parts.push(centered(0.0, 113.0 + note_height, 16.0, wording.vagrant_note, slant: "italic"))
+  for i, note in notes(bird, birds, habitat) {
+    parts.push(centered(0.0, 113.0 + F64(i + 1) * note_height, 16.0, note, slant: "italic"))
   }
 
   "{parts}"
+}
+
+// Each of these adds a line to the caption.
+fn notes(bird: Bird, birds: [Bird], habitat: Habitat) -> List<Text> {
+  var lines = List<Text>()
+  if comparison(bird, birds) is some(note) { lines.push(note) }
+  if bird.is_vagrant_in(habitat) { lines.push(wording.vagrant_note) }
+  lines
 }
 
 fn key_entry(position: Int, couplet: Couplet) -> Html {

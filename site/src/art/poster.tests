@@ -9,22 +9,34 @@ import ./birdwatcher { Sighting, part_at, sightings }
 import ./easel { Layer }
 import ./shapes { Point }
 
-// Some words in the file, with the paths that were drawn just before them.
-data Piece { words: Text = "", place: Point = Point(0.0, 0.0), layers: List<Layer> = [] }
+// Some words in the file, with the paths that were drawn just before them. `top` is how far down
+// the file their group starts.
+data Piece {
+  words: Text = "",
+  top: F64 = 0.0,
+  place: Point = Point(0.0, 0.0),
+  layers: List<Layer> = [],
+}
 
 // What's in each of the file's outermost groups, which are the birds and then the couplets.
 fn groups_in(svg: Str) -> List<List<Piece>> {
-  var groups = List<List<Piece>>(), piece = Piece {}, depth = 0
+  var groups = List<List<Piece>>(), piece = Piece {}, depth = 0, top = 0.0
   for token in html.tokens(svg) {
     match token {
       :start(tag) if tag.name == "g" => {
-        if depth == 0 { groups.push([]) }
+        if depth == 0 {
+          groups.push([])
+          place = tag.get("transform") else panic("a group has no place")
+          top = place.cut(' ').1?.strip_suffix(")")?.to_float() else panic("{place}")
+        }
+
         depth += 1
       }
       _ if depth == 0 => continue
       :start(tag) if tag.name == "path" => piece.layers.push(layer_from(tag))
       :start(tag) if tag.name == "text" => {
         piece.words.clear()
+        piece.top = top
         piece.place = Point(number_in(tag, "x"), number_in(tag, "y"))
       }
       :text(words) => piece.words.add(words)
@@ -134,6 +146,23 @@ test "that holds too when all twelve are of one genus, and ties are common" {
 }
 
 test "and when a bird is caught" { expect_true_poster(json.decode<Guide>(old_lagoon)) }
+
+test "a caught vagrant's two notes are clear of each other, and of the row below" {
+  var page = json.decode<Guide>(old_lagoon)
+  for number in [5, 6, 8] { page.flock.set_locked(number, true) }
+  page.move_to(Preset.orchard.habitat())
+  expect_true_poster(page)
+
+  groups = groups_in(poster(page))
+  [.., habit, compare, vagrant] = groups[7] else panic("the caption is too short")
+  expect [habit, compare, vagrant].map(line => line.words)
+    == ["Dives for fish. Most like no. 5.", "Compare no. 6.", "A vagrant, with no living here."]
+  expect compare.place.y - habit.place.y >= 20.0 and vagrant.place.y - compare.place.y >= 20.0
+  for i in 8..12 {
+    figure_top = groups[i][0].top + figure_bounds(page.flock.birds[i].look).top
+    expect figure_top - (vagrant.top + vagrant.place.y) >= 20.0
+  }
+}
 
 // The title is the first text in the file.
 fn title_size_for(name: Str) -> F64 {

@@ -4,7 +4,8 @@ import ./bird { Bird }
 import ./look { Look }
 import ./names { one_of }
 import ./niche { Niche }
-import ./wording { words }
+import ./pointers { birds_to_compare }
+import ./wording { compare_note, words }
 
 table bill_story(niche: Niche) -> Str {
   :spearer   => "standing still for an hour and then striking once"
@@ -57,4 +58,9 @@ pub fn voice(look: Look) -> Text {
 pub fn contrasts(look: Look, other: Look) -> List<Text> {
   look.differences(other)
     .map(feature => "{words(feature).label}, not {words(other.feature(feature.part())).label}")
+}
+
+// The warning that goes wherever a caught bird's pointers are shown.
+pub fn comparison(bird: Bird, birds: [Bird]) -> Text? {
+  compare_note(birds_to_compare(bird.look, birds).map(other => other.number))
 }

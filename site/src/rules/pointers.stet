@@ -1,6 +1,7 @@
 // Finds each bird's nearest lookalike, and the features that tell the two apart.
-import ./bird { Bird }
+import ./bird { Bird, looks_of }
 import ./look { Feature, Look, Part, parts_unlike }
+import ./ties { is_among_nearest, is_caught }
 
 // Fewer differences make a nearer lookalike. A tie goes to the bird that matches in the more
 // eye-catching part, so two birds are equally near only if they differ in the very same parts.
@@ -97,6 +98,42 @@ pub fn field_marks(look: Look, birds: [Bird]) -> List<Feature> {
   }
 
   marks
+}
+
+// The equally near birds that share any of this one's pointers, in the order of the plate.
+pub fn birds_to_compare(look: Look, birds: [Bird]) -> List<Bird> {
+  require any other in birds { other.look != look }
+  claim terminates
+  claim never panics
+  claim identical(
+    result[..],
+    lookalikes(look, birds)
+      .filter(other => any mark in field_marks(look, birds) { other.look.has(mark) }),
+  )
+
+  // A pointer never marks what an equally near bird shares, unless that bird is named.
+  claim every other in birds {
+    if has_fewest_differences(other, look, birds) and not result.has(other) {
+      every mark in field_marks(look, birds) { not other.look.has(mark) }
+    }
+  }
+
+  claim result.is_empty() == not is_caught(look, looks_of(birds))
+
+  marks = field_marks(look, birds)
+  proof caught_by_lookalikes(look, birds)
+  prove look.feature(marks[0].part()) == marks[0]
+  prove if all_lack(lookalikes(look, birds), marks[0]) { not is_caught(look, looks_of(birds)) }
+  closest_to(look, birds).filter(other => marks.any(mark => other.look.has(mark)))
+}
+
+proof fn caught_by_lookalikes(look: Look, birds: [Bird]) {
+  claim is_caught(look, looks_of(birds))
+    == every part: Part { not all_lack(lookalikes(look, birds), look.feature(part)) }
+
+  prove every bird in birds {
+    has_fewest_differences(bird, look, birds) == is_among_nearest(bird.look, look, looks_of(birds))
+  }
 }
 
 proof fn ties_share_the_same_features(look: Look, a: Look, b: Look, feature: Feature) {

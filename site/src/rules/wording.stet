@@ -64,6 +64,12 @@ pub table words(feature: Feature) -> Words {
 
 pub const vagrant_note = "A vagrant, with no living here."
 
+pub fn compare_note(numbers: [Int]) -> Text? {
+  last = try numbers.last()
+  others = numbers[..numbers.size - 1].map(number => "{number}").join(", ")
+  if others.is_empty() { "Compare no. {last}." } else { "Compare nos. {others} and {last}." }
+}
+
 pub fn question(feature: Feature) -> Text { "Does it have {words(feature).phrase}?" }
 
 pub fn labels(features: [Feature]) -> Text {

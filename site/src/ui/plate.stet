@@ -1,5 +1,6 @@
 // The plate: every bird with its pointers and its caption.
 import ../outing
+import ../rules/account { comparison }
 import ../rules/bird { Bird }
 import ../rules/pointers { field_marks, nearest_lookalike }
 import ../rules/wording { vagrant_note }
@@ -36,7 +37,10 @@ view Specimen(bird: Bird) {
         <p class="vagrant">{vagrant_note}</p>
       }
       <div class="last-line">
-        <p class="lookalike">"Most like no. {@lookalike.number}."</p>
+        <p class="lookalike">
+          "Most like no. {@lookalike.number}."
+          if comparison(bird, state.birds) is some(note) { " " <span class="compare">{note}</span> }
+        </p>
         <LockButton bird={bird}/>
       </div>
     </div>

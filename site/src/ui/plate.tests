@@ -71,6 +71,7 @@ test "the pointers and captions stay true through a long session" {
 }
 
 fn expect_none_caught(tab: BrowserTab) {
+  expect not tab.has_text(css(".plate"), "Compare")
   plate = plate_entries(tab)
   for bird in plate {
     for other in bird.closest_on(plate) {
@@ -101,4 +102,41 @@ test "a caught bird in an older guide keeps its pointers, and says which bird to
     == ["forked tail", "black mask", "8 Dagger-billed Dunkard"]
   expect tab.texts(css("#bird-8 .lookalike")) == ["Most like no. 5. Compare no. 6."]
   expect_true_plate(tab)
+}
+
+test "a locked bird stays caught by locked birds, and no other bird is" {
+  set_time_limit(2m)
+  tab = open_saved(old_lagoon)
+  for number in [5, 6, 8] { tab.click("Lock no. {number}") }
+  (before, names) = (plate_entries(tab), tab.texts(css(".locked h3, .locked .latin")))
+  for _ in 0..20 {
+    tab.click("Regrow 9 cousins")
+    plate = plate_entries(tab)
+    expect_true_pointers(plate)
+    expect [4, 5, 7].all(i => plate[i].features == before[i].features)
+    expect tab.texts(css(".locked h3, .locked .latin")) == names
+    expect plate.filter(bird => not bird.compared.is_empty()) == [plate[7]]
+  }
+}
+
+test "it's freed if one of those is regrown, and caught again on Undo" {
+  tab = open_saved(old_lagoon)
+  before = plate_entries(tab)
+  for step in ["Lock no. 5", "Lock no. 8", "Regrow 10 cousins"] { tab.click(step) }
+  expect_none_caught(tab)
+  tab.click("Undo")
+  expect plate_entries(tab) == before and tab.texts(css(".compare")) == ["Compare no. 6."]
+}
+
+test "its warning is clear of all else, on a phone, in a wide window and on paper" {
+  set_time_limit(2m)
+  tab = open_saved(old_lagoon)
+  for (width, is_printing) in [(320, false), (1280, false), (794, true)] {
+    tab.resize(width, 800)
+    tab.set_printing(is_printing)
+    expect tab.is_visible("Compare no. 6.")
+    note = tab.bounding_box(css(".compare"))
+    others = css(".specimen:not(#bird-8), #bird-8 :is(.figure, h3, .latin, .habit, .lock)")
+    expect not tab.bounding_boxes(others).any(other => other.overlaps(note))
+  }
 }

@@ -35,6 +35,7 @@ view Account(bird: Bird) {
     <div class="subject">
       <Figure bird={bird} marks={field_marks(bird.look, state.birds)}/>
       <div>
+        if account.comparison(bird, state.birds) is some(note) { <p class="compare">{note}</p> }
         <p class="habits"><b>"Habits. "</b>{account.habits(bird)}</p>
         <p><b>"Voice. "</b>{account.voice(bird.look)}</p>
       </div>

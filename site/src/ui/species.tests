@@ -35,3 +35,11 @@ test "the differences aren't said to settle the species, since a third bird may 
   expect tab.texts(css(".rival li")).map(it => third.has("{it.cut(',').0}")) == [true, true]
   expect tab.texts(css(".rival p"))[1] == "To tell no. 8 from no. 5, look for:"
 }
+
+test "a caught bird's pointers have their warning here too" {
+  tab = open_saved(old_lagoon)
+  tab.click(css("#bird-8 h3 button"))
+  expect tab.texts(css("dialog .compare")) == ["Compare no. 6."]
+  tab.click(css(".rival button"))
+  expect tab.count(css("dialog .compare")) == 0
+}

@@ -1,4 +1,5 @@
 import test_tabs { css, open_tab }
+import ../old_lagoon { old_lagoon, open_saved }
 
 with test_tabs
 
@@ -31,6 +32,15 @@ test "the saved picture has the page's captions, as they are after a change" {
   expect texts.filter(text => text.contains("Most like"))
     == List.filled_by(12, i => "{habits[i]} {lookalikes[i]}")
   expect texts.has(tab.texts(css(".sheet header .intro"))[0])
+}
+
+test "the saved picture says which bird to compare, just after the lookalike" {
+  tab = open_saved(old_lagoon)
+  tab.click("Save picture")
+  svg = tab.downloads()[0].text()
+  texts = svg.split('>').list().map(piece => "{piece.cut('<').0}").filter(it => not it.is_blank())
+  expect texts.filter(text => text.contains("Compare")) == ["Compare no. 6."]
+  expect texts.join(" ").contains("ensifera Dives for fish. Most like no. 5. Compare no. 6.")
 }
 
 test "a name with markup in it is saved as plain words" {
