@@ -51,6 +51,12 @@ body,
   }
 }
 
+/* The notice keeps to the top, clear of the tray and the focus. It has its own Dismiss button. */
+.toasts { --toasts-inset: 0 0.6rem auto auto; }
+.toast { font-size: 0.875rem; }
+.toast-dismiss { display: none; }
+html:has(.toast) { scroll-padding-top: 6rem; }
+
 .sheet {
   container-type: inline-size;
   padding: clamp(0.6rem, 2vw, 2rem);

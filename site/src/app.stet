@@ -1,6 +1,8 @@
 import widgets/tooltips
+import ./state
 import ./ui/family_tree { FamilyTree }
 import ./ui/heading { Heading }
+import ./ui/notice { Notice }
 import ./ui/plate { Plate }
 import ./ui/printed_key { PrintedKey }
 import ./ui/sidebar { Sidebar }
@@ -8,6 +10,7 @@ import ./ui/species { SpeciesDialog }
 
 view Page() {
   <div class="desk light">
+    if state.is_standing_in { <Notice/> }
     <Sidebar/>
     <main class="sheet">
       <Heading/>

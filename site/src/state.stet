@@ -28,6 +28,10 @@ pub live printed_key = key_to(@current.flock.birds)
 pub live can_undo = @history.can_undo()
 pub live can_redo = @history.can_redo()
 
+// The opening guide is standing in for one that couldn't be read. A tab that was open before the
+// damage still has hers.
+pub live is_standing_in = @saved.is_unreadable and @saved.found is none
+
 pub fn move_to(next: Habitat) { change(it => it.move_to(next)) }
 
 pub fn turn(dial: Dial, level: Level) {
@@ -62,6 +66,15 @@ pub fn redo_step() {
   @history.redo(edit later)
   @saved.set(later)
   end_gesture()
+}
+
+// Saving moves the unreadable text to a key of its own, so she isn't told of it again. The slot
+// saves only a value that has changed, so this makes a change that doesn't show, and takes it back.
+pub fn accept_stand_in() {
+  shown = newest()
+  if not @is_standing_in { return }
+  @saved.set(Guide { ..shown, given_name: " " })
+  @saved.set(shown)
 }
 
 fn change(make_change: fn(edit Guide), gesture: Gesture? = none) {

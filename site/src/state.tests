@@ -1,6 +1,8 @@
 import json
 import test_tabs { BrowserTab, css, open_tab }
+import ./old_lagoon { old_lagoon, open_saved }
 import ./reading { plate_features, plate_names }
+import ./rules/wording { description }
 
 with test_tabs
 
@@ -160,7 +162,20 @@ test "a saved guide with two birds that look the same is set aside" {
 
   tab.store(:local, "guide", json.encode(lagoon).replace(looks[0], looks[1]))
   tab.reload()
-  expect plate_features(tab) == first
+  expect plate_features(tab) == first and tab.has_text(css("body"), "couldn't be read")
+}
+
+test "an older guide opens with its own birds, names and locks, and a lock renames nobody" {
+  var older = json.decode<Guide>(old_lagoon)
+  older.flock.set_locked(3, true)
+  tab = open_saved(json.encode(older))
+  expect not tab.has_text(css("body"), "couldn't be read")
+  tab.click("Lock no. 8")
+  kept = older.flock.birds
+  expect plate_names(tab) == kept.map(bird => "{bird.number} {bird.name.english()}")
+  expect tab.texts(css(".plate .latin")) == kept.map(bird => bird.name.latin())
+  expect plate_features(tab).map(it => it.join(", ")) == kept.map(bird => description(bird.look))
+  expect tab.texts(css(".locked h3")) == ["3 Sandy Slopwit", "8 Dagger-billed Dunkard"]
 }
 
 test "the page goes on working when nothing can be saved" {

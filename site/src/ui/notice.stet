@@ -1,0 +1,16 @@
+// Says so when the guide on show isn't the one that she saved.
+import widgets/toasts
+import ../state
+
+const message = "Your saved guide couldn't be read, and has been set aside. This is a fresh one."
+
+pub view Notice() {
+  // This stops when the view goes, which takes the toast away.
+  task warn {
+    _ = await toasts.show_with_button(message, "Dismiss", kind: :warning, duration: 0s)
+    state.accept_stand_in()
+  }
+
+  // The toast comes with the page, when a screen reader would pass over anything but an alert.
+  <toasts.ToastList role="alert"/>
+}
