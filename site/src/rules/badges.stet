@@ -1,5 +1,5 @@
 // The last resort for a plate with no locks: markings that give each bird a feature of its own.
-import ./bird { Bird, all_look_different, is_at_home, is_one_family, looks_of }
+import ./bird { Bird, all_look_different, are_kin, is_at_home, looks_of }
 import ./habitat { Habitat }
 import ./look { Breast, Feature, LegColor, Look }
 import ./ties { none_caught }
@@ -22,7 +22,7 @@ pub fn with_badges(birds: [Bird]) -> List<Bird> {
   }
 
   claim all_look_different(result)
-  claim if is_one_family(birds) { is_one_family(result) }
+  claim if are_kin(birds) { are_kin(result) }
   claim none_caught(looks_of(result))
 
   birds.map(bird => Bird { ..bird, look: badged(bird.look, bird.number - 1) })

@@ -43,18 +43,21 @@ pub spec fn share_forebears(a: Bird, b: Bird) -> Bool {
     and (a.niche != b.niche or a.genus_forebear == b.genus_forebear)
 }
 
-// Any two birds fit on one family tree, have different epithets, and differ in two features or
-// more.
-pub spec fn is_one_family(birds: [Bird]) -> Bool {
+pub spec fn is_one_family(birds: [Bird]) -> Bool { are_kin(birds) and have_own_epithets(birds) }
+
+// Any two birds fit on one family tree, and differ in two features or more.
+pub spec fn are_kin(birds: [Bird]) -> Bool {
   every a in birds {
     every b in birds {
-      share_forebears(a, b) and (a.number == b.number or stand_apart(a, b))
+      share_forebears(a, b) and (a.number == b.number or differ_twice(a.look, b.look))
     }
   }
 }
 
-pub spec fn stand_apart(a: Bird, b: Bird) -> Bool {
-  a.name.epithet != b.name.epithet and differ_twice(a.look, b.look)
+pub spec fn have_own_epithets(birds: [Bird]) -> Bool {
+  every a in birds {
+    every b in birds { a.number == b.number or a.name.epithet != b.name.epithet }
+  }
 }
 
 Bird is Json

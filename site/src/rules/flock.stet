@@ -2,17 +2,22 @@
 import json { Json }
 import ./badges { with_badges }
 import ./bird {
-  Bird, all_look_different, is_at_home, is_one_family, looks_of, share_forebears, stand_apart,
+  Bird, Name, all_look_different, are_kin, have_own_epithets, is_at_home, is_one_family, looks_of,
+  share_forebears,
 }
 import ./census { open_niches }
 import ./crowding { Nest, admits_newcomer, avoids_catches, order_is_no_matter }
+import ./elbow_room { differ_twice }
 import ./evolution { Evolution }
 import ./look { Look }
-import ./names { name_for }
+import ./names { are_well_named, is_well_named, name_for, stay_well_named }
 import ./niche { Niche }
+import ./pointers { telling_features, goes_by_looks_alone }
 import ./ties { none_caught, stands_out }
 
 pub const flock_size = 12
+
+const unnamed = Name { epithet: "", noun: "", genus: "", species: "" }
 
 pub type Flock { pub readonly birds: List<Bird> }
   claim @birds.size == flock_size
@@ -24,8 +29,9 @@ pub fn Flock.new(run: Evolution) -> Flock {
   claim every bird in result.birds { is_at_home(bird, run.habitat) }
   claim is_one_family(result.birds)
   claim none_caught(looks_of(result.birds))
+  claim are_well_named(result.birds)
 
-  fill(List.filled(flock_size, none), run)
+  fill(List.filled(flock_size, none), run).named(run)
 }
 
 pub fn Flock.regrow(edit self, run: Evolution) {
@@ -35,12 +41,13 @@ pub fn Flock.regrow(edit self, run: Evolution) {
 
   claim every bird in @birds { bird.is_locked or is_at_home(bird, run.habitat) }
   claim if is_one_family(old @birds) { is_one_family(@birds) }
+  claim are_well_named(@birds)
   claim (any bird in old @birds { bird.is_locked }) or none_caught(looks_of(@birds))
   claim avoids_catches(looks_of(@birds), looks_of(@birds.filter(it => it.is_locked)), run.habitat)
 
   places = @birds.map(bird => if bird.is_locked { some(bird) } else { none })
   prove identical(places.filter_map(place => place), @birds.filter(it => it.is_locked))
-  self = fill(places, run)
+  self = fill(places, run).named(run)
   proof have_the_same_locks(old @birds, @birds)
 }
 
@@ -66,7 +73,7 @@ pub fn Flock.set_locked(edit self, number: Int, is_locked: Bool) {
   @birds[number - 1].is_locked = is_locked
 }
 
-// Evolves a new species for each empty place.
+// Evolves a new species for each empty place, and leaves it unnamed.
 fn fill(places: [Bird?], run: Evolution) -> Flock {
   proved require places.size == flock_size
   proved require every i, place in places {
@@ -87,8 +94,8 @@ fn fill(places: [Bird?], run: Evolution) -> Flock {
     place is not none or is_at_home(result.birds[i], run.habitat)
   }
 
-  spec are_kin = is_one_family(places.filter_map(place => place))
-  claim if are_kin { is_one_family(result.birds) }
+  spec began_as_kin = are_kin(places.filter_map(place => place))
+  claim if began_as_kin { are_kin(result.birds) }
   spec locked = looks_of(places.filter_map(place => place))
   claim avoids_catches(looks_of(result.birds), locked, run.habitat)
   claim if every place in places { place is none } { none_caught(looks_of(result.birds)) }
@@ -102,7 +109,7 @@ fn fill(places: [Bird?], run: Evolution) -> Flock {
     invariant niches.size == flock_size - living.size
     invariant every niche in niches { niche.living(run.habitat) > 0 }
     invariant every j, bird in birds { places[j] is not none or is_at_home(bird, run.habitat) }
-    invariant if are_kin { is_one_family(living) }
+    invariant if began_as_kin { are_kin(living) }
     invariant avoids_catches(looks_of(living), locked, run.habitat)
     invariant every bird in living { birds.has(bird) or places[i..].has(some(bird)) }
     invariant every j, other in places {
@@ -138,8 +145,8 @@ fn hatch(number: Int, niche: Niche, living: [Bird], run: Evolution) -> Bird {
   claim is_at_home(result, run.habitat)
   claim result.number == number and not result.is_locked
   claim every other in living { other.look != result.look }
-  claim every other in living { stand_apart(result, other) }
-  claim if is_one_family(living) {
+  claim every other in living { differ_twice(result.look, other.look) }
+  claim if are_kin(living) {
     every other in living { share_forebears(result, other) }
   }
 
@@ -160,9 +167,58 @@ fn hatch(number: Int, niche: Niche, living: [Bird], run: Evolution) -> Bird {
     Nest { parent: genus_forebear, niche, neighbors: looks_of(living) },
     run.habitat,
   )
-  var rng = run.dice("name {niche.name}")
-  name = name_for(look, genus_forebear, niche, living, edit rng)
-  Bird { number, name, niche, look, guild_forebear, genus_forebear }
+  Bird { number, name: unnamed, niche, look, guild_forebear, genus_forebear }
+}
+
+// Names come last, since a bird's lookalike isn't known until the plate is full.
+fn Flock.named(self, run: Evolution) -> Flock {
+  claim every i, bird in @birds { is_named_copy(result.birds[i], bird) }
+  claim identical(looks_of(result.birds), looks_of(@birds))
+  claim if are_kin(@birds) { are_kin(result.birds) }
+  spec began_distinct = have_own_epithets(@birds.filter(bird => bird.is_locked))
+  claim if began_distinct { have_own_epithets(result.birds) }
+  claim are_well_named(result.birds)
+
+  var holders = @birds.filter(bird => bird.is_locked), birds = List<Bird>()
+  for i, bird in @birds {
+    invariant birds.size == i and every j, done in birds { is_named_copy(done, @birds[j]) }
+    invariant holders.size == i + @birds[i..].count(it => it.is_locked)
+    invariant every done in birds { holders.has(done) }
+    invariant every other in @birds { not other.is_locked or holders.has(other) }
+    invariant every it in holders { birds.has(it) or (it.is_locked and @birds.has(it)) }
+    invariant if began_distinct { have_own_epithets(holders) }
+    invariant every done in birds {
+      done.is_locked or is_well_named(done, telling_features(done.look, @birds), holders)
+    }
+
+    if bird.is_locked {
+      birds.push(bird)
+    } else {
+      var rng = run.dice("name {bird.niche.name}")
+      telling = telling_features(bird.look, @birds)
+      prove every other in holders { other.look != bird.look }
+      newcomer = Bird { ..bird, name: name_for(bird, telling, holders, edit rng) }
+      proof stay_well_named(holders, holders + [newcomer])
+      holders.push(newcomer)
+      birds.push(newcomer)
+    }
+  }
+
+  prove every it in holders { birds.has(it) }
+  prove identical(looks_of(birds), looks_of(@birds))
+  prove birds[0].look != birds[1].look
+  proof stay_well_named(holders, birds)
+  prove every it in birds {
+    identical(telling_features(it.look, birds), telling_features(it.look, @birds))
+  } by {
+    goes_by_looks_alone(it.look, birds, @birds)
+  }
+
+  Flock { birds }
+}
+
+spec fn is_named_copy(named: Bird, bird: Bird) -> Bool {
+  named == if bird.is_locked { bird } else { Bird { ..bird, name: named.name } }
 }
 
 pub Flock is Json

@@ -6,7 +6,7 @@ import ./crowding { avoids_catches }
 import ./evolution { Evolution, ancestor_from }
 import ./flock { Flock, flock_size }
 import ./habitat { Habitat }
-import ./names { place_name }
+import ./names { are_well_named, place_name }
 import ./ties { none_caught }
 
 // `place` is made up. If someone gives the place a name of their own, that is used instead.
@@ -94,6 +94,7 @@ spec fn has_evolved_in(page: Guide, habitat: Habitat) -> Bool {
   birds = page.flock.birds
   page.run.habitat == habitat
     and (every bird in birds { bird.is_locked or is_at_home(bird, habitat) })
+    and are_well_named(birds)
     and ((any bird in birds { bird.is_locked }) or none_caught(looks_of(birds)))
     and avoids_catches(looks_of(birds), looks_of(birds.filter(it => it.is_locked)), habitat)
 }

@@ -56,6 +56,34 @@ pub fn nearest_lookalike(look: Look, birds: [Bird]) -> Bird {
   others.min_by(other => distance(look, other.look)) else panic("there's no other bird")
 }
 
+// The features of this look that its nearest lookalike lacks.
+pub fn telling_features(look: Look, birds: [Bird]) -> List<Feature> {
+  require any other in birds { other.look != look }
+
+  look.differences(nearest_lookalike(look, birds).look)
+}
+
+pub proof fn goes_by_looks_alone(look: Look, a: [Bird], b: [Bird]) {
+  require identical(looks_of(a), looks_of(b))
+  require (any other in a { other.look != look }) and any other in b { other.look != look }
+  claim identical(telling_features(look, a), telling_features(look, b))
+
+  (in_a, in_b) = (nearest_lookalike(look, a).look, nearest_lookalike(look, b).look)
+  prove looks_of(b).has(in_a) and looks_of(a).has(in_b)
+  prove distance(look, in_a) <= distance(look, in_b)
+    and distance(look, in_b) <= distance(look, in_a)
+  prove distance(look, in_a) == distance(look, in_b)
+  prove every part: Part { in_a.has(look.feature(part)) == in_b.has(look.feature(part)) } by {
+    ties_share_the_same_features(look, in_a, in_b, look.feature(part))
+  }
+
+  proof filter_same(
+    Part.all,
+    part => not in_a.has(look.feature(part)),
+    part => not in_b.has(look.feature(part)),
+  )
+}
+
 // The features to point at, on the bird that looks like this.
 pub fn field_marks(look: Look, birds: [Bird]) -> List<Feature> {
   require any other in birds { other.look != look }

@@ -2,8 +2,10 @@ import random
 import test_tabs { BrowserTab, css, open_tab }
 import ../old_lagoon { old_lagoon, open_saved }
 import ../proofreading { expect_true_pointers }
-import ../reading { plate_entries }
+import ../reading { plate_entries, plate_names }
 import ../rules/habitat { Dial }
+import ../rules/look { Part }
+import ../rules/wording { words }
 
 with test_tabs
 
@@ -80,19 +82,38 @@ fn expect_none_caught(tab: BrowserTab) {
   }
 }
 
-test "on a first visit to each preset, no pointer marks what an equally near bird has" {
+fn expect_telling_names(tab: BrowserTab) {
+  (plate, latin) = (plate_entries(tab), tab.texts(css(".plate .latin")))
+  epithets = plate_names(tab).map(name => "{name.split(' ').list()[1]}")
+  for i, bird in plate {
+    unshared = bird.features.filter(label => not plate[bird.lookalike - 1].features.has(label))
+    held = epithets[..i] + epithets[i + 1..]
+    free = Part.all
+      .flat_map(part => part.forms())
+      .filter(it => unshared.has("{words(it).label}") and not held.has("{words(it).epithet}"))
+    ornaments = free.filter(it => not it.is_plain())
+    best = if ornaments.is_empty() { free } else { ornaments }
+    expect not held.has(epithets[i])
+    expect best.is_empty()
+      or best.any(it => epithets[i] == words(it).epithet and latin[i].ends_with(words(it).latin))
+  }
+}
+
+test "on a first visit to each preset, pointers rule out every tie, and names help too" {
   tab = open_tab("/")
   tab.click(each("Marsh", "Prairie", "Lagoon", "Orchard"))
   expect_none_caught(tab)
+  expect_telling_names(tab)
 }
 
-test "nor does any in fifty regrowths of twelve birds that feed alike" {
+test "so they do in fifty regrowths of twelve birds that feed alike" {
   set_time_limit(3m)
   tab = open_tab("/")
   for dial in ["Water", "Fruit", "Nectar", "Insects", "Worms", "Fish"] { tab.type(dial, "0") }
   for _ in 0..50 {
     tab.click("Regrow all twelve")
     expect_none_caught(tab)
+    expect_telling_names(tab)
   }
 }
 
