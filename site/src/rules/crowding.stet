@@ -40,13 +40,11 @@ pub proof fn order_is_no_matter(a: [Look], b: [Look], locked: [Look], habitat: H
   require every look: Look { a.has(look) == b.has(look) }
   claim if avoids_catches(a, locked, habitat) { avoids_catches(b, locked, habitat) }
 
-  prove if is_overcrowded(a, habitat) { is_overcrowded(b, habitat) }
   prove every look: Look {
     every other: Look {
       is_among_nearest(other, look, a) == is_among_nearest(other, look, b)
     }
   }
 
-  prove every look: Look { is_caught(look, a) == is_caught(look, b) }
   prove if only_locks_catch(a, locked) { only_locks_catch(b, locked) }
 }

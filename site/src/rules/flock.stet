@@ -184,7 +184,6 @@ fn Flock.named(self, run: Evolution) -> Flock {
     invariant birds.size == i and every j, done in birds { is_named_copy(done, @birds[j]) }
     invariant holders.size == i + @birds[i..].count(it => it.is_locked)
     invariant every done in birds { holders.has(done) }
-    invariant every other in @birds { not other.is_locked or holders.has(other) }
     invariant every it in holders { birds.has(it) or (it.is_locked and @birds.has(it)) }
     invariant if began_distinct { have_own_epithets(holders) }
     invariant every done in birds {

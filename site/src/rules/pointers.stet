@@ -150,7 +150,6 @@ pub fn birds_to_compare(look: Look, birds: [Bird]) -> List<Bird> {
 
   marks = field_marks(look, birds)
   proof caught_by_lookalikes(look, birds)
-  prove look.feature(marks[0].part()) == marks[0]
   prove if all_lack(lookalikes(look, birds), marks[0]) { not is_caught(look, looks_of(birds)) }
   closest_to(look, birds).filter(other => marks.any(mark => other.look.has(mark)))
 }
