@@ -12,7 +12,7 @@ import ./evolution { Evolution }
 import ./look { Look }
 import ./names { are_well_named, is_well_named, name_for, stay_well_named }
 import ./niche { Niche }
-import ./pointers { telling_features, goes_by_looks_alone }
+import ./pointers { goes_by_looks_alone, telling_features }
 import ./ties { none_caught, stands_out }
 
 pub const flock_size = 12
