@@ -1,4 +1,7 @@
+import codec
+import sha256
 import ./look { Look, Part }
+import ./presets { Preset }
 
 fn changes_besides(parts: [Part], parent: Look, child: Look) -> Int {
   child.differences(parent).count(feature => not parts.has(feature.part()))
@@ -20,4 +23,20 @@ test "every forebear is within an ornament of its parent, back to the one ancest
     adapted = bird.niche.adaptations(habitats[1]).map(feature => feature.part())
     expect changes_besides(adapted + [Part.plumage], bird.guild_forebear, bird.genus_forebear) == 1
   }
+}
+
+// The digest was taken before there were worlds.
+test "a place by itself grows the birds that it always has" {
+  var grown = ""
+  for i, habitat in Preset.all.map(preset => preset.habitat()) + [Habitat { seeds: 3 }] {
+    var page = Guide(habitat, 7)
+    grown.add(json.encode(page))
+    for number in 1..=6 {
+      page.regrow(u32(10 * i + number))
+      grown.add(json.encode(page))
+      page.flock.set_locked(2 * number, true)
+    }
+  }
+
+  expect codec.hex(sha256.sha256(grown)[..8]) == "b86f6e7a41634761"
 }
