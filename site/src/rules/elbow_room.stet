@@ -1,16 +1,12 @@
 // Keeps a new species clear of the others, without leaving that to chance.
-import ./look { Breast, Crest, Feature, LegColor, Look, Part, Throat, parts_unlike }
+import ./look { Feature, Look, Part, parts_unlike }
 import ./ties { makes_a_catch, would_catch }
 
-// A newcomer's rivals are its parent and the other eleven birds.
-pub const max_rivals = 12
+// A newcomer's rivals are its parent and the other 71 birds of a full world.
+pub const max_rivals = 72
 
-// No way of feeding settles these four parts, and each list has more pairs than there are rivals.
-const crests_and_legs: List<(Crest, LegColor)> =
-  Crest.all.flat_map(crest => LegColor.all.map(color => (crest, color)))
-
-const throats_and_breasts: List<(Throat, Breast)> =
-  Throat.all.flat_map(throat => Breast.all.map(breast => (throat, breast)))
+// No way of feeding settles these parts.
+const unsettled: List<Part> = [:plumage, :crest, :throat, :breast, :leg_color]
 
 pub spec fn differ_twice(a: Look, b: Look) -> Bool { parts_unlike(a, b) >= 2 }
 
@@ -20,10 +16,12 @@ pub fn is_crowded(look: Look, rivals: [Look]) -> Bool {
   rivals.any(rival => look.differences(rival).size < 2)
 }
 
-pub spec fn fits_in(look: Look, parent: Look, neighbors: [Look]) -> Bool {
+// The neighbors share its plate. Birds that live elsewhere can crowd it, but can't catch it.
+pub spec fn fits_in(look: Look, parent: Look, neighbors: [Look], elsewhere: [Look]) -> Bool {
   differ_twice(look, parent)
     and not makes_a_catch(look, neighbors)
-    and every other in neighbors { differ_twice(look, other) }
+    and (every other in neighbors { differ_twice(look, other) })
+    and every other in elsewhere { differ_twice(look, other) }
 }
 
 pub spec fn varies_only_in(parts: [Part], a: Look, b: Look) -> Bool {
@@ -31,15 +29,22 @@ pub spec fn varies_only_in(parts: [Part], a: Look, b: Look) -> Bool {
 }
 
 // Tries every look that differs from `start` only in these parts, and those most like it first.
-pub fn search_for_room(start: Look, parts: [Part], parent: Look, neighbors: [Look]) -> Look? {
+pub fn search_for_room(
+  start: Look,
+  parts: [Part],
+  parent: Look,
+  neighbors: [Look],
+  elsewhere: [Look],
+) -> Look? {
   claim match result {
-    some(found) => varies_only_in(parts, start, found) and fits_in(found, parent, neighbors)
+    some(found) =>
+      varies_only_in(parts, start, found) and fits_in(found, parent, neighbors, elsewhere)
     none => every look: Look {
-      not (varies_only_in(parts, start, look) and fits_in(look, parent, neighbors))
+      not (varies_only_in(parts, start, look) and fits_in(look, parent, neighbors, elsewhere))
     }
   }
 
-  rivals = [parent] + neighbors
+  rivals = [parent] + neighbors + elsewhere
   variations(start, parts)
     .sorted_by(look => look.differences(start).size)
     .first_where(look => not is_crowded(look, rivals) and not would_catch(look, neighbors))
@@ -89,29 +94,15 @@ fn having(take look: Look, feature: Feature) -> Look {
   look
 }
 
-// Takes a pair from each list that no rival has, which makes two differences from each of them.
+// The unsettled parts make 1,440 looks, and a rival crowds only 18 of them, so some are always
+// free.
 pub fn set_apart(look: Look, rivals: [Look]) -> Look {
   proved require rivals.size <= max_rivals
   claim every rival in rivals { differ_twice(result, rival) }
-  claim every part: Part {
-    part is :crest | :leg_color | :throat | :breast or result.feature(part) == look.feature(part)
-  }
-
+  claim varies_only_in(unsettled, look, result)
   claim terminates
   claim never panics
 
-  (crest, leg_color) = unused(crests_and_legs, rivals.map(it => (it.crest, it.leg_color)))
-  (throat, breast) = unused(throats_and_breasts, rivals.map(it => (it.throat, it.breast)))
-  Look { ..look, crest, leg_color, throat, breast }
-}
-
-fn unused<T: Equal + Copy>(choices: [T], used: [T]) -> T {
-  proved require choices.all_distinct(it => it) and used.size < choices.size
-  claim not used.has(result)
-
-  prove any choice in choices { not used.has(choice) } by {
-    if every choice in choices { used.has(choice) } { pigeonhole(choices, it => it, used) }
-  }
-
-  choices.first_where(choice => not used.has(choice)) else panic("every choice is used")
+  variations(look, unsettled).first_where(it => not is_crowded(it, rivals))
+    else panic("every look is crowded")
 }

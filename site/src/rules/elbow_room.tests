@@ -3,18 +3,25 @@ test "one difference is too few, and two are enough" {
   expect not is_crowded(Look { crest: :fan, face: :mask }, [Look {}])
 }
 
-test "there's room even when twelve rivals have taken the first twelve pairs of each list" {
+test "there's room even when a world of rivals has taken the first looks" {
   gleaner = Look { tail: :cocked, wing: :flash }
   var rivals = List<Look>()
-  for _ in 0..12 { rivals.push(set_apart(gleaner, rivals)) }
-  expect set_apart(gleaner, rivals)
-    == Look { ..gleaner, crest: :bare, leg_color: :red, throat: :plain, breast: :streaked }
+  for _ in 0..=72 {
+    look = set_apart(gleaner, rivals)
+    expect look.tail == :cocked and look.wing == :flash
+    expect rivals.all(rival => look.differences(rival).size >= 2)
+    rivals.push(look)
+  }
 }
 
 test "the search changes as little as it can, and only the parts that it's given" {
   caught = Look { tail: :forked, crest: :fan, wing: :barred, face: :mask }
   neighbors = [Look { crest: :fan, face: :mask }, Look { tail: :forked, wing: :barred }]
-  expect search_for_room(caught, [:throat, :leg_color], Look {}, neighbors)
+  expect search_for_room(caught, [:throat, :leg_color], Look {}, neighbors, [])
     == Look { ..caught, throat: :scarlet }
-  expect search_for_room(caught, [], Look {}, neighbors) is none
+  expect search_for_room(caught, [], Look {}, neighbors, []) is none
+
+  elsewhere = [Look { ..caught, throat: :scarlet }]
+  expect search_for_room(caught, [:throat, :leg_color], Look {}, neighbors, elsewhere)
+    == Look { ..caught, leg_color: :red }
 }

@@ -54,15 +54,23 @@ pub fn Evolution.genus_forebear(self, parent: Look, niche: Niche) -> Look {
   look
 }
 
-// A species drifts from its parent until it has two differences from that, and from each neighbor,
-// and leaves no bird caught. `elders` counts the species that its genus has already.
-pub fn Evolution.species(self, parent: Look, niche: Niche, elders: Int, neighbors: [Look]) -> Look {
-  proved require neighbors.size < max_rivals
+// A species drifts from its parent until it has two differences from that, and from every other
+// bird, and leaves no neighbor caught. `elders` counts the species that its genus has on the plate.
+pub fn Evolution.species(
+  self,
+  parent: Look,
+  niche: Niche,
+  elders: Int,
+  neighbors: [Look],
+  elsewhere: [Look],
+) -> Look {
+  proved require neighbors.size + elsewhere.size < max_rivals
   claim not neighbors.has(result)
   claim differ_twice(result, parent) and every other in neighbors { differ_twice(result, other) }
+  claim every other in elsewhere { differ_twice(result, other) }
   claim suits(result, niche, @habitat)
-  claim fits_in(result, parent, neighbors)
-    or not has_room(Nest { parent, niche, neighbors }, @habitat)
+  claim fits_in(result, parent, neighbors, elsewhere)
+    or not has_room(Nest { parent, niche, neighbors }, @habitat, elsewhere)
   claim terminates
 
   var rng = @dice("species {niche.name} {elders}")
@@ -72,7 +80,9 @@ pub fn Evolution.species(self, parent: Look, niche: Niche, elders: Int, neighbor
     invariant suits(look, niche, @habitat)
 
     if not is_crowded(look, rivals) {
-      if not would_catch(look, neighbors) { return look }
+      // Birds elsewhere decide where the walk stops, but never where it goes. So places that grew
+      // later, and kept clear of this one, don't stop a dial from bringing its birds back.
+      if not is_crowded(look, elsewhere) and not would_catch(look, neighbors) { return look }
 
       // Starting again keeps the family's likeness, but sometimes the only room is farther out.
       if rng.chance(0.9) { look = @offshoot(parent, niche, edit rng) }
@@ -81,7 +91,8 @@ pub fn Evolution.species(self, parent: Look, niche: Niche, elders: Int, neighbor
     @drift(edit look, niche, edit rng)
   }
 
-  search_for_room(look, @variable_parts(niche), parent, neighbors) else set_apart(look, rivals)
+  search_for_room(look, @variable_parts(niche), parent, neighbors, elsewhere)
+    else set_apart(look, rivals + elsewhere)
 }
 
 fn Evolution.offshoot(self, parent: Look, niche: Niche, edit rng: Rng) -> Look {

@@ -4,7 +4,7 @@ test "an ancestor has two ornaments, and no way of feeding yet" (seed: u32) {
 }
 
 test "chance never undoes an adaptation" (run: Evolution, parent: Look, niche: Niche) {
-  look = run.species(parent, niche, 0, [])
+  look = run.species(parent, niche, 0, [], [])
   expect niche.adaptations(run.habitat).all(feature => look.has(feature))
 }
 
@@ -12,7 +12,7 @@ test "a dozen species fit in the narrowest niche" (run: Evolution) {
   parent = run.genus_forebear(run.guild_forebear(:percher), :gleaner)
   var looks = List<Look>()
   for elders in 0..12 {
-    look = run.species(parent, :gleaner, elders, looks)
+    look = run.species(parent, :gleaner, elders, looks, [])
     expect looks.all(other => look.differences(other).size >= 2)
     looks.push(look)
   }
@@ -23,7 +23,7 @@ test "that niche has room that catches nobody, among any eleven birds" (
   neighbors: [Look; 11],
 ) {
   parent = run.genus_forebear(run.guild_forebear(:percher), :gleaner)
-  expect not would_catch(run.species(parent, :gleaner, 0, neighbors), neighbors)
+  expect not would_catch(run.species(parent, :gleaner, 0, neighbors, []), neighbors)
 }
 
 test "dry country breeds more sandy birds than wet country does" {

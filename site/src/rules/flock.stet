@@ -7,7 +7,7 @@ import ./bird {
 }
 import ./census { open_niches }
 import ./crowding { Nest, admits_newcomer, avoids_catches, order_is_no_matter }
-import ./elbow_room { differ_twice }
+import ./elbow_room { differ_twice, is_crowded, max_rivals }
 import ./evolution { Evolution }
 import ./look { Look }
 import ./names { are_well_named, is_well_named, name_for, stay_well_named }
@@ -17,6 +17,9 @@ import ./ties { none_caught, stands_out }
 
 pub const flock_size = 12
 
+// `elsewhere` is always the birds of the world's other plates.
+pub const max_elsewhere = max_rivals - flock_size
+
 const unnamed = Name { epithet: "", noun: "", genus: "", species: "" }
 
 pub type Flock { pub readonly birds: List<Bird> }
@@ -25,16 +28,18 @@ pub type Flock { pub readonly birds: List<Bird> }
   // allow(slow-guard): there are only twelve birds to compare.
   claim all_look_different(@birds)
 
-pub fn Flock.new(run: Evolution) -> Flock {
+pub fn Flock.new(run: Evolution, elsewhere: [Bird]) -> Flock {
+  proved require elsewhere.size <= max_elsewhere
   claim every bird in result.birds { is_at_home(bird, run.habitat) }
   claim is_one_family(result.birds)
   claim none_caught(looks_of(result.birds))
   claim are_well_named(result.birds)
 
-  fill(List.filled(flock_size, none), run).named(run)
+  fill(List.filled(flock_size, none), run, elsewhere).named(run)
 }
 
-pub fn Flock.regrow(edit self, run: Evolution) {
+pub fn Flock.regrow(edit self, run: Evolution, elsewhere: [Bird]) {
+  proved require elsewhere.size <= max_elsewhere
   claim every i, bird in old @birds {
     if bird.is_locked { @birds[i] == bird } else { not @birds[i].is_locked }
   }
@@ -43,11 +48,16 @@ pub fn Flock.regrow(edit self, run: Evolution) {
   claim if is_one_family(old @birds) { is_one_family(@birds) }
   claim are_well_named(@birds)
   claim (any bird in old @birds { bird.is_locked }) or none_caught(looks_of(@birds))
-  claim avoids_catches(looks_of(@birds), looks_of(@birds.filter(it => it.is_locked)), run.habitat)
+  claim avoids_catches(
+    looks_of(@birds),
+    looks_of(@birds.filter(it => it.is_locked)),
+    run.habitat,
+    looks_of(elsewhere),
+  )
 
   places = @birds.map(bird => if bird.is_locked { some(bird) } else { none })
   prove identical(places.filter_map(place => place), @birds.filter(it => it.is_locked))
-  self = fill(places, run).named(run)
+  self = fill(places, run, elsewhere).named(run)
   proof have_the_same_locks(old @birds, @birds)
 }
 
@@ -74,8 +84,8 @@ pub fn Flock.set_locked(edit self, number: Int, is_locked: Bool) {
 }
 
 // Evolves a new species for each empty place, and leaves it unnamed.
-fn fill(places: [Bird?], run: Evolution) -> Flock {
-  proved require places.size == flock_size
+fn fill(places: [Bird?], run: Evolution, elsewhere: [Bird]) -> Flock {
+  proved require places.size == flock_size and elsewhere.size <= max_elsewhere
   proved require every i, place in places {
     if place is some(bird) { bird.number == i + 1 }
   }
@@ -97,7 +107,7 @@ fn fill(places: [Bird?], run: Evolution) -> Flock {
   spec began_as_kin = are_kin(places.filter_map(place => place))
   claim if began_as_kin { are_kin(result.birds) }
   spec locked = looks_of(places.filter_map(place => place))
-  claim avoids_catches(looks_of(result.birds), locked, run.habitat)
+  claim avoids_catches(looks_of(result.birds), locked, run.habitat, looks_of(elsewhere))
   claim if every place in places { place is none } { none_caught(looks_of(result.birds)) }
 
   var living = places.filter_map(place => place), birds = List<Bird>()
@@ -110,7 +120,7 @@ fn fill(places: [Bird?], run: Evolution) -> Flock {
     invariant every niche in niches { niche.living(run.habitat) > 0 }
     invariant every j, bird in birds { places[j] is not none or is_at_home(bird, run.habitat) }
     invariant if began_as_kin { are_kin(living) }
-    invariant avoids_catches(looks_of(living), locked, run.habitat)
+    invariant avoids_catches(looks_of(living), locked, run.habitat, looks_of(elsewhere))
     invariant every bird in living { birds.has(bird) or places[i..].has(some(bird)) }
     invariant every j, other in places {
       if other is some(kept) {
@@ -121,27 +131,35 @@ fn fill(places: [Bird?], run: Evolution) -> Flock {
     if place is some(kept) {
       birds.push(kept)
     } else {
-      newcomer = hatch(i + 1, niches.remove(0), living, run)
+      newcomer = hatch(i + 1, niches.remove(0), living, run, elsewhere)
       living.push(newcomer)
       birds.push(newcomer)
     }
   }
 
-  proof order_is_no_matter(looks_of(living), looks_of(birds), locked, run.habitat)
+  proof order_is_no_matter(
+    looks_of(living),
+    looks_of(birds),
+    locked,
+    run.habitat,
+    looks_of(elsewhere),
+  )
 
   // Only an overcrowded plate needs badges.
   looks = birds.map(bird => bird.look)
   if places.all(place => place is none) and not looks.all(look => stands_out(look, looks)) {
-    return Flock { birds: with_badges(birds) }
+    (badged, rivals) = (with_badges(birds), elsewhere.map(bird => bird.look))
+    if not badged.any(bird => is_crowded(bird.look, rivals)) { return Flock { birds: badged } }
   }
 
   Flock { birds }
 }
 
 // A newcomer descends from the forebears of its living relatives, if it has any. That's what makes
-// it a true cousin of a locked bird.
-fn hatch(number: Int, niche: Niche, living: [Bird], run: Evolution) -> Bird {
+// it a true cousin of a locked bird, and of those in other places.
+fn hatch(number: Int, niche: Niche, living: [Bird], run: Evolution, elsewhere: [Bird]) -> Bird {
   proved require living.size < flock_size and niche.living(run.habitat) > 0
+  proved require elsewhere.size <= max_elsewhere
   claim is_at_home(result, run.habitat)
   claim result.number == number and not result.is_locked
   claim every other in living { other.look != result.look }
@@ -151,21 +169,25 @@ fn hatch(number: Int, niche: Niche, living: [Bird], run: Evolution) -> Bird {
   }
 
   claim every locked: List<Look> {
-    if avoids_catches(looks_of(living), locked, run.habitat) {
-      avoids_catches(looks_of(living) + [result.look], locked, run.habitat)
+    if avoids_catches(looks_of(living), locked, run.habitat, looks_of(elsewhere)) {
+      avoids_catches(looks_of(living) + [result.look], locked, run.habitat, looks_of(elsewhere))
     }
   }
 
-  cousin = living.first_where(bird => bird.niche.guild == niche.guild)
+  relatives = living + elsewhere
+  cousin = relatives.first_where(bird => bird.niche.guild == niche.guild)
   guild_forebear = cousin?.guild_forebear else run.guild_forebear(niche.guild)
-  sisters = living.filter(bird => bird.niche == niche)
-  genus_forebear = sisters.first()?.genus_forebear else run.genus_forebear(guild_forebear, niche)
+  sister = relatives.first_where(bird => bird.niche == niche)
+  genus_forebear = sister?.genus_forebear else run.genus_forebear(guild_forebear, niche)
 
-  look = run.species(genus_forebear, niche, sisters.size, living.map(bird => bird.look))
+  elders = living.count(bird => bird.niche == niche)
+  neighbors = living.map(bird => bird.look)
+  look = run.species(genus_forebear, niche, elders, neighbors, elsewhere.map(bird => bird.look))
   proof admits_newcomer(
     look,
     Nest { parent: genus_forebear, niche, neighbors: looks_of(living) },
     run.habitat,
+    looks_of(elsewhere),
   )
   Bird { number, name: unnamed, niche, look, guild_forebear, genus_forebear }
 }

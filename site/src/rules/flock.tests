@@ -8,7 +8,7 @@ const marsh = Evolution {
 }
 
 test "every bird can feed where it evolved, with a body to suit" (run: Evolution) {
-  for bird in Flock(run).birds {
+  for bird in Flock(run, []).birds {
     expect bird.niche.living(run.habitat) > 0
     expect bird.niche.adaptations(run.habitat).all(feature => bird.look.has(feature))
   }
@@ -19,9 +19,9 @@ test "newcomers can feed, and have bodies to suit, whichever birds are locked" (
   second: Evolution,
   locks: [Bool; 12],
 ) {
-  var flock = Flock(first)
+  var flock = Flock(first, [])
   for i, is_locked in locks { flock.set_locked(i + 1, is_locked) }
-  flock.regrow(second)
+  flock.regrow(second, [])
   for bird in flock.birds.filter(it => not it.is_locked) {
     expect bird.niche.living(second.habitat) > 0
     expect bird.niche.adaptations(second.habitat).all(feature => bird.look.has(feature))
@@ -30,15 +30,15 @@ test "newcomers can feed, and have bodies to suit, whichever birds are locked" (
 
 test "the poorest living still gets the last place, when eleven locked birds share it" (seed: u32) {
   desert = Evolution { ..marsh, habitat: Habitat {}, seed }
-  var flock = Flock(desert)
+  var flock = Flock(desert, [])
   for number in 1..=11 { flock.set_locked(number, true) }
-  flock.regrow(desert)
+  flock.regrow(desert, [])
   expect flock.birds[11].niche == :scavenger
 }
 
 test "the more there is of a food, the more species live on it" (seed: u32) {
   sippers = [Habitat { nectar: 1, seeds: 4 }, Habitat { nectar: 4, seeds: 1 }].map(
-    habitat => Flock(Evolution { ..marsh, habitat, seed }).birds
+    habitat => Flock(Evolution { ..marsh, habitat, seed }, []).birds
       .count(bird => bird.niche == :sipper)
   )
 
@@ -46,10 +46,10 @@ test "the more there is of a food, the more species live on it" (seed: u32) {
 }
 
 test "regrowing puts a new bird in every place but the locked one" {
-  var flock = Flock(marsh)
+  var flock = Flock(marsh, [])
   flock.set_locked(5, true)
   before = copy flock.birds
-  flock.regrow(Evolution { ..marsh, seed: 2 })
+  flock.regrow(Evolution { ..marsh, seed: 2 }, [])
   expect flock.birds.filter(bird => bird.look == before[bird.number - 1].look) == [before[4]]
 }
 
@@ -58,9 +58,9 @@ test "kept birds and newcomers make one family, with no name used twice" (
   second: Evolution,
   locks: [Bool; 12],
 ) {
-  var flock = Flock(first)
+  var flock = Flock(first, [])
   for i, is_locked in locks { flock.set_locked(i + 1, is_locked) }
-  flock.regrow(second)
+  flock.regrow(second, [])
   for a in flock.birds {
     for b in flock.birds[a.number..] {
       expect a.name.english() != b.name.english() and a.name.latin() != b.name.latin()
@@ -93,11 +93,35 @@ test "growing leaves no bird caught, unless it's locked and locked birds catch i
   second: Evolution,
   locks: [Bool; 12],
 ) {
-  var flock = Flock(first)
+  var flock = Flock(first, [])
   expect_only_locks_catch(flock.birds)
   for i, is_locked in locks { flock.set_locked(i + 1, is_locked) }
   for run in [Evolution { ..first, seed: second.seed }, second] {
-    flock.regrow(run)
+    flock.regrow(run, [])
     expect_only_locks_catch(flock.birds)
   }
+}
+
+test "newcomers keep clear of the birds elsewhere, and share their forebears" (
+  first: Evolution,
+  second: Evolution,
+) {
+  elsewhere = Flock(first, []).birds
+  for run in [first, second] {
+    birds = Flock(run, elsewhere).birds
+    expect_only_locks_catch(birds)
+    for a in birds {
+      for b in elsewhere {
+        expect a.look.differences(b.look).size >= 2
+        if a.niche.guild == b.niche.guild { expect a.guild_forebear == b.guild_forebear }
+        if a.niche == b.niche { expect a.genus_forebear == b.genus_forebear }
+      }
+    }
+  }
+}
+
+test "a plate grows again as it was, among birds that grew after it" (run: Evolution, seed: u32) {
+  first = Flock(run, [])
+  later = Flock(Evolution { ..run, seed }, first.birds)
+  expect Flock(run, later.birds) == first
 }

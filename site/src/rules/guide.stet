@@ -18,7 +18,7 @@ pub fn Guide.new(habitat: Habitat, seed: u32) -> Guide {
   claim never panics except [evolution.pick]
 
   run = Evolution { ancestor: ancestor_from(seed), habitat, seed }
-  Guide { place: place_name(seed), run, flock: Flock(run) }
+  Guide { place: place_name(seed), run, flock: Flock(run, []) }
 }
 
 pub fn Guide.made_up_name(self) -> Text { "the {@place} {@run.habitat.landscape()}" }
@@ -38,7 +38,7 @@ pub fn Guide.move_to(edit self, habitat: Habitat) {
 
   if habitat == @run.habitat { return }
   @run.habitat = habitat
-  @flock.regrow(@run)
+  @flock.regrow(@run, [])
 }
 
 pub fn Guide.regrow(edit self, seed: u32) {
@@ -49,7 +49,7 @@ pub fn Guide.regrow(edit self, seed: u32) {
   claim never panics except [evolution.pick]
 
   @run.seed = seed
-  @flock.regrow(@run)
+  @flock.regrow(@run, [])
 }
 
 // A locked bird has to stay a cousin of the rest, so its ancestor can't be replaced.
@@ -96,7 +96,7 @@ spec fn has_evolved_in(page: Guide, habitat: Habitat) -> Bool {
     and (every bird in birds { bird.is_locked or is_at_home(bird, habitat) })
     and are_well_named(birds)
     and ((any bird in birds { bird.is_locked }) or none_caught(looks_of(birds)))
-    and avoids_catches(looks_of(birds), looks_of(birds.filter(it => it.is_locked)), habitat)
+    and avoids_catches(looks_of(birds), looks_of(birds.filter(it => it.is_locked)), habitat, [])
 }
 
 Guide is Json
