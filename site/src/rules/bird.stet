@@ -9,6 +9,10 @@ pub data Name { epithet: Text, noun: Text, genus: Text, species: Text }
 pub fn Name.english(self) -> Text { "{@epithet} {@noun}" }
 pub fn Name.latin(self) -> Text { "{@genus} {@species}" }
 
+pub fn Name.clashes_with(self, other: Name) -> Bool {
+  @english() == other.english() or @latin() == other.latin()
+}
+
 // A species descends from the ancestor by way of two forebears: the first of its guild, and then
 // the first of its genus, which is all the birds that feed in the same way.
 pub data Bird {

@@ -33,9 +33,9 @@ pub fn Flock.new(run: Evolution, elsewhere: [Bird]) -> Flock {
   claim every bird in result.birds { is_at_home(bird, run.habitat) }
   claim is_one_family(result.birds)
   claim none_caught(looks_of(result.birds))
-  claim are_well_named(result.birds)
+  claim are_well_named(result.birds, elsewhere)
 
-  fill(List.filled(flock_size, none), run, elsewhere).named(run)
+  fill(List.filled(flock_size, none), run, elsewhere).named(run, elsewhere)
 }
 
 pub fn Flock.regrow(edit self, run: Evolution, elsewhere: [Bird]) {
@@ -46,7 +46,7 @@ pub fn Flock.regrow(edit self, run: Evolution, elsewhere: [Bird]) {
 
   claim every bird in @birds { bird.is_locked or is_at_home(bird, run.habitat) }
   claim if is_one_family(old @birds) { is_one_family(@birds) }
-  claim are_well_named(@birds)
+  claim are_well_named(@birds, elsewhere)
   claim (any bird in old @birds { bird.is_locked }) or none_caught(looks_of(@birds))
   claim avoids_catches(
     looks_of(@birds),
@@ -57,7 +57,7 @@ pub fn Flock.regrow(edit self, run: Evolution, elsewhere: [Bird]) {
 
   places = @birds.map(bird => if bird.is_locked { some(bird) } else { none })
   prove identical(places.filter_map(place => place), @birds.filter(it => it.is_locked))
-  self = fill(places, run, elsewhere).named(run)
+  self = fill(places, run, elsewhere).named(run, elsewhere)
   proof have_the_same_locks(old @birds, @birds)
 }
 
@@ -193,13 +193,14 @@ fn hatch(number: Int, niche: Niche, living: [Bird], run: Evolution, elsewhere: [
 }
 
 // Names come last, since a bird's lookalike isn't known until the plate is full.
-fn Flock.named(self, run: Evolution) -> Flock {
+fn Flock.named(self, run: Evolution, elsewhere: [Bird]) -> Flock {
+  proved require elsewhere.size <= max_elsewhere
   claim every i, bird in @birds { is_named_copy(result.birds[i], bird) }
   claim identical(looks_of(result.birds), looks_of(@birds))
   claim if are_kin(@birds) { are_kin(result.birds) }
   spec began_distinct = have_own_epithets(@birds.filter(bird => bird.is_locked))
   claim if began_distinct { have_own_epithets(result.birds) }
-  claim are_well_named(result.birds)
+  claim are_well_named(result.birds, elsewhere)
 
   var holders = @birds.filter(bird => bird.is_locked), birds = List<Bird>()
   for i, bird in @birds {
@@ -209,7 +210,7 @@ fn Flock.named(self, run: Evolution) -> Flock {
     invariant every it in holders { birds.has(it) or (it.is_locked and @birds.has(it)) }
     invariant if began_distinct { have_own_epithets(holders) }
     invariant every done in birds {
-      done.is_locked or is_well_named(done, telling_features(done.look, @birds), holders)
+      done.is_locked or is_well_named(done, telling_features(done.look, @birds), holders, elsewhere)
     }
 
     if bird.is_locked {
@@ -218,8 +219,8 @@ fn Flock.named(self, run: Evolution) -> Flock {
       var rng = run.dice("name {bird.niche.name}")
       telling = telling_features(bird.look, @birds)
       prove every other in holders { other.look != bird.look }
-      newcomer = Bird { ..bird, name: name_for(bird, telling, holders, edit rng) }
-      proof stay_well_named(holders, holders + [newcomer])
+      newcomer = Bird { ..bird, name: name_for(bird, telling, holders, elsewhere, edit rng) }
+      proof stay_well_named(holders, holders + [newcomer], elsewhere)
       holders.push(newcomer)
       birds.push(newcomer)
     }
@@ -228,7 +229,7 @@ fn Flock.named(self, run: Evolution) -> Flock {
   prove every it in holders { birds.has(it) }
   prove identical(looks_of(birds), looks_of(@birds))
   prove birds[0].look != birds[1].look
-  proof stay_well_named(holders, birds)
+  proof stay_well_named(holders, birds, elsewhere)
   prove every it in birds {
     identical(telling_features(it.look, birds), telling_features(it.look, @birds))
   } by {

@@ -102,7 +102,7 @@ test "growing leaves no bird caught, unless it's locked and locked birds catch i
   }
 }
 
-test "newcomers keep clear of the birds elsewhere, and share their forebears" (
+test "newcomers keep clear of the birds elsewhere, and share their forebears and nouns" (
   first: Evolution,
   second: Evolution,
 ) {
@@ -115,6 +115,8 @@ test "newcomers keep clear of the birds elsewhere, and share their forebears" (
         expect a.look.differences(b.look).size >= 2
         if a.niche.guild == b.niche.guild { expect a.guild_forebear == b.guild_forebear }
         if a.niche == b.niche { expect a.genus_forebear == b.genus_forebear }
+        expect (a.name.noun == b.name.noun) == (a.niche == b.niche)
+        expect a.name.english() != b.name.english() and a.name.latin() != b.name.latin()
       }
     }
   }

@@ -94,7 +94,7 @@ spec fn has_evolved_in(page: Guide, habitat: Habitat) -> Bool {
   birds = page.flock.birds
   page.run.habitat == habitat
     and (every bird in birds { bird.is_locked or is_at_home(bird, habitat) })
-    and are_well_named(birds)
+    and are_well_named(birds, [])
     and ((any bird in birds { bird.is_locked }) or none_caught(looks_of(birds)))
     and avoids_catches(looks_of(birds), looks_of(birds.filter(it => it.is_locked)), habitat, [])
 }

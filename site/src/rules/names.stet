@@ -24,31 +24,46 @@ table genus_words(niche: Niche) -> (Str, Str) {
   :scavenger => ("Reliquaria", "Scrounge Mooch Ragpick Cadger")
 }
 
-// There are more of these than a bird has neighbors, so one is always free.
-const spare_epithets: List<(Text, Text)> = [
+const plain_epithets: List<(Text, Text)> = [
   ("Common", "vulgaris"), ("Shy", "timida"), ("Wandering", "vagans"), ("Hermit", "solitaria"),
   ("Laughing", "ridens"), ("Northern", "borealis"), ("Southern", "australis"),
   ("Eastern", "orientalis"), ("Western", "occidentalis"), ("Doubtful", "dubia"),
   ("Forgotten", "oblita"), ("Evening", "vespertina"),
 ]
 
+// A bird holds three of these at most: by its epithet, its English name and its Latin name.
+const spare_epithets = plain_epithets + eponyms()
+
+// Epithets that honor 210 naturalists. Since 15 and 14 have no common factor, none is repeated.
+fn eponyms() -> List<(Text, Text)> {
+  starts = "Ains Bram Cress Dow Ells Farn Gar Hal Ives Kings Lang Mor Nor Pem Rad".split(' ').list()
+  ends = "ley ton wick by ford mont ham worth field well bury dale combe stead".split(' ').list()
+  surnames = List.filled_by(15 * 14, i => starts[i % 15] + ends[i % 14])
+  surnames.map(surname => ("{surname}'s", "{surname.lower_ascii()}i"))
+}
+
 // Each bird that has just grown is named against its lookalike on the finished plate.
-pub spec fn are_well_named(birds: [Bird]) -> Bool {
+pub spec fn are_well_named(birds: [Bird], elsewhere: [Bird]) -> Bool {
   every bird in birds {
     bird.is_locked
       or ((any other in birds { other.look != bird.look })
-        and is_well_named(bird, telling_features(bird.look, birds), birds))
+        and is_well_named(bird, telling_features(bird.look, birds), birds, elsewhere))
   }
 }
 
 // Take any of the telling features. Either another bird holds its epithet, or this one is named for
 // a telling feature that's no plainer.
-pub spec fn is_well_named(bird: Bird, telling: [Feature], birds: [Bird]) -> Bool {
+pub spec fn is_well_named(
+  bird: Bird,
+  telling: [Feature],
+  birds: [Bird],
+  elsewhere: [Bird],
+) -> Bool {
   opaque
   every feature in telling {
-    (any other in birds {
-      other.look != bird.look and other.name.epithet == words(feature).epithet
-    })
+    name = Name { ..bird.name, epithet: words(feature).epithet, species: words(feature).latin }
+    (any other in birds { other.look != bird.look and holds(other, name) })
+      or (any other in elsewhere { holds_from_afar(other, name, bird.niche) })
       or any chosen in telling {
         bird.name.epithet == words(chosen).epithet
           and bird.name.species == words(chosen).latin
@@ -57,11 +72,13 @@ pub spec fn is_well_named(bird: Bird, telling: [Feature], birds: [Bird]) -> Bool
   }
 }
 
-pub proof fn stay_well_named(birds: [Bird], more: [Bird]) {
+pub proof fn stay_well_named(birds: [Bird], more: [Bird], elsewhere: [Bird]) {
   require every bird in birds { more.has(bird) }
   claim every bird: Bird {
     every telling: List<Feature> {
-      if is_well_named(bird, telling, birds) { is_well_named(bird, telling, more) }
+      if is_well_named(bird, telling, birds, elsewhere) {
+        is_well_named(bird, telling, more, elsewhere)
+      }
     }
   }
 }
@@ -69,34 +86,58 @@ pub proof fn stay_well_named(birds: [Bird], more: [Bird]) {
 // A bird shares its noun with the rest of its genus. It's called after one of the telling features,
 // and if possible one that its forebear lacked. If all of those are taken, it gets a spare epithet,
 // since any other feature would mislead.
-pub fn name_for(newcomer: Bird, telling: [Feature], neighbors: [Bird], edit rng: Rng) -> Name {
-  proved require neighbors.size < spare_epithets.size
+pub fn name_for(
+  newcomer: Bird,
+  telling: [Feature],
+  neighbors: [Bird],
+  elsewhere: [Bird],
+  edit rng: Rng,
+) -> Name {
+  proved require 3 * (neighbors.size + elsewhere.size) < spare_epithets.size
   claim every bird in neighbors { bird.name.epithet != result.epithet }
+  claim every bird in elsewhere {
+    bird.niche != newcomer.niche or bird.name.epithet != result.epithet
+  }
+
+  claim every bird in neighbors + elsewhere { not bird.name.clashes_with(result) }
   claim if every bird in neighbors { bird.look != newcomer.look } {
-    is_well_named(Bird { ..newcomer, name: result }, telling, neighbors)
+    is_well_named(Bird { ..newcomer, name: result }, telling, neighbors, elsewhere)
   }
 
   claim never panics
 
-  spec taken = neighbors.map(bird => bird.name.epithet)
-  prove any spare in spare_epithets { not taken.has(spare.0) } by {
-    if every spare in spare_epithets { taken.has(spare.0) } {
-      pigeonhole(spare_epithets, it => it.0, taken)
-    }
-  }
-
   (genus, nouns) = genus_words(newcomer.niche)
-  sister = neighbors.first_where(bird => bird.niche == newcomer.niche)
+  relatives = neighbors + elsewhere
+  sister = relatives.first_where(bird => bird.niche == newcomer.niche)
   noun = sister?.name.noun else one_of(nouns, edit rng)
 
   features =
     telling.sorted_by(feature => (feature.is_plain(), newcomer.genus_forebear.has(feature)))
   fitting = features.map(feature => ("{words(feature).epithet}", "{words(feature).latin}"))
   (epithet, species) = (fitting + spare_epithets).first_where(
-    ((english, _)) => not neighbors.any(bird => bird.name.epithet == english)
+    it => is_free(
+      Name { epithet: it.0, noun, genus, species: it.1 },
+      newcomer.niche,
+      neighbors,
+      elsewhere,
+    )
   ) else panic("every epithet is taken")
 
   Name { epithet, noun, genus, species }
+}
+
+fn is_free(name: Name, niche: Niche, neighbors: [Bird], elsewhere: [Bird]) -> Bool {
+  not neighbors.any(bird => holds(bird, name))
+    and not elsewhere.any(bird => holds_from_afar(bird, name, niche))
+}
+
+// Whole names are compared too, since a file may give a bird any names at all.
+fn holds(bird: Bird, name: Name) -> Bool {
+  bird.name.epithet == name.epithet or bird.name.clashes_with(name)
+}
+
+fn holds_from_afar(bird: Bird, name: Name, niche: Niche) -> Bool {
+  if bird.niche == niche { holds(bird, name) } else { bird.name.clashes_with(name) }
 }
 
 pub fn place_name(seed: u32) -> Text {
