@@ -32,10 +32,10 @@ pub live can_redo = @history.can_redo()
 // damage still has hers.
 pub live is_standing_in = @saved.is_unreadable and @saved.found is none
 
-pub fn move_to(next: Habitat) { change(it => it.move_to(next)) }
+pub fn move_to(next: Habitat) { change(it => it.move_to(next, [])) }
 
 pub fn turn(dial: Dial, level: Level) {
-  change(it => it.move_to(turned(it.run.habitat, dial, level)), gesture: :turning(dial))
+  change(it => it.move_to(turned(it.run.habitat, dial, level), []), gesture: :turning(dial))
 }
 
 fn turned(take place: Habitat, dial: Dial, level: Level) -> Habitat {
@@ -45,7 +45,7 @@ fn turned(take place: Habitat, dial: Dial, level: Level) -> Habitat {
 
 pub fn name_place(name: Str) { change(it => it.given_name = name, gesture: :typing) }
 pub fn end_gesture() { @unfinished = none }
-pub fn regrow() { change(it => it.regrow(fresh_seed())) }
+pub fn regrow() { change(it => it.regrow(fresh_seed(), [])) }
 pub fn start_new_family() { change(it => it.start_new_family(fresh_seed())) }
 
 pub fn set_locked(number: Int, is_locked: Bool) {

@@ -137,7 +137,7 @@ test "the saved picture's key, pointers and captions are true of the birds that 
   expect_true_poster(page)
 
   for number in [1, 6, 12] { page.flock.set_locked(number, true) }
-  page.move_to(Preset.all[(first + 1) % 4].habitat())
+  page.move_to(Preset.all[(first + 1) % 4].habitat(), [])
   expect_true_poster(page)
 }
 
@@ -150,7 +150,7 @@ test "and when a bird is caught" { expect_true_poster(json.decode<Guide>(old_lag
 test "a caught vagrant's two notes are clear of each other, and of the row below" {
   var page = json.decode<Guide>(old_lagoon)
   for number in [5, 6, 8] { page.flock.set_locked(number, true) }
-  page.move_to(Preset.orchard.habitat())
+  page.move_to(Preset.orchard.habitat(), [])
   expect_true_poster(page)
 
   groups = groups_in(poster(page))

@@ -35,6 +35,12 @@ pub spec fn all_look_different(birds: [Bird]) -> Bool {
   }
 }
 
+// Birds that look the same have the same two names, and birds that look different share neither.
+pub spec fn names_agree(a: Bird, b: Bird) -> Bool {
+  (a.name.english() == b.name.english()) == (a.look == b.look)
+    and (a.name.latin() == b.name.latin()) == (a.look == b.look)
+}
+
 pub spec fn is_at_home(bird: Bird, habitat: Habitat) -> Bool {
   bird.niche.living(habitat) > 0
     and finds_food(bird.niche, habitat)

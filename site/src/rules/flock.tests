@@ -73,7 +73,7 @@ test "kept birds and newcomers make one family, with no name used twice" (
 }
 
 // This follows the owner's words, and calls nothing in ties.stet.
-fn expect_only_locks_catch(birds: [Bird]) {
+pub fn expect_only_locks_catch(birds: [Bird]) {
   for bird in birds {
     others = birds.filter(other => other != bird)
     fewest = others.map(other => bird.look.differences(other.look).size).min()

@@ -1,10 +1,10 @@
-// One page of the field guide, which is all that a person makes here.
+// One place, and its page of the field guide.
 import json { Json }
 import unicode
 import ./bird { Bird, is_at_home, is_one_family, looks_of }
 import ./crowding { avoids_catches }
 import ./evolution { Evolution, ancestor_from }
-import ./flock { Flock, flock_size }
+import ./flock { Flock, flock_size, max_elsewhere }
 import ./habitat { Habitat }
 import ./names { are_well_named, place_name }
 import ./ties { none_caught }
@@ -13,7 +13,7 @@ import ./ties { none_caught }
 pub data Guide { place: Text, given_name: Text = "", run: Evolution, flock: Flock }
 
 pub fn Guide.new(habitat: Habitat, seed: u32) -> Guide {
-  claim has_evolved_in(result, habitat) and is_one_family(result.flock.birds)
+  claim has_evolved_in(result, habitat, []) and is_one_family(result.flock.birds)
   claim terminates
   claim never panics except [evolution.pick]
 
@@ -29,27 +29,34 @@ pub fn Guide.title(self) -> Text {
 }
 
 // The dice stay as they were, so with no locks, the same habitat always gives the same birds.
-pub fn Guide.move_to(edit self, habitat: Habitat) {
+pub fn Guide.move_to(edit self, habitat: Habitat, elsewhere: [Bird]) {
+  proved require elsewhere.size <= max_elsewhere
   claim keeps_locked_birds(old self, self) and stays_one_family(old self, self)
   claim keeps_names_and_ancestor(old self, self)
-  claim if habitat == old @run.habitat { self == old self } else { has_evolved_in(self, habitat) }
+  claim if habitat == old @run.habitat {
+    self == old self
+  } else {
+    has_evolved_in(self, habitat, elsewhere)
+  }
+
   claim terminates
   claim never panics except [evolution.pick]
 
   if habitat == @run.habitat { return }
   @run.habitat = habitat
-  @flock.regrow(@run, [])
+  @flock.regrow(@run, elsewhere)
 }
 
-pub fn Guide.regrow(edit self, seed: u32) {
+pub fn Guide.regrow(edit self, seed: u32, elsewhere: [Bird]) {
+  proved require elsewhere.size <= max_elsewhere
   claim keeps_locked_birds(old self, self) and stays_one_family(old self, self)
   claim keeps_names_and_ancestor(old self, self)
-  claim has_evolved_in(self, old @run.habitat) and @run.seed == seed
+  claim has_evolved_in(self, old @run.habitat, elsewhere) and @run.seed == seed
   claim terminates
   claim never panics except [evolution.pick]
 
   @run.seed = seed
-  @flock.regrow(@run, [])
+  @flock.regrow(@run, elsewhere)
 }
 
 // A locked bird has to stay a cousin of the rest, so its ancestor can't be replaced.
@@ -58,7 +65,7 @@ pub fn Guide.start_new_family(edit self, seed: u32) {
   claim if any bird in old @flock.birds { bird.is_locked } {
     self == old self
   } else {
-    has_evolved_in(self, old @run.habitat) and @given_name == old @given_name
+    has_evolved_in(self, old @run.habitat, []) and @given_name == old @given_name
   }
 
   claim terminates
@@ -90,13 +97,18 @@ spec fn stays_one_family(before: Guide, after: Guide) -> Bool {
   not is_one_family(before.flock.birds) or is_one_family(after.flock.birds)
 }
 
-spec fn has_evolved_in(page: Guide, habitat: Habitat) -> Bool {
+pub spec fn has_evolved_in(page: Guide, habitat: Habitat, elsewhere: [Bird]) -> Bool {
   birds = page.flock.birds
   page.run.habitat == habitat
     and (every bird in birds { bird.is_locked or is_at_home(bird, habitat) })
-    and are_well_named(birds, [])
+    and are_well_named(birds, elsewhere)
     and ((any bird in birds { bird.is_locked }) or none_caught(looks_of(birds)))
-    and avoids_catches(looks_of(birds), looks_of(birds.filter(it => it.is_locked)), habitat, [])
+    and avoids_catches(
+      looks_of(birds),
+      looks_of(birds.filter(it => it.is_locked)),
+      habitat,
+      looks_of(elsewhere),
+    )
 }
 
 Guide is Json

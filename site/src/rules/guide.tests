@@ -15,8 +15,8 @@ test "every forebear is within an ornament of its parent, back to the one ancest
 ) {
   var page = Guide(habitats[0], seeds[0])
   for i, is_locked in locks { page.flock.set_locked(i + 1, is_locked) }
-  page.move_to(habitats[1])
-  page.regrow(seeds[1])
+  page.move_to(habitats[1], [])
+  page.regrow(seeds[1], [])
   for bird in page.flock.birds {
     expect changes_besides([:plumage, :legs], page.run.ancestor, bird.guild_forebear) == 1
 
@@ -32,7 +32,7 @@ test "a place by itself grows the birds that it always has" {
     var page = Guide(habitat, 7)
     grown.add(json.encode(page))
     for number in 1..=6 {
-      page.regrow(u32(10 * i + number))
+      page.regrow(u32(10 * i + number), [])
       grown.add(json.encode(page))
       page.flock.set_locked(2 * number, true)
     }

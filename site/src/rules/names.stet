@@ -140,11 +140,17 @@ fn holds_from_afar(bird: Bird, name: Name, niche: Niche) -> Bool {
   if bird.niche == niche { holds(bird, name) } else { bird.name.clashes_with(name) }
 }
 
+const place_starts = "Om Vel Harr Quill Sil Thess Mar Eld Orr Fen Tarn Ys Wyth Cal Brann Lor"
+const place_ends = "ery ow ith amere en ock avel ester oon adry ish ane"
+
 pub fn place_name(seed: u32) -> Text {
   var rng = random.stream(seed, 1)
-  one_of("Om Vel Harr Quill Sil Thess Mar Eld Orr Fen Tarn Ys Wyth Cal Brann Lor", edit rng)
-    + one_of("ery ow ith amere en ock avel ester oon adry ish ane", edit rng)
+  one_of(place_starts, edit rng) + one_of(place_ends, edit rng)
 }
+
+pub const place_names: List<Text> = place_starts.split(' ')
+  .list()
+  .flat_map(start => place_ends.split(' ').list().map(end => start + end))
 
 // One of these words, at random.
 pub fn one_of(choices: Str, edit rng: Rng) -> Text {
