@@ -1,14 +1,14 @@
-// The guide that's on show, and all the ways to change it.
+// The world, the place that's on show, and all the ways to change them.
 import storage
 import extra/undo { History }
 import ./rules/couplets { key_to }
-import ./rules/guide { Guide }
 import ./rules/habitat { Dial, Habitat, Level }
 import ./rules/presets { Preset }
+import ./rules/world { World, from_storage }
 
 const first_seed: u32 = 7
 
-var history = History<Guide>.new(max_steps: 200)
+var history = History<World>.new(max_steps: 200)
 
 // All the changes in one drag of a dial, or one spell of typing, make a single step to undo.
 type Gesture = turning(Dial) | typing
@@ -17,11 +17,13 @@ var unfinished: Gesture? = none
 
 live saved = storage.slot(
   "guide",
-  Guide(Preset.marsh.habitat(), first_seed),
+  World(Preset.marsh.habitat(), first_seed),
+  from_text: from_storage,
   on.outside_change: forget_history(),
 )
 
-pub live current = @saved.value
+pub live atlas = @saved.value
+pub live current = @atlas.places[0]
 pub live birds = @current.flock.birds
 pub live habitat = @current.run.habitat
 pub live printed_key = key_to(@current.flock.birds)
@@ -32,10 +34,10 @@ pub live can_redo = @history.can_redo()
 // damage still has hers.
 pub live is_standing_in = @saved.is_unreadable and @saved.found is none
 
-pub fn move_to(next: Habitat) { change(it => it.move_to(next, [])) }
+pub fn move_to(next: Habitat) { change(it => it.move_to(0, next)) }
 
 pub fn turn(dial: Dial, level: Level) {
-  change(it => it.move_to(turned(it.run.habitat, dial, level), []), gesture: :turning(dial))
+  change(it => it.move_to(0, turned(@habitat, dial, level)), gesture: :turning(dial))
 }
 
 fn turned(take place: Habitat, dial: Dial, level: Level) -> Habitat {
@@ -43,16 +45,16 @@ fn turned(take place: Habitat, dial: Dial, level: Level) -> Habitat {
   place
 }
 
-pub fn name_place(name: Str) { change(it => it.given_name = name, gesture: :typing) }
+pub fn name_place(name: Str) { change(it => it.name_place(0, name), gesture: :typing) }
 pub fn end_gesture() { @unfinished = none }
-pub fn regrow() { change(it => it.regrow(fresh_seed(), [])) }
+pub fn regrow() { change(it => it.regrow(0, fresh_seed())) }
 pub fn start_new_family() { change(it => it.start_new_family(fresh_seed())) }
 
 pub fn set_locked(number: Int, is_locked: Bool) {
-  change(it => it.flock.set_locked(number, is_locked))
+  change(it => it.set_locked(0, number, is_locked))
 }
 
-pub fn unlock_all() { change(it => it.unlock_all()) }
+pub fn unlock_all() { change(it => it.unlock_all(0)) }
 
 pub fn undo_step() {
   var earlier = newest()
@@ -73,24 +75,26 @@ pub fn redo_step() {
 pub fn accept_stand_in() {
   shown = newest()
   if not @is_standing_in { return }
-  @saved.set(Guide { ..shown, given_name: " " })
+  var renamed = copy shown
+  renamed.name_place(0, " ")
+  @saved.set(renamed)
   @saved.set(shown)
 }
 
-fn change(make_change: fn(edit Guide), gesture: Gesture? = none) {
+fn change(make_change: fn(edit World), gesture: Gesture? = none) {
   var next = newest()
   make_change(edit next)
-  if next == @current { return }
+  if next == @atlas { return }
 
-  if gesture is none or gesture != @unfinished { @history.record(@current) }
+  if gesture is none or gesture != @unfinished { @history.record(@atlas) }
   @unfinished = gesture
   @saved.set(next)
 }
 
 // A tab that was frozen may not have heard of another's save, so every change starts from this.
-fn newest() -> Guide {
+fn newest() -> World {
   @saved.read_again()
-  @current
+  @atlas
 }
 
 // Once another tab has changed the guide, Undo here would erase its work.

@@ -2,6 +2,7 @@ import json
 import test_tabs { BrowserTab, css, open_tab }
 import ./old_lagoon { old_lagoon, open_saved }
 import ./reading { plate_features, plate_names }
+import ./rules/guide { Guide }
 import ./rules/wording { description }
 
 with test_tabs
@@ -101,17 +102,17 @@ test "a lock that's made in one tab holds in another, whose Undo can't erase it"
 }
 
 // Saves a lock, a name and a dial as another tab would, while this one is too fast asleep to hear.
-fn miss_a_save(tab: BrowserTab) -> Guide {
-  var missed = Guide(Habitat { ..Preset.lagoon.habitat(), fruit: 1 }, 1)
-  missed.flock.set_locked(4, true)
-  missed.given_name = "Far Tiree"
+fn miss_a_save(tab: BrowserTab) -> World {
+  var missed = World(Habitat { ..Preset.lagoon.habitat(), fruit: 1 }, 1)
+  missed.set_locked(0, 4, true)
+  missed.name_place(0, "Far Tiree")
   tab.store(:local, "guide", json.encode(missed), is_heard: false)
   missed
 }
 
 test "a tab that slept through a lock doesn't regrow that bird" {
   tab = open_tab("/")
-  kept = miss_a_save(tab).flock.birds[3]
+  kept = miss_a_save(tab).places[0].flock.birds[3]
   tab.click("Regrow all twelve")
   tab.reload()
   expect tab.texts(css(".locked h3")) == ["4 {kept.name.english()}"]
@@ -134,7 +135,7 @@ test "whichever control is used in such a tab, it keeps all that it wasn't asked
 
   for step in ["Orchard", "Lock no. 2"] { tab.click(step) }
   if control != "Unlock all" { tab.click("Undo") }
-  kept = miss_a_save(tab).flock.birds[3]
+  kept = miss_a_save(tab).places[0].flock.birds[3]
   if control is "Grass" | "Name" { tab.type(control, "3") } else { tab.click(control) }
 
   tab.reload()
@@ -176,6 +177,17 @@ test "an older guide opens with its own birds, names and locks, and a lock renam
   expect tab.texts(css(".plate .latin")) == kept.map(bird => bird.name.latin())
   expect plate_features(tab).map(it => it.join(", ")) == kept.map(bird => description(bird.look))
   expect tab.texts(css(".locked h3")) == ["3 Sandy Slopwit", "8 Dagger-billed Dunkard"]
+}
+
+const old_marsh: Str = embed "old_marsh.json"
+
+test "a guide from before there were worlds opens as a world of one place" {
+  tab = open_saved(old_marsh)
+  expect not tab.has_text(css("body"), "couldn't be read")
+  expect tab.texts(css(".locked h3")) == ["1 White-cheeked Stabbern", "7 Rosy Figgin"]
+  for step in ["Prairie", "Undo"] { tab.click(step) }
+  kept = json.decode<World>(tab.stored(:local, "guide") else "")
+  expect kept.places == [json.decode<Guide>(old_marsh)]
 }
 
 test "the page goes on working when nothing can be saved" {

@@ -36,7 +36,7 @@ pub spec fn all_look_different(birds: [Bird]) -> Bool {
 }
 
 // Birds that look the same have the same two names, and birds that look different share neither.
-pub spec fn names_agree(a: Bird, b: Bird) -> Bool {
+pub fn names_agree(a: Bird, b: Bird) -> Bool {
   (a.name.english() == b.name.english()) == (a.look == b.look)
     and (a.name.latin() == b.name.latin()) == (a.look == b.look)
 }

@@ -59,22 +59,6 @@ pub fn Guide.regrow(edit self, seed: u32, elsewhere: [Bird]) {
   @flock.regrow(@run, elsewhere)
 }
 
-// A locked bird has to stay a cousin of the rest, so its ancestor can't be replaced.
-pub fn Guide.start_new_family(edit self, seed: u32) {
-  claim keeps_locked_birds(old self, self) and stays_one_family(old self, self)
-  claim if any bird in old @flock.birds { bird.is_locked } {
-    self == old self
-  } else {
-    has_evolved_in(self, old @run.habitat, []) and @given_name == old @given_name
-  }
-
-  claim terminates
-  claim never panics except [evolution.pick]
-
-  if @flock.birds.any(bird => bird.is_locked) { return }
-  self = Guide { ..Guide(@run.habitat, seed), given_name: @given_name }
-}
-
 pub fn Guide.unlock_all(edit self) {
   claim @run == old @run and keeps_names_and_ancestor(old self, self)
   claim every i, bird in old @flock.birds { @flock.birds[i] == Bird { ..bird, is_locked: false } }

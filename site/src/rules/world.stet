@@ -3,7 +3,7 @@ import json { Json }
 import ./bird { Bird, names_agree }
 import ./evolution { Evolution }
 import ./flock { Flock, flock_size }
-import ./guide { Guide }
+import ./guide { Guide, has_evolved_in }
 import ./habitat { Habitat }
 import ./names { place_name, place_names }
 
@@ -17,13 +17,18 @@ pub type World { pub readonly places: List<Guide> }
     every there in @places { plates_agree(here.flock.birds, there.flock.birds) }
   }
 
-spec fn plates_agree(here: [Bird], there: [Bird]) -> Bool {
-  every a in here {
-    every b in there { names_agree(a, b) }
-  }
+fn plates_agree(here: [Bird], there: [Bird]) -> Bool {
+  here.all(a => there.all(b => names_agree(a, b)))
 }
 
 pub fn World.new(habitat: Habitat, seed: u32) -> World { World { places: [Guide(habitat, seed)] } }
+
+// The browser may still hold a single guide, from before there were worlds.
+pub fn from_storage(text: Str) -> World? {
+  if json.try_decode<World>(text) is some(world) { return world }
+  only = try json.try_decode<Guide>(text)
+  if plates_agree(only.flock.birds, only.flock.birds) { World { places: [only] } } else { none }
+}
 
 pub fn World.move_to(edit self, position: Int, habitat: Habitat) {
   require 0 <= position < @places.size
@@ -77,6 +82,19 @@ pub fn World.remove_place(edit self, position: Int) {
 
 // A locked bird has to stay a cousin of the rest, so its ancestor can't be replaced.
 pub fn World.start_new_family(edit self, seed: u32) {
+  claim @places.size == old @places.size
+  claim if any bird in birds_of(old @places) { bird.is_locked } {
+    self == old self
+  } else {
+    every i, place in old @places {
+      has_evolved_in(@places[i], place.run.habitat, birds_of(@places[..i]))
+        and @places[i].given_name == place.given_name
+    }
+  }
+
+  claim terminates
+  claim never panics except [evolution.pick]
+
   if not @plates_with(bird => bird.is_locked).is_empty() { return }
   var fresh = World(@places[0].run.habitat, seed)
   for position, place in @places {
