@@ -1,8 +1,10 @@
+import widgets/tabs
 import widgets/tooltips
 import ./state
 import ./ui/family_tree { FamilyTree }
 import ./ui/heading { Heading }
 import ./ui/notice { Notice }
+import ./ui/places { Places }
 import ./ui/plate { Plate }
 import ./ui/printed_key { PrintedKey }
 import ./ui/sidebar { Sidebar }
@@ -12,11 +14,14 @@ view Page() {
   <div class="desk light">
     if state.is_standing_in { <Notice/> }
     <Sidebar/>
-    <main class="sheet">
-      <Heading/>
-      <Plate/>
-      <PrintedKey/>
-      <FamilyTree/>
+    <main>
+      <Places/>
+      <tabs.Panel id="places" class="sheet" tabindex="-1">
+        <Heading/>
+        <Plate/>
+        <PrintedKey/>
+        <FamilyTree/>
+      </tabs.Panel>
     </main>
     <SpeciesDialog/>
     <tooltips.Tooltips/>

@@ -49,7 +49,7 @@ fn is_focus_in_view(tab: BrowserTab, height: Int) -> Bool {
 test "in a narrow window, Tab doesn't leave the first bird's name under the tray" {
   tab = open_tab("/")
   tab.resize(800, 700)
-  tab.press_in("Print", "tab")
+  tab.press_in("Add a place", "tab")
   expect tab.is_focused(css("#bird-1 .name")) and is_focus_in_view(tab, 700)
 }
 

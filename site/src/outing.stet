@@ -9,14 +9,22 @@ pub table Mode | label: Str {
 }
 
 // An outing remembers which birds it began with, because its answers mean nothing for any others.
-data Outing { birds: List<Bird> = [], walk: Walk = Walk(), mystery: Bird? = none }
+// Counting the switches ends it even if she comes back to the same place.
+data Outing {
+  birds: List<Bird> = [],
+  switches: Int = 0,
+  walk: Walk = Walk(),
+  mystery: Bird? = none,
+}
 
 pub var mode = Mode.habitat
 var latest = Outing {}
 
 // Locking a bird doesn't change the key, so it doesn't end the outing.
 live on_plate = state.birds.map(bird => Bird { ..bird, is_locked: false })
-live current = if @latest.birds == @on_plate { @latest } else { Outing { birds: @on_plate } }
+live fresh = Outing { birds: @on_plate, switches: state.switches }
+live is_under_way = @latest.birds == @on_plate and @latest.switches == state.switches
+live current = if @is_under_way { @latest } else { @fresh }
 
 pub live progress = @current.walk
 pub live mystery = @current.mystery
@@ -35,7 +43,7 @@ pub fn go_back_to(count: Size) { @latest.walk.go_back_to(count) }
 
 pub fn spot_a_bird() {
   others = @on_plate.filter(bird => bird != @mystery)
-  @latest = Outing { birds: @on_plate, mystery: others[Random.below(others.size)] }
+  @latest = Outing { ..@fresh, mystery: others[Random.below(others.size)] }
 }
 
 pub fn start_again() { @latest = Outing {} }

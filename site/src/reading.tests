@@ -32,3 +32,14 @@ pub fn feature_asked_in(tab: BrowserTab, selector: Str) -> Text {
   features = Part.all.flat_map(part => part.forms())
   words(features.first_where(it => wording.question(it) == asked) else panic("{asked}")).label
 }
+
+pub fn place_list(tab: BrowserTab) -> List<Text> { tab.texts(css(".places [role=tab]")) }
+
+pub fn shown_plate(tab: BrowserTab) -> Int {
+  label = tab.texts(css(".places [aria-selected=true]"))[0]
+  label.cut(' ').0.to_int() else panic("{label}")
+}
+
+pub fn go_to_plate(tab: BrowserTab, number: Int) {
+  tab.click(css(".places [role=tab]:nth-child({number})"))
+}

@@ -8,7 +8,14 @@ import ./rules/world { World, from_storage }
 
 const first_seed: u32 = 7
 
-var history = History<World>.new(max_steps: 200)
+// A world, open at one of its places.
+data Opening { atlas: World, position: Int }
+
+// A step has both of its sides, since she may switch places before she undoes or redoes it.
+data Step { before: Opening, after: Opening }
+
+var last_step: Step? = none
+var history = History<Step?>.new(max_steps: 200)
 
 // All the changes in one drag of a dial, or one spell of typing, make a single step to undo.
 type Gesture = turning(Dial) | typing
@@ -22,8 +29,17 @@ live saved = storage.slot(
   on.outside_change: forget_history(),
 )
 
+// Each tab shows a place of its own. The made-up name finds it again if another tab renumbers it.
+data Bookmark { position: Int, place: Text? = none }
+
+var bookmark = Bookmark { position: remembered_position() }
+
+// How many times this tab has gone to another place.
+pub var switches = 0
+
 pub live atlas = @saved.value
-pub live current = @atlas.places[0]
+pub live position = @bookmark.position_in(@atlas.places.map(it => it.place))
+pub live current = @atlas.places[@position]
 pub live birds = @current.flock.birds
 pub live habitat = @current.run.habitat
 pub live printed_key = key_to(@current.flock.birds)
@@ -34,10 +50,51 @@ pub live can_redo = @history.can_redo()
 // damage still has hers.
 pub live is_standing_in = @saved.is_unreadable and @saved.found is none
 
-pub fn move_to(next: Habitat) { change(it => it.move_to(0, next)) }
+fn Bookmark.position_in(self, places: [Text]) -> Int {
+  nearest = min(@position, places.size - 1)
+  if places[nearest] == @place { return nearest }
+  places.find_where(it => it == @place) else nearest
+}
+
+// A reload finds this tab's place, and a new tab finds the one that was shown last.
+fn remembered_position() -> Int {
+  text = Storage.get(:session, "place") else Storage.get(:local, "place")
+  text?.parse_digits(10) else 0
+}
+
+task remember_position {
+  restart on @position, @current.place
+
+  @bookmark = Bookmark { position: @position, place: @current.place }
+  _ = Storage.set(:session, "place", "{@position}")
+  _ = Storage.set(:local, "place", "{@position}")
+}
+
+pub fn show(next: Int) {
+  if next != @bookmark.position {
+    @switches += 1
+    end_gesture()
+  }
+
+  @bookmark = Bookmark { position: next, place: @atlas.places[next].place }
+}
+
+pub fn add_place() {
+  var next = newest()
+  next.add_place(@habitat, fresh_seed())
+  take_step(next, from: @position, to: next.places.size - 1)
+}
+
+pub fn remove_place() {
+  var next = newest()
+  next.remove_place(@position)
+  take_step(next, from: @position, to: min(@position, next.places.size - 1))
+}
+
+pub fn move_to(next: Habitat) { change(it => it.move_to(@position, next)) }
 
 pub fn turn(dial: Dial, level: Level) {
-  change(it => it.move_to(0, turned(@habitat, dial, level)), gesture: :turning(dial))
+  change(it => it.move_to(@position, turned(@habitat, dial, level)), gesture: :turning(dial))
 }
 
 fn turned(take place: Habitat, dial: Dial, level: Level) -> Habitat {
@@ -45,28 +102,34 @@ fn turned(take place: Habitat, dial: Dial, level: Level) -> Habitat {
   place
 }
 
-pub fn name_place(name: Str) { change(it => it.name_place(0, name), gesture: :typing) }
+pub fn name_place(name: Str) {
+  change(it => it.name_place(@position, name), gesture: :typing)
+}
+
 pub fn end_gesture() { @unfinished = none }
-pub fn regrow() { change(it => it.regrow(0, fresh_seed())) }
+pub fn regrow() { change(it => it.regrow(@position, fresh_seed())) }
 pub fn start_new_family() { change(it => it.start_new_family(fresh_seed())) }
 
 pub fn set_locked(number: Int, is_locked: Bool) {
-  change(it => it.set_locked(0, number, is_locked))
+  change(it => it.set_locked(@position, number, is_locked))
 }
 
-pub fn unlock_all() { change(it => it.unlock_all(0)) }
+pub fn unlock_all() { change(it => it.unlock_all(@position)) }
 
 pub fn undo_step() {
-  var earlier = newest()
-  @history.undo(edit earlier)
-  @saved.set(earlier)
-  end_gesture()
+  @saved.read_again()
+  if @last_step is some(step) { restore(step.before) }
+  @history.undo(edit @last_step)
 }
 
 pub fn redo_step() {
-  var later = newest()
-  @history.redo(edit later)
-  @saved.set(later)
+  @saved.read_again()
+  if @history.redo(edit @last_step) and @last_step is some(step) { restore(step.after) }
+}
+
+fn restore(opening: Opening) {
+  @saved.set(opening.atlas)
+  show(opening.position)
   end_gesture()
 }
 
@@ -84,11 +147,24 @@ pub fn accept_stand_in() {
 fn change(make_change: fn(edit World), gesture: Gesture? = none) {
   var next = newest()
   make_change(edit next)
+  take_step(next, from: @position, to: @position, gesture: gesture)
+}
+
+// Undo will show the place at `from`, and Redo the one at `to`.
+fn take_step(take next: World, from: Int, to: Int, gesture: Gesture? = none) {
   if next == @atlas { return }
 
-  if gesture is none or gesture != @unfinished { @history.record(@atlas) }
+  var before = Opening { atlas: @atlas, position: from }
+  if gesture is not none and gesture == @unfinished and @last_step is some(begun) {
+    before = begun.before
+  } else {
+    @history.record(@last_step)
+  }
+
+  after = Opening { atlas: next, position: to }
+  restore(after)
+  @last_step = Step { before, after }
   @unfinished = gesture
-  @saved.set(next)
 }
 
 // A tab that was frozen may not have heard of another's save, so every change starts from this.
@@ -97,9 +173,10 @@ fn newest() -> World {
   @atlas
 }
 
-// Once another tab has changed the guide, Undo here would erase its work.
+// Once another tab has changed the world, Undo here would erase its work.
 fn forget_history() {
   @history.clear()
+  @last_step = none
   end_gesture()
 }
 

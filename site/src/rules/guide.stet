@@ -23,12 +23,15 @@ pub fn Guide.new(habitat: Habitat, seed: u32) -> Guide {
 
 pub fn Guide.made_up_name(self) -> Text { "the {@place} {@run.habitat.landscape()}" }
 
-pub fn Guide.title(self) -> Text {
-  name = unicode.trim(@given_name)
-  if name.is_empty() { "Birds of {@made_up_name()}" } else { "Birds of {name}" }
+pub fn Guide.name(self) -> Text {
+  given = unicode.trim(@given_name)
+  if given.is_empty() { @made_up_name() } else { given }
 }
 
-// The dice stay as they were, so with no locks, the same habitat always gives the same birds.
+pub fn Guide.title(self) -> Text { "Birds of {@name()}" }
+
+// The dice stay as they were, so with no locks, the same habitat gives the same birds for as long
+// as those elsewhere are the same.
 pub fn Guide.move_to(edit self, habitat: Habitat, elsewhere: [Bird]) {
   proved require elsewhere.size <= max_elsewhere
   claim keeps_locked_birds(old self, self) and stays_one_family(old self, self)

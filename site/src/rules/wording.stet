@@ -64,10 +64,16 @@ pub table words(feature: Feature) -> Words {
 
 pub const vagrant_note = "A vagrant, with no living here."
 
-pub fn compare_note(numbers: [Int]) -> Text? {
+pub fn compare_note(numbers: [Int]) -> Text? { "Compare {try listed("no.", "nos.", numbers)}." }
+
+pub fn locks_note(plates: [Int]) -> Text? {
+  "For a new ancestor, unlock the birds on {try listed("plate", "plates", plates)}."
+}
+
+fn listed(one: Str, several: Str, numbers: [Int]) -> Text? {
   last = try numbers.last()
   others = numbers[..numbers.size - 1].map(number => "{number}").join(", ")
-  if others.is_empty() { "Compare no. {last}." } else { "Compare nos. {others} and {last}." }
+  if others.is_empty() { "{one} {last}" } else { "{several} {others} and {last}" }
 }
 
 pub fn question(feature: Feature) -> Text { "Does it have {words(feature).phrase}?" }

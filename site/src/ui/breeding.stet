@@ -2,10 +2,12 @@
 import icons { Icon }
 import ../rules/bird { Bird }
 import ../rules/flock { flock_size }
+import ../rules/wording { locks_note }
 import ../state
 
 pub view Breeding() {
   live locked = state.birds.count(bird => bird.is_locked)
+  live locked_plates = state.atlas.plates_with(bird => bird.is_locked)
 
   <div class="breeding">
     <button class="primary" disabled={@locked == flock_size} on.click={state.regrow()}>
@@ -19,7 +21,11 @@ pub view Breeding() {
       }
     </button>
     <div class="button-row">
-      <button class="small" disabled={@locked > 0} on.click={state.start_new_family()}>
+      <button
+        class="small"
+        disabled={not @locked_plates.is_empty()}
+        on.click={state.start_new_family()}
+      >
         "New ancestor"
       </button>
       <button class="small" disabled={@locked == 0} on.click={state.unlock_all()}>
@@ -32,6 +38,7 @@ pub view Breeding() {
       } else {
         "Locked birds stay as they are, whatever the dials say, and so does their ancestor."
       }
+      if locks_note(@locked_plates) is some(note) { " " <span>{note}</span> }
     </p>
   </div>
 }
