@@ -1,5 +1,6 @@
 import ./habitat { Habitat }
-import ./look { Look }
+import ./look { Bill, Look, Neck }
+import ./specimens { birds_like }
 
 const marsh = Evolution {
   ancestor: Look { crest: :fan },
@@ -126,4 +127,53 @@ test "a plate grows again as it was, among birds that grew after it" (run: Evolu
   first = Flock(run, [])
   later = Flock(Evolution { ..run, seed }, first.birds)
   expect Flock(run, later.birds) == first
+}
+
+// No. 4 is locked and differs from the plainest bird in three features, nos. 3 and 9 differ in
+// five, and the others in more.
+fn hosts(eleventh: Str) -> Flock {
+  three = Look { crest: :fan, wing: :barred, face: :mask }
+  five = Look { ..three, tail: :forked, throat: :black }
+  Flock {
+    birds: Flock(marsh, []).birds.map(bird => {
+      look = match bird.number {
+        4 => three
+        3 => five
+        9 => Look { ..five, throat: :golden }
+        else => Look {
+          ..five,
+          legs: :stilts,
+          bill: Bill.all[bird.number / 2],
+          neck: Neck.all[bird.number % 2],
+        }
+      }
+
+      name = Name { ..bird.name, epithet: if bird.number == 11 { eleventh } else { "Other" } }
+      Bird { ..bird, look, name, is_locked: bird.number == 4 }
+    }),
+  }
+}
+
+fn white_cheeked() -> Bird {
+  bird = birds_like([Look {}])[0]
+  Bird { ..bird, name: Name { ..bird.name, epithet: "White-cheeked" } }
+}
+
+test "a visitor replaces its namesake, or else the last of the nearest unlocked birds" {
+  (eleventh, number) = each(("Shy", 9), ("White-cheeked", 11))
+  var flock = hosts(eleventh), expected = hosts(eleventh).birds
+  flock.take_in(white_cheeked())
+  expected[number - 1] = Bird { ..white_cheeked(), number, is_locked: true }
+  expect flock.birds == expected and flock.obstacle_to(white_cheeked()) == :lives_there
+}
+
+test "it's kept out by a locked namesake, or by twelve locks" {
+  var flock = hosts("White-cheeked")
+  expect flock.obstacle_to(white_cheeked()) is none
+  flock.set_locked(11, true)
+  expect flock.obstacle_to(white_cheeked()) == :epithet_locked
+
+  flock = hosts("Shy")
+  for number in 1..=12 { flock.set_locked(number, true) }
+  expect flock.obstacle_to(white_cheeked()) == :all_locked
 }

@@ -80,6 +80,15 @@ pub fn World.remove_place(edit self, position: Int) {
   if @places.size > 1 { _ = @places.remove(position) }
 }
 
+pub fn World.send(edit self, from: Int, number: Int, to: Int) {
+  require 0 <= from < @places.size and 1 <= number <= flock_size and 0 <= to < @places.size
+
+  visitor = copy @places[from].flock.birds[number - 1]
+  if @places[to].flock.obstacle_to(visitor) is not none { return }
+  @set_locked(from, number, true)
+  @places[to].flock.take_in(visitor)
+}
+
 // A locked bird has to stay a cousin of the rest, so its ancestor can't be replaced.
 pub fn World.start_new_family(edit self, seed: u32) {
   claim @places.size == old @places.size

@@ -21,7 +21,7 @@ fn expect_one_family(world: World) {
   }
 }
 
-type Change = turn(Habitat) | regrow | lock | unlock_all | add(Habitat) | remove | new_family
+type Change = turn(Habitat) | regrow | lock | unlock_all | add(Habitat) | remove | new_family | send
 
 test "any changes leave one family, and those to a place leave the others alone" (
   steps: [(Change, u8, u32); 12],
@@ -37,6 +37,7 @@ test "any changes leave one family, and those to a place leave the others alone"
       :lock => world.set_locked(position, number, true)
       :unlock_all => world.unlock_all(position)
       :add(habitat) => world.add_place(habitat, seed)
+      :send => world.send(Int(seed / 12) % world.places.size, number, position)
       :remove => world.remove_place(position)
       :new_family => world.start_new_family(seed)
     }
@@ -44,7 +45,9 @@ test "any changes leave one family, and those to a place leave the others alone"
     expect_one_family(world)
     if change is :regrow { expect_only_locks_catch(world.places[position].flock.birds) }
     if change is not :add(_) { _ = others.remove(position) }
-    if change is not :new_family { expect world.places.filter(it => others.has(it)) == others }
+    if change is not :new_family | :send {
+      expect world.places.filter(it => others.has(it)) == others
+    }
   }
 }
 
