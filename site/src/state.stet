@@ -38,7 +38,7 @@ var bookmark = Bookmark { position: remembered_position() }
 pub var switches = 0
 
 pub live atlas = @saved.value
-pub live position = @bookmark.position_in(@atlas.places.map(it => it.place))
+pub live position = @bookmark.position_in(@atlas)
 pub live current = @atlas.places[@position]
 pub live birds = @current.flock.birds
 pub live habitat = @current.run.habitat
@@ -50,10 +50,12 @@ pub live can_redo = @history.can_redo()
 // damage still has hers.
 pub live is_standing_in = @saved.is_unreadable and @saved.found is none
 
-fn Bookmark.position_in(self, places: [Text]) -> Int {
-  nearest = min(@position, places.size - 1)
-  if places[nearest] == @place { return nearest }
-  places.find_where(it => it == @place) else nearest
+fn bookmark_at(at: Int) -> Bookmark { Bookmark { position: at, place: @atlas.places[at].place } }
+
+fn Bookmark.position_in(self, within: World) -> Int {
+  nearest = min(@position, within.places.size - 1)
+  if within.places[nearest].place == @place { return nearest }
+  within.places.find_where(it => it.place == @place) else nearest
 }
 
 // A reload finds this tab's place, and a new tab finds the one that was shown last.
@@ -65,7 +67,7 @@ fn remembered_position() -> Int {
 task remember_position {
   restart on @position, @current.place
 
-  @bookmark = Bookmark { position: @position, place: @current.place }
+  @bookmark = bookmark_at(@position)
   _ = Storage.set(:session, "place", "{@position}")
   _ = Storage.set(:local, "place", "{@position}")
 }
@@ -76,7 +78,7 @@ pub fn show(next: Int) {
     end_gesture()
   }
 
-  @bookmark = Bookmark { position: next, place: @atlas.places[next].place }
+  @bookmark = bookmark_at(next)
 }
 
 pub fn add_place() {
@@ -89,6 +91,14 @@ pub fn remove_place() {
   var next = newest()
   next.remove_place(@position)
   take_step(next, from: @position, to: min(@position, next.places.size - 1))
+}
+
+pub fn send(number: Int, to: Int) {
+  destination = bookmark_at(to)
+  var next = newest()
+  there = destination.position_in(next)
+  next.send(@position, number, there)
+  take_step(next, from: there, to: there)
 }
 
 pub fn move_to(next: Habitat) { change(it => it.move_to(@position, next)) }

@@ -27,7 +27,7 @@ view Specimen(bird: Bird) {
     <Figure bird={bird} marks={field_marks(bird.look, state.birds)}/>
     <div class="caption">
       <h3>
-        <button class="plain name" on.click={species.show(bird)}>
+        <button class="plain name" id="name-{bird.number}" on.click={species.show(bird)}>
           <NumberedName bird={bird}/>
         </button>
       </h3>

@@ -35,3 +35,34 @@ ul {
   grid-row: span 2;
   grid-template-rows: subgrid;
 }
+
+.sending {
+  display: grid;
+  gap: 0.4rem;
+  padding-top: 0.6rem;
+  border-top: 1px solid var(--rule);
+}
+
+h3 {
+  margin: 0;
+  font-size: 1rem;
+}
+
+.destination {
+  display: grid;
+  grid-template-columns: auto minmax(0, 1fr);
+  gap: 0.6rem;
+  align-items: center;
+  line-height: 1.2;
+  overflow-wrap: anywhere;
+}
+
+.obstacle {
+  display: block;
+  color: var(--red-ink);
+  font-size: 0.875rem;
+}
+
+@media print {
+  .sending { display: none; }
+}

@@ -3,6 +3,7 @@ import icons { Icon }
 import widgets/dialog
 import ../rules/account
 import ../rules/bird { Bird }
+import ../rules/guide { Guide }
 import ../rules/pointers { field_marks, nearest_lookalike }
 import ../state
 import ./figure { Figure, NumberedName }
@@ -56,4 +57,49 @@ view Account(bird: Bird) {
       </div>
     </div>
   </div>
+  if state.atlas.places.size > 1 {
+    <section class="sending" aria-labelledby="sending-title">
+      <h3 id="sending-title">"Send it to live in another place too"</h3>
+      for position, place in state.atlas.places key position {
+        if position != state.position {
+          <Destination bird={bird} position={position} place={place}/>
+        }
+      }
+    </section>
+  }
+}
+
+view Destination(bird: Bird, position: Int, place: Guide) {
+  live obstacle = place.flock.obstacle_to(bird)
+
+  <div class="destination">
+    <button
+      class="small"
+      aria-describedby="destination-{position + 1}"
+      disabled={@obstacle is not none}
+      on.click={send(bird, position)}
+    >
+      "Send to plate {position + 1}"
+    </button>
+    <span id="destination-{position + 1}">
+      "{place.name()} "
+      if @obstacle is some(obstacle) {
+        <span class="obstacle">
+          match obstacle {
+            :lives_there => "It already lives there."
+            :all_locked => "All twelve there are locked."
+            :epithet_locked => "A locked bird there is also called {bird.name.epithet}."
+          }
+        </span>
+      }
+    </span>
+  </div>
+}
+
+fn send(bird: Bird, to: Int) {
+  state.send(bird.number, to)
+  @open_number = none
+  arrived = state.birds.first_where(it => it.look == bird.look) else return
+  Window.focus("name-{arrived.number}")
+  Window.scroll_into_view("bird-{arrived.number}")
 }

@@ -1,6 +1,10 @@
-import test_tabs { css, open_tab }
+import test_tabs { BrowserTab, css, open_tab }
 import ../old_lagoon { old_lagoon, open_saved }
-import ../reading { features_in, plate_features, plate_names }
+import ../proofreading { expect_true_pointers }
+import ../reading {
+  features_in, go_to_plate, plate_entries, plate_features, plate_names, shown_plate,
+}
+import ./places { birds_on, open_six_of_seeds, open_with }
 
 with test_tabs
 
@@ -42,4 +46,67 @@ test "a caught bird's pointers have their warning here too" {
   expect tab.texts(css("dialog .compare")) == ["Compare no. 6."]
   tab.click(css(".rival button"))
   expect tab.count(css("dialog .compare")) == 0
+}
+
+pub fn send_bird(tab: BrowserTab, from: Int, number: Int, to: Int) {
+  go_to_plate(tab, from)
+  tab.click(css("#name-{number}"))
+  tab.click("Send to plate {to}")
+}
+
+test "a wader that's sent to an orchard is a locked vagrant there, until one Undo" {
+  tab = open_with(["Orchard"])
+  (marsh, orchard) = (birds_on(tab, 1), birds_on(tab, 2))
+  send_bird(tab, from: 1, number: 1, to: 2)
+  expect shown_plate(tab) == 2 and tab.count(css("dialog")) == 0
+  expect tab.is_focused(css(".locked .name")) and tab.count(css(".locked .vagrant")) == 1
+  expect tab.texts(css(".lead")).has(tab.texts(css(".locked h3"))[0])
+  expect_true_pointers(plate_entries(tab))
+  [visitor] = birds_on(tab, 2).filter(a => not orchard.any(b => a.features == b.features))
+    else panic("there isn't just one newcomer")
+  expect visitor.english == "White-cheeked Stabbern" and visitor.latin == "Hastaria leucotis"
+  expect visitor.features == marsh[0].features and tab.is_disabled("New ancestor")
+
+  go_to_plate(tab, 1)
+  expect tab.texts(css(".locked h3")) == ["1 White-cheeked Stabbern"]
+  expect obstacle_to_plate_2(tab, 1) == "It already lives there."
+  tab.click("Undo")
+  expect shown_plate(tab) == 2 and tab.is_enabled("New ancestor")
+  expect birds_on(tab, 1) == marsh and birds_on(tab, 2) == orchard
+}
+
+fn obstacle_to_plate_2(tab: BrowserTab, number: Int) -> Text {
+  tab.click(css("#name-{number}"))
+  expect tab.is_disabled("Send to plate 2")
+  reasons = tab.texts(css("#destination-2 .obstacle"))
+  tab.press("escape")
+  reasons[0]
+}
+
+test "the page says when a locked namesake or twelve locks keep a bird out" {
+  tab = open_with(["Orchard"])
+  [there, here] = [2, 1].map(plate => birds_on(tab, plate).map(it => "{it.english.cut(' ').0}"))
+    else panic("there are two plates")
+  i = here.find_where(it => there.has(it)) else panic("the plates share no epithet")
+  for (is_all, reason) in [
+    (false, "A locked bird there is also called {here[i]}."),
+    (true, "All twelve there are locked."),
+  ] {
+    go_to_plate(tab, 2)
+    for j, epithet in there {
+      if (epithet == here[i]) != is_all { tab.click("Lock no. {j + 1}") }
+    }
+
+    go_to_plate(tab, 1)
+    expect obstacle_to_plate_2(tab, i + 1) == reason
+  }
+}
+
+test "on a phone, the bird that she sent is in view" {
+  set_time_limit(2m)
+  tab = open_with(["Orchard"])
+  tab.resize(390, 800)
+  send_bird(tab, from: 1, number: each(1, 12), to: 2)
+  name = tab.bounding_box(css(".locked .name"))
+  expect 0.0 < name.y < tab.bounding_box(css(".tray")).y and tab.is_focused(css(".locked .name"))
 }
