@@ -5,9 +5,9 @@ import ../rules/account { comparison }
 import ../rules/bird { Bird }
 import ../rules/couplets { Couplet, Lead, key_to, letter }
 import ../rules/guide { Guide }
-import ../rules/habitat { Habitat }
 import ../rules/pointers { field_marks, nearest_lookalike }
 import ../rules/wording
+import ../rules/world { World }
 import ./figure { figure, figure_bounds }
 import ./labels { font_size, labels_for }
 import ./scene { scene }
@@ -16,7 +16,8 @@ import ./terrain { scene_bounds }
 
 const width = 1600.0
 const margin = 50.0
-const plate_top = 410.0
+const number_height = 36.0
+const heading_height = 410.0
 const plate_columns = 4
 const caption_height = 135.0
 const note_height = 22.0
@@ -24,19 +25,29 @@ const key_rows = 4
 const couplet_width = 510.0
 const couplet_height = 100.0
 
-pub fn poster(page: Guide) -> Text {
+pub fn poster(atlas: World, shown: Int) -> Text {
+  require 0 <= shown < atlas.places.size
+
   // This covers the scene, the figures and the layout of the labels, which the page draws too.
   claim terminates
 
-  var parts: List<Html> = [heading(page)], y = plate_top
+  page = atlas.places[shown]
+  var parts = List<Html>(), y = 0.0
+  if atlas.plate_heading(shown) is some(plate) {
+    parts.push(centered(width / 2.0, 54.0, 26.0, plate))
+    y += number_height
+  }
+
+  parts.push(heading(page, top: y))
+  y += heading_height
   for row in page.flock.birds.chunks(plate_columns) {
     y += row.map(bird => -figure_bounds(bird.look).top).max() else 0.0
     for column, bird in row {
       x = margin + (width - 2.0 * margin) * (F64(column) + 0.5) / F64(plate_columns)
-      parts.push(moved(x, y, specimen(bird, page.flock.birds, page.run.habitat)))
+      parts.push(moved(x, y, specimen(bird, page.flock.birds, notes(bird, atlas, shown))))
     }
 
-    lines = row.map(bird => notes(bird, page.flock.birds, page.run.habitat).size).max() else 0
+    lines = row.map(bird => notes(bird, atlas, shown).size).max() else 0
     y += caption_height + F64(lines) * note_height
   }
 
@@ -59,12 +70,12 @@ fn document(parts: [Html], height: F64) -> Html {
     """
 }
 
-fn heading(page: Guide) -> Html {
-  title = centered(width / 2.0, 85.0, title_size(page.title()), page.title())
-  summary = centered(width / 2.0, 122.0, 22.0, page.run.habitat.summary(), slant: "italic")
+fn heading(page: Guide, top: F64) -> Html {
+  title = centered(width / 2.0, top + 85.0, title_size(page.title()), page.title())
+  summary = centered(width / 2.0, top + 122.0, 22.0, page.run.habitat.summary(), slant: "italic")
   """
     {title}{summary}
-    <svg x="{margin}" y="145" width="1500" height="250" viewBox="{scene_bounds.text()}">
+    <svg x="{margin}" y="{top + 145.0}" width="1500" height="250" viewBox="{scene_bounds.text()}">
     {paths(scene(page.run.habitat, page.flock.birds))}</svg>
     """
 }
@@ -82,7 +93,7 @@ fn ems_across(glyph: Char) -> F64 {
   if unicode.char_width(glyph) == 2 { 1.25 } else { 1.0 }
 }
 
-fn specimen(bird: Bird, birds: [Bird], habitat: Habitat) -> Html {
+fn specimen(bird: Bird, birds: [Bird], lines: [Text]) -> Html {
   var parts = paths(figure(bird))
   for label in labels_for(bird.look, field_marks(bird.look, birds)) {
     parts.append(paths(label.arrow()))
@@ -94,7 +105,7 @@ fn specimen(bird: Bird, birds: [Bird], habitat: Habitat) -> Html {
   parts.push(centered(0.0, 68.0, 24.0, "{bird.number} {bird.name.english()}"))
   parts.push(centered(0.0, 91.0, 18.0, bird.name.latin(), slant: "italic"))
   parts.push(centered(0.0, 113.0, 16.0, "{bird.niche.habit}. Most like no. {lookalike.number}."))
-  for i, note in notes(bird, birds, habitat) {
+  for i, note in lines {
     parts.push(centered(0.0, 113.0 + F64(i + 1) * note_height, 16.0, note, slant: "italic"))
   }
 
@@ -102,10 +113,12 @@ fn specimen(bird: Bird, birds: [Bird], habitat: Habitat) -> Html {
 }
 
 // Each of these adds a line to the caption.
-fn notes(bird: Bird, birds: [Bird], habitat: Habitat) -> List<Text> {
+fn notes(bird: Bird, atlas: World, shown: Int) -> List<Text> {
+  page = atlas.places[shown]
   var lines = List<Text>()
-  if comparison(bird, birds) is some(note) { lines.push(note) }
-  if bird.is_vagrant_in(habitat) { lines.push(wording.vagrant_note) }
+  if comparison(bird, page.flock.birds) is some(note) { lines.push(note) }
+  if bird.is_vagrant_in(page.run.habitat) { lines.push(wording.vagrant_note) }
+  if wording.also_note(atlas.other_plates(bird, shown)) is some(note) { lines.push(note) }
   lines
 }
 

@@ -5,6 +5,7 @@ import ../proofreading { Entry, compared_in, expect_true_pointers, lookalike_in 
 import ../rules/habitat { Habitat }
 import ../rules/look { Part }
 import ../rules/presets { Preset }
+import ../rules/world { from_storage, six_places_of }
 import ./birdwatcher { Sighting, part_at, sightings }
 import ./easel { Layer }
 import ./shapes { Point }
@@ -102,8 +103,12 @@ fn Printed.answer_to(self, question: Str) -> Text {
   if @seen.any(it => question == "Does it have {it.phrase}?") { "Yes" } else { "No" }
 }
 
+fn poster_of(page: Guide) -> Text {
+  poster(from_storage(json.encode(page)) else panic("it isn't a world"), 0)
+}
+
 fn expect_true_poster(page: Guide) {
-  groups = groups_in(poster(page))
+  groups = groups_in(poster_of(page))
   expect groups.size == 12 + 11
   birds = groups[..12].map(pieces => read_bird(pieces))
   follow_key(groups[12..], "go to A", birds)
@@ -153,7 +158,7 @@ test "a caught vagrant's two notes are clear of each other, and of the row below
   page.move_to(Preset.orchard.habitat(), [])
   expect_true_poster(page)
 
-  groups = groups_in(poster(page))
+  groups = groups_in(poster_of(page))
   [.., habit, compare, vagrant] = groups[7] else panic("the caption is too short")
   expect [habit, compare, vagrant].map(line => line.words)
     == ["Dives for fish. Most like no. 5.", "Compare no. 6.", "A vagrant, with no living here."]
@@ -164,9 +169,35 @@ test "a caught vagrant's two notes are clear of each other, and of the row below
   }
 }
 
-// The title is the first text in the file.
+test "a vagrant that's on every plate has a line for that, which is clear of the row below" {
+  var atlas = six_places_of(Habitat { seeds: 3 }, 1)
+  for to in 1..6 { atlas.send(0, 1, to) }
+  atlas.move_to(0, Habitat { fruit: 1 })
+  groups = groups_in(poster(atlas, 0))
+  [.., vagrant, also] = groups[0] else panic("the caption is too short")
+  expect vagrant.words == "A vagrant, with no living here."
+  expect also.words == "Also on plates 2, 3, 4, 5 and 6." and also.place.y - vagrant.place.y >= 20.0
+  for i in 4..8 {
+    figure_top = groups[i][0].top + figure_bounds(atlas.places[0].flock.birds[i].look).top
+    expect figure_top - (also.top + also.place.y) >= 20.0
+  }
+}
+
+test "the plate's number stands clear above the title" {
+  var lines = List<(F64, F64)>()
+  for token in html.tokens(poster(six_places_of(Habitat {}, 1), 3)) {
+    if token is :start(tag) and tag.name == "text" {
+      lines.push((number_in(tag, "y"), number_in(tag, "font-size")))
+    }
+  }
+
+  [(number_y, number_size), (title_y, size), ..] = lines else panic("there's no heading")
+  expect number_size < number_y and number_y + 0.3 * number_size < title_y - size
+}
+
+// With one place, the title is the first text in the file.
 fn title_size_for(name: Str) -> F64 {
-  for token in html.tokens(poster(Guide { ..Guide(Habitat {}, 1), given_name: name })) {
+  for token in html.tokens(poster_of(Guide { ..Guide(Habitat {}, 1), given_name: name })) {
     if token is :start(tag) and tag.name == "text" { return number_in(tag, "font-size") }
   }
 

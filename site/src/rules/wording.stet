@@ -66,6 +66,8 @@ pub const vagrant_note = "A vagrant, with no living here."
 
 pub fn compare_note(numbers: [Int]) -> Text? { "Compare {try listed("no.", "nos.", numbers)}." }
 
+pub fn also_note(plates: [Int]) -> Text? { "Also on {try listed("plate", "plates", plates)}." }
+
 pub fn locks_note(plates: [Int]) -> Text? {
   "For a new ancestor, unlock the birds on {try listed("plate", "plates", plates)}."
 }

@@ -114,6 +114,15 @@ pub fn World.start_new_family(edit self, seed: u32) {
   self = fresh
 }
 
+// A place by itself needs no number.
+pub fn World.plate_heading(self, position: Int) -> Text? {
+  if @places.size > 1 { "Plate {position + 1}" } else { none }
+}
+
+pub fn World.other_plates(self, bird: Bird, position: Int) -> List<Int> {
+  @plates_with(other => other.look == bird.look).filter(number => number - 1 != position)
+}
+
 // The numbers of the plates that have such a bird.
 pub fn World.plates_with(self, is_wanted: fn(Bird) -> Bool) -> List<Int> {
   List

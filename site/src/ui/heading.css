@@ -7,6 +7,13 @@
   overflow-wrap: anywhere;
 }
 
+.plate-number {
+  display: block;
+  color: var(--red-ink);
+  font-size: 1rem;
+  letter-spacing: 0.08em;
+}
+
 .scene {
   display: block;
   width: 100%;

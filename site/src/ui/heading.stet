@@ -6,7 +6,12 @@ import ./drawing { Drawing }
 
 pub view Heading() {
   <header>
-    <h2 class="sheet-title">{state.current.title()}</h2>
+    <h2 class="sheet-title">
+      if state.atlas.plate_heading(state.position) is some(plate) {
+        <span class="plate-number">"{plate} "</span>
+      }
+      {state.current.title()}
+    </h2>
     <p class="intro">{state.habitat.summary()}</p>
     <svg
       class="scene"

@@ -54,6 +54,7 @@ fn expect_all_distinct(birds: [Seen]) {
 test "a first visit has one place, which can't be removed" {
   tab = open_tab("/")
   expect place_list(tab) == ["1 the Ysavel Marshes"] and tab.is_disabled("Remove this place")
+  expect tab.texts(css(".sheet-title")) == ["Birds of the Ysavel Marshes"]
 }
 
 fn first_forebears(tab: BrowserTab) -> List<List<Text>> {

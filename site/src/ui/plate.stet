@@ -3,7 +3,7 @@ import ../outing
 import ../rules/account { comparison }
 import ../rules/bird { Bird }
 import ../rules/pointers { field_marks, nearest_lookalike }
-import ../rules/wording { vagrant_note }
+import ../rules/wording { also_note, vagrant_note }
 import ../state
 import ./breeding { LockButton }
 import ./figure { Figure, NumberedName }
@@ -35,6 +35,9 @@ view Specimen(bird: Bird) {
       <p class="habit">"{bird.niche.habit}."</p>
       if bird.is_vagrant_in(state.habitat) {
         <p class="vagrant">{vagrant_note}</p>
+      }
+      if also_note(state.atlas.other_plates(bird, state.position)) is some(note) {
+        <p class="also">{note}</p>
       }
       <div class="last-line">
         <p class="lookalike">

@@ -5,6 +5,7 @@ import ../rules/account
 import ../rules/bird { Bird }
 import ../rules/guide { Guide }
 import ../rules/pointers { field_marks, nearest_lookalike }
+import ../rules/wording { also_note }
 import ../state
 import ./figure { Figure, NumberedName }
 
@@ -27,6 +28,7 @@ view Account(bird: Bird) {
     <div>
       <h2 id="species-name"><NumberedName bird={bird}/></h2>
       <p class="latin">{bird.name.latin()}</p>
+      if also_note(state.atlas.other_plates(bird, state.position)) is some(note) { <p>{note}</p> }
     </div>
     <button class="ghost icon" aria-label="Close" on.click={@open_number = none}>
       <Icon name={icons.x}/>

@@ -2,7 +2,7 @@ import test_tabs { BrowserTab, css, open_tab }
 import ../old_lagoon { old_lagoon, open_saved }
 import ../proofreading { expect_true_pointers }
 import ../reading {
-  features_in, go_to_plate, plate_entries, plate_features, plate_names, shown_plate,
+  features_in, go_to_plate, place_list, plate_entries, plate_features, plate_names, shown_plate,
 }
 import ./places { birds_on, open_six_of_seeds, open_with }
 
@@ -109,4 +109,79 @@ test "on a phone, the bird that she sent is in view" {
   send_bird(tab, from: 1, number: each(1, 12), to: 2)
   name = tab.bounding_box(css(".locked .name"))
   expect 0.0 < name.y < tab.bounding_box(css(".tray")).y and tab.is_focused(css(".locked .name"))
+}
+
+fn also_on(tab: BrowserTab, plate: Int) -> Text {
+  go_to_plate(tab, plate)
+  tab.texts(css(".also")).join("|")
+}
+
+test "each lock works by itself, and a caption says just where else the bird is now" {
+  tab = open_with(["Orchard"])
+  send_bird(tab, from: 1, number: 1, to: 2)
+  for step in ["Undo", "Redo"] { tab.click(step) }
+  expect also_on(tab, 2) == "Also on plate 1." and also_on(tab, 1) == "Also on plate 2."
+  for step in ["Lock no. 1", "Regrow all twelve"] { tab.click(step) }
+  expect not tab.has_text(css(".plate"), "White-cheeked Stabbern")
+  expect also_on(tab, 1) == "" and also_on(tab, 2) == ""
+  expect tab.has_text(css(".locked"), "White-cheeked Stabbern")
+}
+
+test "headings and captions follow the numbers as places are removed and brought back" {
+  tab = open_with(["Lagoon", "Orchard"])
+  places = place_list(tab)
+  send_bird(tab, from: 1, number: 1, to: 3)
+  go_to_plate(tab, 2)
+  tab.click("Remove this place")
+  expect tab.texts(css(".plate-number, .also")) == ["Plate 2", "Also on plate 1."]
+  expect also_on(tab, 1) == "Also on plate 2."
+  tab.click("Remove this place")
+  expect tab.count(css(".plate-number, .also")) == 0
+  expect tab.has_text(css(".locked"), "White-cheeked Stabbern")
+
+  for _ in 0..2 { tab.click("Undo") }
+  expect place_list(tab) == places and tab.texts(css(".plate-number")) == ["Plate 2"]
+}
+
+// Six places with the widest names, and a bird that lives in them all. Plate 4 is shown.
+pub fn open_crowded_world() -> BrowserTab {
+  tab = open_six_of_seeds()
+  for plate in 1..=6 {
+    if plate == 1 { go_to_plate(tab, 1) } else { send_bird(tab, from: 1, number: 1, to: plate) }
+    tab.type("Name", "W".repeat(30 + plate))
+  }
+
+  go_to_plate(tab, 4)
+  tab
+}
+
+test "the plate's number and the longest caption are clear, on a phone, a desk and paper" {
+  set_time_limit(3m)
+  tab = open_crowded_world()
+  tab.click("Save picture")
+  for words in ["Plate 4", "Also on plates 1, 2, 3, 5 and 6."] {
+    expect tab.downloads()[0].body.contains(">{words}<")
+    for (width, is_printing) in [(390, false), (1280, false), (794, true)] {
+      tab.resize(width, 800)
+      tab.set_printing(is_printing)
+      expect tab.is_visible(words)
+      note = tab.bounding_box(css(".plate-number, .also", text: words))
+      others = css(".place-list, .intro, .figure, .caption > :not(.also)")
+      expect not tab.bounding_boxes(others).any(other => other.overlaps(note))
+    }
+  }
+}
+
+test "on a phone she can reach all six places, and nothing scrolls sideways" {
+  set_time_limit(3m)
+  tab = open_crowded_world()
+  tab.resize(390, 800)
+  for plate in 1..=6 {
+    go_to_plate(tab, plate)
+    expect tab.is_visible("Plate {plate}") and not tab.overflows_horizontally(css("html"))
+  }
+
+  expect not tab.overflows_horizontally(css(".place-list"))
+  tab.click(css(".locked .name"))
+  expect not tab.overflows_horizontally(css("dialog"))
 }
