@@ -12,7 +12,7 @@ import ./ui/species { SpeciesDialog }
 
 view Page() {
   <div class="desk light">
-    if state.is_standing_in { <Notice/> }
+    <Notice/>
     <Sidebar/>
     <main>
       <Places/>

@@ -101,6 +101,11 @@ pub fn send(number: Int, to: Int) {
   take_step(next, from: there, to: there)
 }
 
+pub fn open(opened: World) {
+  @saved.read_again()
+  take_step(opened, from: @position, to: 0)
+}
+
 pub fn move_to(next: Habitat) { change(it => it.move_to(@position, next)) }
 
 pub fn turn(dial: Dial, level: Level) {

@@ -6,6 +6,7 @@ import ./breeding { Breeding }
 import ./dials { Dials }
 import ./identify { Identify }
 import ./toolbar { Toolbar }
+import ./world_file { WorldFile }
 
 pub view Sidebar() {
   <aside class="sidebar">
@@ -41,6 +42,7 @@ view Tray() {
           <Dials/>
           <Breeding/>
           <Toolbar/>
+          <WorldFile/>
         }
         :identify => <Identify/>
       }
