@@ -1,5 +1,8 @@
 // The last resort for a plate with no locks: markings that give each bird a feature of its own.
-import ./bird { Bird, all_look_different, are_kin, is_at_home, looks_of }
+import ./bird {
+  Bird, all_look_different, are_all_kin, are_kin, have_new_looks, is_at_home, looks_of,
+}
+import ./elbow_room { differ_twice, is_crowded }
 import ./habitat { Habitat }
 import ./look { Breast, Feature, LegColor, Look }
 import ./ties { none_caught }
@@ -23,9 +26,32 @@ pub fn with_badges(birds: [Bird]) -> List<Bird> {
 
   claim all_look_different(result)
   claim if are_kin(birds) { are_kin(result) }
+  claim every a in result {
+    every b in result { a.number == b.number or differ_twice(a.look, b.look) }
+  }
+
   claim none_caught(looks_of(result))
 
   birds.map(bird => Bird { ..bird, look: badged(bird.look, bird.number - 1) })
+}
+
+// With other plates in the world, their birds may be in the way.
+pub fn badged_apart(birds: [Bird], elsewhere: [Bird]) -> List<Bird>? {
+  proved require birds.size <= badges.size and every i, bird in birds { bird.number == i + 1 }
+  claim result is not none or not elsewhere.is_empty()
+  claim if result is some(marked) {
+    identical(marked, with_badges(birds))
+      and have_new_looks(marked, elsewhere)
+      and (not are_all_kin(birds, elsewhere) or are_all_kin(marked, elsewhere))
+  }
+
+  (marked, rivals) = (with_badges(birds), elsewhere.map(bird => bird.look))
+  if marked.any(bird => is_crowded(bird.look, rivals)) { return none }
+  prove every a in marked {
+    every b in elsewhere { differ_twice(a.look, b.look) }
+  }
+
+  marked
 }
 
 // The breast and the legs make a second difference between badges of the same part.

@@ -10,7 +10,16 @@ pub fn Name.english(self) -> Text { "{@epithet} {@noun}" }
 pub fn Name.latin(self) -> Text { "{@genus} {@species}" }
 
 pub fn Name.clashes_with(self, other: Name) -> Bool {
+  claim result == clash(self, other)
+
   @english() == other.english() or @latin() == other.latin()
+}
+
+pub spec fn english_of(name: Name) -> Text { "{name.epithet} {name.noun}" }
+pub spec fn latin_of(name: Name) -> Text { "{name.genus} {name.species}" }
+
+pub spec fn clash(a: Name, b: Name) -> Bool {
+  english_of(a) == english_of(b) or latin_of(a) == latin_of(b)
 }
 
 // A species descends from the ancestor by way of two forebears: the first of its guild, and then
@@ -27,6 +36,14 @@ pub data Bird {
 
 pub fn Bird.is_vagrant_in(self, habitat: Habitat) -> Bool { @niche.living(habitat) == 0 }
 
+pub fn Bird.agrees_with(self, other: Bird) -> Bool {
+  claim result == are_named_by_looks(self, other)
+
+  is_alike = @look == other.look
+  (@name.english() == other.name.english()) == is_alike
+    and (@name.latin() == other.name.latin()) == is_alike
+}
+
 pub spec fn looks_of(birds: [Bird]) -> [Look] { birds.map(bird => bird.look) }
 
 pub spec fn all_look_different(birds: [Bird]) -> Bool {
@@ -36,9 +53,18 @@ pub spec fn all_look_different(birds: [Bird]) -> Bool {
 }
 
 // Birds that look the same have the same two names, and birds that look different share neither.
-pub fn names_agree(a: Bird, b: Bird) -> Bool {
-  (a.name.english() == b.name.english()) == (a.look == b.look)
-    and (a.name.latin() == b.name.latin()) == (a.look == b.look)
+pub spec fn are_named_by_looks(a: Bird, b: Bird) -> Bool {
+  if a.look == b.look {
+    english_of(a.name) == english_of(b.name) and latin_of(a.name) == latin_of(b.name)
+  } else {
+    not clash(a.name, b.name)
+  }
+}
+
+pub spec fn names_agree(here: [Bird], there: [Bird]) -> Bool {
+  every a in here {
+    every b in there { are_named_by_looks(a, b) }
+  }
 }
 
 pub spec fn is_at_home(bird: Bird, habitat: Habitat) -> Bool {
@@ -53,7 +79,52 @@ pub spec fn share_forebears(a: Bird, b: Bird) -> Bool {
     and (a.niche != b.niche or a.genus_forebear == b.genus_forebear)
 }
 
-pub spec fn is_one_family(birds: [Bird]) -> Bool { are_kin(birds) and have_own_epithets(birds) }
+pub spec fn is_one_family(birds: [Bird], elsewhere: [Bird]) -> Bool {
+  are_all_kin(birds, elsewhere) and have_own_epithets(birds)
+}
+
+pub spec fn are_all_kin(birds: [Bird], elsewhere: [Bird]) -> Bool {
+  are_kin(birds) and are_related(birds, elsewhere) and are_related(elsewhere, elsewhere)
+}
+
+// This is `are_kin` for birds of several plates, where one may be listed twice.
+pub spec fn are_related(here: [Bird], there: [Bird]) -> Bool {
+  every a in here {
+    every b in there {
+      share_forebears(a, b) and (a.look == b.look or differ_twice(a.look, b.look))
+    }
+  }
+}
+
+pub spec fn share_nouns(here: [Bird], there: [Bird]) -> Bool {
+  every a in here {
+    every b in there { a.niche != b.niche or a.name.noun == b.name.noun }
+  }
+}
+
+pub spec fn all_share_nouns(birds: [Bird], elsewhere: [Bird]) -> Bool {
+  share_nouns(birds, birds) and share_nouns(birds, elsewhere) and share_nouns(elsewhere, elsewhere)
+}
+
+// Each bird that has just grown has two differences from every other in the world, and names of its
+// own. This takes nothing for granted about the others.
+pub spec fn have_new_looks(birds: [Bird], elsewhere: [Bird]) -> Bool {
+  every a in birds {
+    a.is_locked
+      or ((every b in birds { a.number == b.number or differ_twice(a.look, b.look) })
+        and every b in elsewhere { differ_twice(a.look, b.look) })
+  }
+}
+
+pub spec fn have_new_names(birds: [Bird], elsewhere: [Bird]) -> Bool {
+  every a in birds {
+    a.is_locked
+      or ((every b in birds { a.number == b.number or not clash(a.name, b.name) })
+        and every b in elsewhere {
+          not clash(a.name, b.name) and (a.niche != b.niche or a.name.epithet != b.name.epithet)
+        })
+  }
+}
 
 // Any two birds fit on one family tree, and differ in two features or more.
 pub spec fn are_kin(birds: [Bird]) -> Bool {

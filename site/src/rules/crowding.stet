@@ -3,7 +3,7 @@ import ./elbow_room { fits_in }
 import ./habitat { Habitat }
 import ./look { Look }
 import ./niche { Niche, suits }
-import ./ties { is_among_nearest, is_caught, only_locks_catch }
+import ./ties { is_among_nearest, only_locks_catch }
 
 // Where a new species is to grow.
 pub spec data Nest { parent: Look, niche: Niche, neighbors: [Look] }

@@ -1,4 +1,5 @@
 // Keeps a new species clear of the others, without leaving that to chance.
+import ./counting { some_look_is_free }
 import ./look { Feature, Look, Part, parts_unlike }
 import ./ties { makes_a_catch, would_catch }
 
@@ -6,9 +7,17 @@ import ./ties { makes_a_catch, would_catch }
 pub const max_rivals = 72
 
 // No way of feeding settles these parts.
-const unsettled: List<Part> = [:plumage, :crest, :throat, :breast, :leg_color]
+pub const unsettled: List<Part> = [:plumage, :crest, :throat, :breast, :leg_color]
 
 pub spec fn differ_twice(a: Look, b: Look) -> Bool { parts_unlike(a, b) >= 2 }
+
+pub proof fn differences_are_mutual() {
+  claim every a: Look {
+    every b: Look {
+      differ_twice(a, b) == differ_twice(b, a) and not differ_twice(a, a)
+    }
+  }
+}
 
 pub fn is_crowded(look: Look, rivals: [Look]) -> Bool {
   claim result == any rival in rivals { not differ_twice(look, rival) }
@@ -103,6 +112,7 @@ pub fn set_apart(look: Look, rivals: [Look]) -> Look {
   claim terminates
   claim never panics
 
+  proof some_look_is_free(look, rivals)
   variations(look, unsettled).first_where(it => not is_crowded(it, rivals))
     else panic("every look is crowded")
 }

@@ -1,14 +1,15 @@
 // The twelve species on a plate, and how they're locked and regrown.
 import json { Json }
-import ./badges { with_badges }
+import ./badges { badged_apart }
 import ./bird {
-  Bird, Name, all_look_different, are_kin, have_own_epithets, is_at_home, is_one_family, looks_of,
-  share_forebears,
+  Bird, Name, all_look_different, all_share_nouns, are_all_kin, have_new_looks, have_new_names,
+  have_own_epithets, is_at_home, is_one_family, looks_of, share_forebears,
 }
 import ./census { open_niches }
 import ./crowding { Nest, admits_newcomer, avoids_catches, order_is_no_matter }
-import ./elbow_room { differ_twice, is_crowded, max_rivals }
+import ./elbow_room { differ_twice, max_rivals }
 import ./evolution { Evolution }
+import ./kinship { holds_for_fewer, is_same_bird, welcomes }
 import ./look { Look, parts_unlike }
 import ./names { are_well_named, is_well_named, name_for, stay_well_named }
 import ./niche { Niche }
@@ -31,8 +32,12 @@ pub type Flock { pub readonly birds: List<Bird> }
 pub fn Flock.new(run: Evolution, elsewhere: [Bird]) -> Flock {
   proved require elsewhere.size <= max_elsewhere
   claim every bird in result.birds { is_at_home(bird, run.habitat) }
-  claim is_one_family(result.birds)
-  claim none_caught(looks_of(result.birds))
+  claim every bird in result.birds { not bird.is_locked }
+  claim if is_one_family([], elsewhere) { is_one_family(result.birds, elsewhere) }
+  claim if all_share_nouns([], elsewhere) { all_share_nouns(result.birds, elsewhere) }
+  claim have_new_looks(result.birds, elsewhere) and have_new_names(result.birds, elsewhere)
+  claim if elsewhere.is_empty() { none_caught(looks_of(result.birds)) }
+  claim avoids_catches(looks_of(result.birds), [], run.habitat, looks_of(elsewhere))
   claim are_well_named(result.birds, elsewhere)
 
   fill(List.filled(flock_size, none), run, elsewhere).named(run, elsewhere)
@@ -45,9 +50,14 @@ pub fn Flock.regrow(edit self, run: Evolution, elsewhere: [Bird]) {
   }
 
   claim every bird in @birds { bird.is_locked or is_at_home(bird, run.habitat) }
-  claim if is_one_family(old @birds) { is_one_family(@birds) }
+  claim if is_one_family(old @birds, elsewhere) { is_one_family(@birds, elsewhere) }
+  claim if all_share_nouns(old @birds, elsewhere) { all_share_nouns(@birds, elsewhere) }
+  claim have_new_looks(@birds, elsewhere) and have_new_names(@birds, elsewhere)
   claim are_well_named(@birds, elsewhere)
-  claim (any bird in old @birds { bird.is_locked }) or none_caught(looks_of(@birds))
+  claim if elsewhere.is_empty() {
+    (any bird in old @birds { bird.is_locked }) or none_caught(looks_of(@birds))
+  }
+
   claim avoids_catches(
     looks_of(@birds),
     looks_of(@birds.filter(it => it.is_locked)),
@@ -57,7 +67,10 @@ pub fn Flock.regrow(edit self, run: Evolution, elsewhere: [Bird]) {
 
   places = @birds.map(bird => if bird.is_locked { some(bird) } else { none })
   prove identical(places.filter_map(place => place), @birds.filter(it => it.is_locked))
-  self = fill(places, run, elsewhere).named(run, elsewhere)
+  proof holds_for_fewer(@birds, @birds.filter(it => it.is_locked), elsewhere)
+  filled = fill(places, run, elsewhere)
+  proof have_the_same_locks(@birds, filled.birds)
+  self = filled.named(run, elsewhere)
   proof have_the_same_locks(old @birds, @birds)
 }
 
@@ -78,7 +91,7 @@ pub fn Flock.set_locked(edit self, number: Int, is_locked: Bool) {
     @birds[i] == if bird.number == number { Bird { ..bird, is_locked } } else { bird }
   }
 
-  claim if is_one_family(old @birds) { is_one_family(@birds) }
+  claim if is_one_family(old @birds, []) { is_one_family(@birds, []) }
 
   @birds[number - 1].is_locked = is_locked
 }
@@ -107,6 +120,11 @@ pub spec fn can_take_in(birds: [Bird], visitor: Bird) -> Bool {
 pub fn Flock.take_in(edit self, visitor: Bird) {
   proved require can_take_in(@birds, visitor)
   claim has_taken_in(old @birds, @birds, visitor)
+  claim every i, bird in old @birds {
+    @birds[i] == bird or (not bird.is_locked and is_same_bird(@birds[i], visitor))
+  }
+
+  claim if have_own_epithets(old @birds) { have_own_epithets(@birds) }
 
   leaving = @birds
       .filter(bird => not bird.is_locked)
@@ -153,7 +171,7 @@ spec fn gives_way(leaving: Bird, visitor: Bird, birds: [Bird]) -> Bool {
 fn fill(places: [Bird?], run: Evolution, elsewhere: [Bird]) -> Flock {
   proved require places.size == flock_size and elsewhere.size <= max_elsewhere
   proved require every i, place in places {
-    if place is some(bird) { bird.number == i + 1 }
+    if place is some(bird) { bird.number == i + 1 and bird.is_locked }
   }
 
   proved require every i, a in places {
@@ -170,11 +188,14 @@ fn fill(places: [Bird?], run: Evolution, elsewhere: [Bird]) -> Flock {
     place is not none or is_at_home(result.birds[i], run.habitat)
   }
 
-  spec began_as_kin = are_kin(places.filter_map(place => place))
-  claim if began_as_kin { are_kin(result.birds) }
+  spec began_as_kin = are_all_kin(places.filter_map(place => place), elsewhere)
+  claim if began_as_kin { are_all_kin(result.birds, elsewhere) }
   spec locked = looks_of(places.filter_map(place => place))
   claim avoids_catches(looks_of(result.birds), locked, run.habitat, looks_of(elsewhere))
-  claim if every place in places { place is none } { none_caught(looks_of(result.birds)) }
+  claim have_new_looks(result.birds, elsewhere)
+  claim if elsewhere.is_empty() and every place in places { place is none } {
+    none_caught(looks_of(result.birds))
+  }
 
   var living = places.filter_map(place => place), birds = List<Bird>()
   var niches = open_niches(run, living.map(bird => bird.niche), flock_size - living.size)
@@ -185,7 +206,8 @@ fn fill(places: [Bird?], run: Evolution, elsewhere: [Bird]) -> Flock {
     invariant niches.size == flock_size - living.size
     invariant every niche in niches { niche.living(run.habitat) > 0 }
     invariant every j, bird in birds { places[j] is not none or is_at_home(bird, run.habitat) }
-    invariant if began_as_kin { are_kin(living) }
+    invariant have_new_looks(living, elsewhere)
+    invariant if began_as_kin { are_all_kin(living, elsewhere) }
     invariant avoids_catches(looks_of(living), locked, run.habitat, looks_of(elsewhere))
     invariant every bird in living { birds.has(bird) or places[i..].has(some(bird)) }
     invariant every j, other in places {
@@ -198,11 +220,15 @@ fn fill(places: [Bird?], run: Evolution, elsewhere: [Bird]) -> Flock {
       birds.push(kept)
     } else {
       newcomer = hatch(i + 1, niches.remove(0), living, run, elsewhere)
+      proof welcomes(newcomer, living, elsewhere)
       living.push(newcomer)
       birds.push(newcomer)
     }
   }
 
+  prove every bird in living { birds.has(bird) }
+  proof holds_for_fewer(living, birds, elsewhere)
+  proof holds_for_fewer(birds, living, elsewhere)
   proof order_is_no_matter(
     looks_of(living),
     looks_of(birds),
@@ -214,8 +240,7 @@ fn fill(places: [Bird?], run: Evolution, elsewhere: [Bird]) -> Flock {
   // Only an overcrowded plate needs badges.
   looks = birds.map(bird => bird.look)
   if places.all(place => place is none) and not looks.all(look => stands_out(look, looks)) {
-    (badged, rivals) = (with_badges(birds), elsewhere.map(bird => bird.look))
-    if not badged.any(bird => is_crowded(bird.look, rivals)) { return Flock { birds: badged } }
+    if badged_apart(birds, elsewhere) is some(badged) { return Flock { birds: badged } }
   }
 
   Flock { birds }
@@ -229,9 +254,9 @@ fn hatch(number: Int, niche: Niche, living: [Bird], run: Evolution, elsewhere: [
   claim is_at_home(result, run.habitat)
   claim result.number == number and not result.is_locked
   claim every other in living { other.look != result.look }
-  claim every other in living { differ_twice(result.look, other.look) }
-  claim if are_kin(living) {
-    every other in living { share_forebears(result, other) }
+  claim every other in living + elsewhere { differ_twice(result.look, other.look) }
+  claim if are_all_kin(living, elsewhere) {
+    every other in living + elsewhere { share_forebears(result, other) }
   }
 
   claim every locked: List<Look> {
@@ -263,7 +288,10 @@ fn Flock.named(self, run: Evolution, elsewhere: [Bird]) -> Flock {
   proved require elsewhere.size <= max_elsewhere
   claim every i, bird in @birds { is_named_copy(result.birds[i], bird) }
   claim identical(looks_of(result.birds), looks_of(@birds))
-  claim if are_kin(@birds) { are_kin(result.birds) }
+  claim if are_all_kin(@birds, elsewhere) { are_all_kin(result.birds, elsewhere) }
+  claim have_new_names(result.birds, elsewhere)
+  spec began_alike = all_share_nouns(@birds.filter(bird => bird.is_locked), elsewhere)
+  claim if began_alike { all_share_nouns(result.birds, elsewhere) }
   spec began_distinct = have_own_epithets(@birds.filter(bird => bird.is_locked))
   claim if began_distinct { have_own_epithets(result.birds) }
   claim are_well_named(result.birds, elsewhere)
@@ -274,6 +302,8 @@ fn Flock.named(self, run: Evolution, elsewhere: [Bird]) -> Flock {
     invariant holders.size == i + @birds[i..].count(it => it.is_locked)
     invariant every done in birds { holders.has(done) }
     invariant every it in holders { birds.has(it) or (it.is_locked and @birds.has(it)) }
+    invariant have_new_names(holders, elsewhere)
+    invariant if began_alike { all_share_nouns(holders, elsewhere) }
     invariant if began_distinct { have_own_epithets(holders) }
     invariant every done in birds {
       done.is_locked or is_well_named(done, telling_features(done.look, @birds), holders, elsewhere)

@@ -1,7 +1,9 @@
 // One place, and its page of the field guide.
 import json { Json }
 import unicode
-import ./bird { Bird, is_at_home, is_one_family, looks_of }
+import ./bird {
+  Bird, all_share_nouns, have_new_looks, have_new_names, is_at_home, is_one_family, looks_of,
+}
 import ./crowding { avoids_catches }
 import ./evolution { Evolution, ancestor_from }
 import ./flock { Flock, flock_size, max_elsewhere }
@@ -13,12 +15,27 @@ import ./ties { none_caught }
 pub data Guide { place: Text, given_name: Text = "", run: Evolution, flock: Flock }
 
 pub fn Guide.new(habitat: Habitat, seed: u32) -> Guide {
-  claim has_evolved_in(result, habitat, []) and is_one_family(result.flock.birds)
+  claim has_evolved_in(result, habitat, []) and is_one_family(result.flock.birds, [])
+  claim all_share_nouns(result.flock.birds, [])
+  claim every bird in result.flock.birds { not bird.is_locked }
   claim terminates
   claim never panics except [evolution.pick]
 
   run = Evolution { ancestor: ancestor_from(seed), habitat, seed }
-  Guide { place: place_name(seed), run, flock: Flock(run, []) }
+  Guide.among([], run, place_name(seed), given_name: "")
+}
+
+pub fn Guide.among(elsewhere: [Bird], run: Evolution, place: Str, given_name: Str) -> Guide {
+  proved require elsewhere.size <= max_elsewhere
+  claim result.run == run and result.place == place and result.given_name == given_name
+  claim has_evolved_in(result, run.habitat, elsewhere)
+  claim every bird in result.flock.birds { not bird.is_locked }
+  claim if is_one_family([], elsewhere) { is_one_family(result.flock.birds, elsewhere) }
+  claim if all_share_nouns([], elsewhere) { all_share_nouns(result.flock.birds, elsewhere) }
+
+  grown = Flock(run, elsewhere)
+  prove identical(looks_of(grown.birds.filter(it => it.is_locked)), [])
+  Guide { place, given_name, run, flock: grown }
 }
 
 pub fn Guide.made_up_name(self) -> Text { "the {@place} {@run.habitat.landscape()}" }
@@ -34,7 +51,7 @@ pub fn Guide.title(self) -> Text { "Birds of {@name()}" }
 // as those elsewhere are the same.
 pub fn Guide.move_to(edit self, habitat: Habitat, elsewhere: [Bird]) {
   proved require elsewhere.size <= max_elsewhere
-  claim keeps_locked_birds(old self, self) and stays_one_family(old self, self)
+  claim keeps_locked_birds(old self, self) and stays_one_family(old self, self, elsewhere)
   claim keeps_names_and_ancestor(old self, self)
   claim if habitat == old @run.habitat {
     self == old self
@@ -52,7 +69,7 @@ pub fn Guide.move_to(edit self, habitat: Habitat, elsewhere: [Bird]) {
 
 pub fn Guide.regrow(edit self, seed: u32, elsewhere: [Bird]) {
   proved require elsewhere.size <= max_elsewhere
-  claim keeps_locked_birds(old self, self) and stays_one_family(old self, self)
+  claim keeps_locked_birds(old self, self) and stays_one_family(old self, self, elsewhere)
   claim keeps_names_and_ancestor(old self, self)
   claim has_evolved_in(self, old @run.habitat, elsewhere) and @run.seed == seed
   claim terminates
@@ -69,27 +86,34 @@ pub fn Guide.unlock_all(edit self) {
   for number in 1..=flock_size { @flock.set_locked(number, false) }
 }
 
-spec fn keeps_locked_birds(before: Guide, after: Guide) -> Bool {
-  every i, bird in before.flock.birds { not bird.is_locked or after.flock.birds[i] == bird }
+pub spec fn keeps_locked_birds(before: Guide, after: Guide) -> Bool {
+  every i, bird in before.flock.birds {
+    if bird.is_locked { after.flock.birds[i] == bird } else { not after.flock.birds[i].is_locked }
+  }
 }
 
-spec fn keeps_names_and_ancestor(before: Guide, after: Guide) -> Bool {
+pub spec fn keeps_names_and_ancestor(before: Guide, after: Guide) -> Bool {
   after.place == before.place
     and after.given_name == before.given_name
     and after.run.ancestor == before.run.ancestor
 }
 
 // This isn't a claim on Flock, which would have a saved guide thrown away for failing it.
-spec fn stays_one_family(before: Guide, after: Guide) -> Bool {
-  not is_one_family(before.flock.birds) or is_one_family(after.flock.birds)
+pub spec fn stays_one_family(before: Guide, after: Guide, elsewhere: [Bird]) -> Bool {
+  (were, are) = (before.flock.birds, after.flock.birds)
+  (not is_one_family(were, elsewhere) or is_one_family(are, elsewhere))
+    and (not all_share_nouns(were, elsewhere) or all_share_nouns(are, elsewhere))
 }
 
 pub spec fn has_evolved_in(page: Guide, habitat: Habitat, elsewhere: [Bird]) -> Bool {
   birds = page.flock.birds
+  is_alone = elsewhere.is_empty() and every bird in birds { not bird.is_locked }
   page.run.habitat == habitat
     and (every bird in birds { bird.is_locked or is_at_home(bird, habitat) })
     and are_well_named(birds, elsewhere)
-    and ((any bird in birds { bird.is_locked }) or none_caught(looks_of(birds)))
+    and have_new_looks(birds, elsewhere)
+    and have_new_names(birds, elsewhere)
+    and (not is_alone or none_caught(looks_of(birds)))
     and avoids_catches(
       looks_of(birds),
       looks_of(birds.filter(it => it.is_locked)),

@@ -1,6 +1,7 @@
 // Names for the birds and their country.
 import random { Rng }
-import ./bird { Bird, Name }
+import ./bird { Bird, Name, all_share_nouns, clash }
+import ./counting { some_spare_is_free }
 import ./look { Feature }
 import ./niche { Niche }
 import ./pointers { telling_features }
@@ -32,7 +33,7 @@ const plain_epithets: List<(Text, Text)> = [
 ]
 
 // A bird holds three of these at most: by its epithet, its English name and its Latin name.
-const spare_epithets = plain_epithets + eponyms()
+const spare_epithets: List<(Text, Text)> = plain_epithets + eponyms()
 
 // Epithets that honor 210 naturalists. Since 15 and 14 have no common factor, none is repeated.
 fn eponyms() -> List<(Text, Text)> {
@@ -99,7 +100,13 @@ pub fn name_for(
     bird.niche != newcomer.niche or bird.name.epithet != result.epithet
   }
 
-  claim every bird in neighbors + elsewhere { not bird.name.clashes_with(result) }
+  claim every bird in neighbors + elsewhere { not clash(bird.name, result) }
+  claim if all_share_nouns(neighbors, elsewhere) {
+    every bird in neighbors + elsewhere {
+      bird.niche != newcomer.niche or bird.name.noun == result.noun
+    }
+  }
+
   claim if every bird in neighbors { bird.look != newcomer.look } {
     is_well_named(Bird { ..newcomer, name: result }, telling, neighbors, elsewhere)
   }
@@ -114,6 +121,7 @@ pub fn name_for(
   features =
     telling.sorted_by(feature => (feature.is_plain(), newcomer.genus_forebear.has(feature)))
   fitting = features.map(feature => ("{words(feature).epithet}", "{words(feature).latin}"))
+  proof some_spare_is_free(spare_epithets, noun, genus, relatives)
   (epithet, species) = (fitting + spare_epithets).first_where(
     it => is_free(
       Name { epithet: it.0, noun, genus, species: it.1 },
@@ -126,18 +134,23 @@ pub fn name_for(
   Name { epithet, noun, genus, species }
 }
 
-fn is_free(name: Name, niche: Niche, neighbors: [Bird], elsewhere: [Bird]) -> Bool {
-  not neighbors.any(bird => holds(bird, name))
-    and not elsewhere.any(bird => holds_from_afar(bird, name, niche))
-}
-
 // Whole names are compared too, since a file may give a bird any names at all.
-fn holds(bird: Bird, name: Name) -> Bool {
-  bird.name.epithet == name.epithet or bird.name.clashes_with(name)
+fn is_free(name: Name, niche: Niche, neighbors: [Bird], elsewhere: [Bird]) -> Bool {
+  claim result
+    == ((every bird in neighbors { not holds(bird, name) })
+      and every bird in elsewhere { not holds_from_afar(bird, name, niche) })
+
+  not neighbors.any(bird => bird.name.epithet == name.epithet)
+    and not elsewhere.any(bird => bird.niche == niche and bird.name.epithet == name.epithet)
+    and not (neighbors + elsewhere).any(bird => bird.name.clashes_with(name))
 }
 
-fn holds_from_afar(bird: Bird, name: Name, niche: Niche) -> Bool {
-  if bird.niche == niche { holds(bird, name) } else { bird.name.clashes_with(name) }
+pub spec fn holds(bird: Bird, name: Name) -> Bool {
+  bird.name.epithet == name.epithet or clash(bird.name, name)
+}
+
+spec fn holds_from_afar(bird: Bird, name: Name, niche: Niche) -> Bool {
+  if bird.niche == niche { holds(bird, name) } else { clash(bird.name, name) }
 }
 
 const place_starts = "Om Vel Harr Quill Sil Thess Mar Eld Orr Fen Tarn Ys Wyth Cal Brann Lor"

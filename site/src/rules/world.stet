@@ -2,103 +2,194 @@
 import json { Json }
 import ./bird { Bird, names_agree }
 import ./evolution { Evolution }
-import ./flock { Flock, flock_size }
-import ./guide { Guide, has_evolved_in }
+import ./flock { can_take_in, flock_size, has_taken_in }
+import ./guide { Guide, has_evolved_in, keeps_locked_birds, keeps_names_and_ancestor }
 import ./habitat { Habitat }
+import ./kinship {
+  all_besides, all_birds, all_names_agree, holds_after_growth, holds_among, holds_without_growth,
+  is_a_family, is_known_in,
+}
 import ./names { place_name, place_names }
 
 pub const max_places = 6
 
 pub type World { pub readonly places: List<Guide> }
   claim 1 <= @places.size <= max_places
-  claim every place in @places { place.run.ancestor == @places[0].run.ancestor }
-  // allow(slow-guard): there are 72 birds at most.
-  claim every here in @places {
-    every there in @places { plates_agree(here.flock.birds, there.flock.birds) }
-  }
+  claim have_one_ancestor(@places)
+  claim all_names_agree(@places)
 
-fn plates_agree(here: [Bird], there: [Bird]) -> Bool {
-  here.all(a => there.all(b => names_agree(a, b)))
+pub fn World.new(habitat: Habitat, seed: u32) -> World {
+  claim is_a_family(result.places)
+
+  only = Guide(habitat, seed)
+  proof holds_after_growth([only], 0, [], [])
+  World { places: [only] }
 }
-
-pub fn World.new(habitat: Habitat, seed: u32) -> World { World { places: [Guide(habitat, seed)] } }
 
 // The browser may still hold a single guide, from before there were worlds.
 pub fn from_storage(text: Str) -> World? {
   if json.try_decode<World>(text) is some(world) { return world }
-  only = try json.try_decode<Guide>(text)
-  if plates_agree(only.flock.birds, only.flock.birds) { World { places: [only] } } else { none }
+  world_of([try json.try_decode<Guide>(text)])
+}
+
+// Whatever is read from a file or from the browser has to pass this.
+fn world_of(places: [Guide]) -> World? {
+  claim match result {
+    some(world) => identical(world.places[..], places)
+    none =>
+      not (1 <= places.size <= max_places and have_one_ancestor(places) and all_names_agree(places))
+  }
+
+  if not 1 <= places.size <= max_places { return none }
+  if places.any(place => place.run.ancestor != places[0].run.ancestor) { return none }
+  birds = birds_of(places)
+  for i, a in birds {
+    invariant names_agree(birds[..i], birds)
+
+    for b in birds {
+      if not a.agrees_with(b) { return none }
+    }
+  }
+
+  World { places }
 }
 
 pub fn World.move_to(edit self, position: Int, habitat: Habitat) {
   require 0 <= position < @places.size
+  claim changes_only(position, old self, self) and stays_a_family(old self, self)
+  claim if habitat == old @places[position].run.habitat {
+    self == old self
+  } else {
+    has_regrown(position, habitat, old self, self)
+  }
+
+  claim terminates
+  claim never panics except [evolution.pick]
 
   elsewhere = birds_besides(@places, position)
   @places[position].move_to(habitat, elsewhere)
+  proof if habitat != old @places[position].run.habitat {
+    holds_among(old @places, elsewhere)
+    holds_after_growth(@places, position, old @places[position].flock.birds, elsewhere)
+  }
 }
 
 pub fn World.regrow(edit self, position: Int, seed: u32) {
   require 0 <= position < @places.size
+  claim changes_only(position, old self, self) and stays_a_family(old self, self)
+  claim has_regrown(position, old @places[position].run.habitat, old self, self)
+  claim terminates
+  claim never panics except [evolution.pick]
 
   elsewhere = birds_besides(@places, position)
   @places[position].regrow(seed, elsewhere)
+  proof holds_among(old @places, elsewhere)
+  proof holds_after_growth(@places, position, old @places[position].flock.birds, elsewhere)
 }
 
 pub fn World.set_locked(edit self, position: Int, number: Int, is_locked: Bool) {
   require 0 <= position < @places.size and 1 <= number <= flock_size
+  claim every i, bird in old @places[position].flock.birds {
+    @places[position].flock.birds[i]
+      == if bird.number == number { Bird { ..bird, is_locked } } else { bird }
+  }
+
+  claim changes_only(position, old self, self) and stays_a_family(old self, self)
 
   @places[position].flock.set_locked(number, is_locked)
+  proof holds_without_growth(old @places, @places)
 }
 
 pub fn World.unlock_all(edit self, position: Int) {
   require 0 <= position < @places.size
+  claim changes_only(position, old self, self) and stays_a_family(old self, self)
 
   @places[position].unlock_all()
+  proof holds_without_growth(old @places, @places)
 }
 
 pub fn World.name_place(edit self, position: Int, name: Str) {
   require 0 <= position < @places.size
+  claim changes_only(position, old self, self) and stays_a_family(old self, self)
 
   @places[position].given_name = name
 }
 
-pub fn World.add_place(edit self, habitat: Habitat, seed: u32) {
+pub fn World.add_place(edit self, habitat: Habitat, seed: u32, given_name: Str = "") {
+  claim stays_a_family(old self, self)
+  spec count = old @places.size
+  claim if count == max_places {
+    self == old self
+  } else {
+    @places.size == count + 1
+      and identical(@places[..count], old @places[..])
+      and has_evolved_in(@places[count], habitat, all_birds(old @places))
+      and @places[count].given_name == given_name
+      and every other in old @places { other.place != @places[count].place }
+  }
+
+  claim terminates
+  claim never panics except [evolution.pick]
+
   if @places.size == max_places { return }
   run = Evolution { ancestor: @places[0].run.ancestor, habitat, seed }
-  @places.push(Guide { place: @unused_name(seed), run, flock: Flock(run, birds_of(@places)) })
+  elsewhere = birds_of(@places)
+  proof holds_among(@places, elsewhere)
+  @places.push(Guide.among(elsewhere, run, @unused_name(seed), given_name))
+  proof holds_after_growth(@places, @places.size - 1, [], elsewhere)
 }
 
 // This also passes over a made-up name that she has copied into one of her own.
 fn World.unused_name(self, seed: u32) -> Text {
+  claim every place in @places { place.place != result }
+
   free = ([place_name(seed)] + place_names).filter(name => not @places.any(it => it.place == name))
   free.first_where(name => not @places.any(it => it.given_name.contains(name))) else free[0]
 }
 
 pub fn World.remove_place(edit self, position: Int) {
   require 0 <= position < @places.size
+  claim stays_a_family(old self, self)
+  spec before = old @places
+  claim if before.size == 1 {
+    @places == before
+  } else {
+    @places == before[..position] + before[position + 1..]
+  }
 
   if @places.size > 1 { _ = @places.remove(position) }
 }
 
 pub fn World.send(edit self, from: Int, number: Int, to: Int) {
   require 0 <= from < @places.size and 1 <= number <= flock_size and 0 <= to < @places.size
+  claim stays_a_family(old self, self) and @places.size == old @places.size
+  claim every i, place in old @places { i == from or i == to or @places[i] == place }
+  spec sent = old @places[from].flock.birds[number - 1]
+  claim if can_take_in(old @places[to].flock.birds, sent) {
+    has_taken_in(old @places[to].flock.birds, @places[to].flock.birds, sent)
+      and every i, bird in old @places[from].flock.birds {
+        @places[from].flock.birds[i] == Bird { ..bird, is_locked: bird.is_locked or bird == sent }
+      }
+  } else {
+    self == old self
+  }
 
   visitor = copy @places[from].flock.birds[number - 1]
   if @places[to].flock.obstacle_to(visitor) is not none { return }
   @set_locked(from, number, true)
+  spec locked = @places
+  prove is_known_in(locked, visitor)
   @places[to].flock.take_in(visitor)
+  proof holds_without_growth(locked, @places)
 }
 
 // A locked bird has to stay a cousin of the rest, so its ancestor can't be replaced.
 pub fn World.start_new_family(edit self, seed: u32) {
   claim @places.size == old @places.size
-  claim if any bird in birds_of(old @places) { bird.is_locked } {
+  claim if any place in old @places { place.flock.birds.any(bird => bird.is_locked) } {
     self == old self
   } else {
-    every i, place in old @places {
-      has_evolved_in(@places[i], place.run.habitat, birds_of(@places[..i]))
-        and @places[i].given_name == place.given_name
-    }
+    are_fresh_copies(@places, old @places)
   }
 
   claim terminates
@@ -106,9 +197,12 @@ pub fn World.start_new_family(edit self, seed: u32) {
 
   if not @plates_with(bird => bird.is_locked).is_empty() { return }
   var fresh = World(@places[0].run.habitat, seed)
-  for position, place in @places {
-    if position > 0 { fresh.add_place(place.run.habitat, seed +% u32(position)) }
-    fresh.name_place(position, place.given_name)
+  fresh.name_place(0, @places[0].given_name)
+  for position in 1..@places.size {
+    invariant fresh.places.size == position and are_fresh_copies(fresh.places, @places)
+
+    place = @places[position]
+    fresh.add_place(place.run.habitat, seed +% u32(position), given_name: place.given_name)
   }
 
   self = fresh
@@ -120,6 +214,12 @@ pub fn World.plate_heading(self, position: Int) -> Text? {
 }
 
 pub fn World.other_plates(self, bird: Bird, position: Int) -> List<Int> {
+  claim every number in result { 1 <= number <= @places.size }
+  claim every i, place in @places {
+    result.has(i + 1)
+      == (i != position and any other in place.flock.birds { other.look == bird.look })
+  }
+
   @plates_with(other => other.look == bird.look).filter(number => number - 1 != position)
 }
 
@@ -130,10 +230,55 @@ pub fn World.plates_with(self, is_wanted: fn(Bird) -> Bool) -> List<Int> {
     .filter(number => @places[number - 1].flock.birds.any(bird => is_wanted(bird)))
 }
 
-fn birds_of(places: [Guide]) -> List<Bird> { places.flat_map(place => place.flock.birds) }
+fn birds_of(places: [Guide]) -> List<Bird> {
+  claim identical(result[..], all_birds(places))
+
+  places.flat_map(place => place.flock.birds)
+}
 
 fn birds_besides(places: [Guide], position: Int) -> List<Bird> {
+  proved require 0 <= position < places.size
+  claim identical(result[..], all_besides(places, position))
+
   birds_of(places[..position]) + birds_of(places[position + 1..])
 }
 
-pub World is Json
+spec fn have_one_ancestor(places: [Guide]) -> Bool {
+  every place in places { place.run.ancestor == places[0].run.ancestor }
+}
+
+spec fn changes_only(position: Int, before: World, after: World) -> Bool {
+  after.places.size == before.places.size
+    and every i, place in before.places { i == position or after.places[i] == place }
+}
+
+spec fn has_regrown(position: Int, habitat: Habitat, before: World, after: World) -> Bool {
+  require 0 <= position < before.places.size and position < after.places.size
+
+  (was, now) = (before.places[position], after.places[position])
+  keeps_locked_birds(was, now)
+    and keeps_names_and_ancestor(was, now)
+    and has_evolved_in(now, habitat, all_besides(before.places, position))
+}
+
+// Each place has grown again with its dials and its given name, among those that come before it.
+spec fn are_fresh_copies(places: [Guide], originals: [Guide]) -> Bool {
+  is_a_family(places) and places.size <= originals.size and every i, place in places {
+    has_evolved_in(place, originals[i].run.habitat, all_birds(places[..i]))
+      and place.given_name == originals[i].given_name
+  }
+}
+
+// This isn't a claim on World, which would have a file refused for failing it.
+spec fn stays_a_family(before: World, after: World) -> Bool {
+  not is_a_family(before.places) or is_a_family(after.places)
+}
+
+pub data SavedWorld { places: List<Guide> }
+
+SavedWorld is Json
+
+pub World is StandIn {
+  fn stand_in(self) -> SavedWorld { SavedWorld { places: @places } }
+  fn from_stand_in(take saved: SavedWorld) -> World? { world_of(saved.places) }
+}

@@ -3,7 +3,7 @@ import ../reading { place_list, plate_names }
 import ../rules/bird { Name }
 import ../rules/presets { Preset }
 import ../rules/world { six_places_of }
-import ./places { all_birds, open_with }
+import ./places { all_birds }
 import ./species { open_crowded_world }
 
 with test_tabs
