@@ -47,10 +47,6 @@ pub fn badged_apart(birds: [Bird], elsewhere: [Bird]) -> List<Bird>? {
 
   (marked, rivals) = (with_badges(birds), elsewhere.map(bird => bird.look))
   if marked.any(bird => is_crowded(bird.look, rivals)) { return none }
-  prove every a in marked {
-    every b in elsewhere { differ_twice(a.look, b.look) }
-  }
-
   marked
 }
 

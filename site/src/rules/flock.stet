@@ -204,6 +204,8 @@ fn fill(places: [Bird?], run: Evolution, elsewhere: [Bird]) -> Flock {
     invariant every bird in birds { living.has(bird) }
     invariant living.size == i + places[i..].count(it => it is not none)
     invariant niches.size == flock_size - living.size
+
+    // These two are why each new bird ends up at home.
     invariant every niche in niches { niche.living(run.habitat) > 0 }
     invariant every j, bird in birds { places[j] is not none or is_at_home(bird, run.habitat) }
     invariant have_new_looks(living, elsewhere)
@@ -226,7 +228,6 @@ fn fill(places: [Bird?], run: Evolution, elsewhere: [Bird]) -> Flock {
     }
   }
 
-  prove every bird in living { birds.has(bird) }
   proof holds_for_fewer(living, birds, elsewhere)
   proof holds_for_fewer(birds, living, elsewhere)
   proof order_is_no_matter(

@@ -33,9 +33,7 @@ pub fn Guide.among(elsewhere: [Bird], run: Evolution, place: Str, given_name: St
   claim if is_one_family([], elsewhere) { is_one_family(result.flock.birds, elsewhere) }
   claim if all_share_nouns([], elsewhere) { all_share_nouns(result.flock.birds, elsewhere) }
 
-  grown = Flock(run, elsewhere)
-  prove identical(looks_of(grown.birds.filter(it => it.is_locked)), [])
-  Guide { place, given_name, run, flock: grown }
+  Guide { place, given_name, run, flock: Flock(run, elsewhere) }
 }
 
 pub fn Guide.made_up_name(self) -> Text { "the {@place} {@run.habitat.landscape()}" }

@@ -129,7 +129,7 @@ pub spec fn is_same_bird(a: Bird, b: Bird) -> Bool {
   a == Bird { ..b, number: a.number, is_locked: a.is_locked }
 }
 
-pub spec fn is_known_in(places: [Guide], bird: Bird) -> Bool {
+spec fn is_known_in(places: [Guide], bird: Bird) -> Bool {
   any place in places {
     any other in place.flock.birds { is_same_bird(bird, other) }
   }

@@ -7,7 +7,7 @@ import ./guide { Guide, has_evolved_in, keeps_locked_birds, keeps_names_and_ance
 import ./habitat { Habitat }
 import ./kinship {
   all_besides, all_birds, all_names_agree, holds_after_growth, holds_among, holds_without_growth,
-  is_a_family, is_known_in,
+  is_a_family,
 }
 import ./names { place_name, place_names }
 
@@ -21,9 +21,7 @@ pub type World { pub readonly places: List<Guide> }
 pub fn World.new(habitat: Habitat, seed: u32) -> World {
   claim is_a_family(result.places)
 
-  only = Guide(habitat, seed)
-  proof holds_after_growth([only], 0, [], [])
-  World { places: [only] }
+  World { places: [Guide(habitat, seed)] }
 }
 
 // The browser may still hold a single guide, from before there were worlds.
@@ -178,7 +176,6 @@ pub fn World.send(edit self, from: Int, number: Int, to: Int) {
   if @places[to].flock.obstacle_to(visitor) is not none { return }
   @set_locked(from, number, true)
   spec locked = @places
-  prove is_known_in(locked, visitor)
   @places[to].flock.take_in(visitor)
   proof holds_without_growth(locked, @places)
 }
