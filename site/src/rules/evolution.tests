@@ -26,6 +26,22 @@ test "that niche has room that catches nobody, among any eleven birds" (
   expect not would_catch(run.species(parent, :gleaner, 0, neighbors, []), neighbors)
 }
 
+test "it has room for a whole world, with nobody caught on any plate" (run: Evolution) {
+  set_time_limit(2m)
+  parent = run.genus_forebear(run.guild_forebear(:percher), :gleaner)
+  var elsewhere = List<Look>()
+  for _ in 0..6 {
+    var plate = List<Look>()
+    for elders in 0..12 {
+      look = run.species(parent, :gleaner, elders, plate, elsewhere)
+      expect not would_catch(look, plate)
+      plate.push(look)
+    }
+
+    elsewhere.append(plate)
+  }
+}
+
 test "dry country breeds more sandy birds than wet country does" {
   counts = [0, 4].map(water => {
     runs = List.filled_by(300, seed => Evolution {

@@ -1,9 +1,12 @@
+import json
 import test_tabs { BrowserTab, css, open_tab }
 import ../old_lagoon { old_lagoon, open_saved }
 import ../proofreading { expect_true_pointers }
 import ../reading {
   features_in, go_to_plate, place_list, plate_entries, plate_features, plate_names, shown_plate,
 }
+import ../rules/habitat { Habitat }
+import ../rules/world { World, six_places_of }
 import ./places { birds_on, open_six_of_seeds, open_with }
 
 with test_tabs
@@ -100,6 +103,24 @@ test "the page says when a locked namesake or twelve locks keep a bird out" {
     go_to_plate(tab, 1)
     expect obstacle_to_plate_2(tab, i + 1) == reason
   }
+}
+
+fn leaves_a_bird_caught(take atlas: World, number: Int) -> Bool {
+  atlas.send(0, number, 1)
+  birds = atlas.places[1].flock.birds
+  birds.any(bird => account.comparison(bird, birds) is not none)
+}
+
+test "a bird that's left caught says which to compare, until its cousins regrow" {
+  atlas = six_places_of(Habitat { seeds: 3 }, 1)
+  sent = atlas.places[0].flock.birds.first_where(bird => leaves_a_bird_caught(atlas, bird.number))
+    else panic("nobody would be caught")
+  tab = open_saved(json.encode(atlas))
+  send_bird(tab, from: 1, number: sent.number, to: 2)
+  expect tab.count(css(".compare")) > 0
+  expect_true_pointers(plate_entries(tab))
+  tab.click("Regrow 11 cousins")
+  expect tab.count(css(".compare")) == 0
 }
 
 test "on a phone, the bird that she sent is in view" {
