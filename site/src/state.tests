@@ -1,7 +1,7 @@
 import json
 import test_tabs { BrowserTab, css, open_tab }
 import ./old_lagoon { old_lagoon, open_saved }
-import ./reading { plate_features, plate_names }
+import ./reading { go_to_plate, plate_features, plate_names }
 import ./rules/guide { Guide }
 import ./rules/wording { description }
 
@@ -188,6 +188,19 @@ test "a guide from before there were worlds opens as a world of one place" {
   for step in ["Prairie", "Undo"] { tab.click(step) }
   kept = json.decode<World>(tab.stored(:local, "guide") else "")
   expect kept.places == [json.decode<Guide>(old_marsh)]
+}
+
+// Two places, as the page saved them before birds could be named. One bird lives in both.
+pub const old_world: Str = embed "old_world.json"
+
+test "a world from before birds could be named opens as it was" {
+  tab = open_saved(old_world)
+  expect not tab.has_text(css("body"), "couldn't be read")
+  expect tab.texts(css(".locked h3")) == ["1 White-cheeked Stabbern", "7 Rosy Figgin"]
+  go_to_plate(tab, 2)
+  expect tab.texts(css(".locked h3")) == ["2 Flag-tailed Husker", "9 White-cheeked Stabbern"]
+  for step in ["Prairie", "Undo"] { tab.click(step) }
+  expect tab.stored(:local, "guide") == old_world.replace("\n", "")
 }
 
 test "the page goes on working when nothing can be saved" {
