@@ -102,7 +102,7 @@ fn specimen(bird: Bird, birds: [Bird], lines: [Text]) -> Html {
   }
 
   lookalike = nearest_lookalike(bird.look, birds)
-  parts.push(centered(0.0, 68.0, 24.0, "{bird.number} {bird.name.english()}"))
+  parts.push(centered(0.0, 68.0, 24.0, "{bird.number} {bird.shown_name()}"))
   parts.push(centered(0.0, 91.0, 18.0, bird.name.latin(), slant: "italic"))
   parts.push(centered(0.0, 113.0, 16.0, "{bird.niche.habit}. Most like no. {lookalike.number}."))
   for i, note in lines {
@@ -134,7 +134,7 @@ fn key_entry(position: Int, couplet: Couplet) -> Html {
 fn lead_text(lead: Lead) -> Text {
   match lead {
     :couplet(position) => "go to {letter(position)}"
-    :bird(bird) => "{bird.number} {bird.name.english()}"
+    :bird(bird) => "{bird.number} {bird.shown_name()}"
   }
 }
 

@@ -1,5 +1,6 @@
 import json { Json }
 import ./elbow_room { differ_twice }
+import ./given_name { GivenName }
 import ./habitat { Habitat }
 import ./look { Look }
 import ./niche { Niche, finds_food, suits }
@@ -23,7 +24,8 @@ pub spec fn clash(a: Name, b: Name) -> Bool {
 }
 
 // A species descends from the ancestor by way of two forebears: the first of its guild, and then
-// the first of its genus, which is all the birds that feed in the same way.
+// the first of its genus, which is all the birds that feed in the same way. `name` is made up, and
+// stays underneath any name that someone gives it.
 pub data Bird {
   key number: Int,
   name: Name,
@@ -32,7 +34,20 @@ pub data Bird {
   guild_forebear: Look,
   genus_forebear: Look,
   is_locked: Bool = false,
+  given_name: GivenName? = none,
 }
+
+pub fn Bird.shown_name(self) -> Text {
+  claim result == shown_name_of(self)
+
+  if @given_name is some(given) { given } else { @name.english() }
+}
+
+pub spec fn shown_name_of(bird: Bird) -> Text {
+  if bird.given_name is some(given) { given } else { english_of(bird.name) }
+}
+
+pub fn Bird.was_given(self, name: Str) -> Bool { @given_name is some(given) and given == name }
 
 pub fn Bird.is_vagrant_in(self, habitat: Habitat) -> Bool { @niche.living(habitat) == 0 }
 
@@ -42,6 +57,15 @@ pub fn Bird.agrees_with(self, other: Bird) -> Bool {
   is_alike = @look == other.look
   (@name.english() == other.name.english()) == is_alike
     and (@name.latin() == other.name.latin()) == is_alike
+    and if is_alike {
+      @given_name == other.given_name
+    } else {
+      not @has_taken_a_name_of(other) and not other.has_taken_a_name_of(self)
+    }
+}
+
+fn Bird.has_taken_a_name_of(self, other: Bird) -> Bool {
+  @given_name is some(given) and (given == other.name.english() or other.was_given(given))
 }
 
 pub spec fn looks_of(birds: [Bird]) -> [Look] { birds.map(bird => bird.look) }
@@ -52,13 +76,28 @@ pub spec fn all_look_different(birds: [Bird]) -> Bool {
   }
 }
 
-// Birds that look the same have the same two names, and birds that look different share neither.
+// Birds that look the same have the same names, and birds that look different share none. That
+// covers a made-up name that's hidden by a given one, since it can come back at any time.
 pub spec fn are_named_by_looks(a: Bird, b: Bird) -> Bool {
   if a.look == b.look {
-    english_of(a.name) == english_of(b.name) and latin_of(a.name) == latin_of(b.name)
+    english_of(a.name) == english_of(b.name)
+      and latin_of(a.name) == latin_of(b.name)
+      and a.given_name == b.given_name
   } else {
     not clash(a.name, b.name)
+      and not is_called(a, english_of(b.name))
+      and not is_called(b, english_of(a.name))
+      and (a.given_name is none or a.given_name != b.given_name)
   }
+}
+
+pub spec fn is_called(bird: Bird, name: Text) -> Bool {
+  bird.given_name is some(given) and given == name
+}
+
+// No other bird can have this made-up name while this one lives.
+pub spec fn reserves(bird: Bird, name: Name) -> Bool {
+  clash(bird.name, name) or is_called(bird, english_of(name))
 }
 
 pub spec fn names_agree(here: [Bird], there: [Bird]) -> Bool {
@@ -119,9 +158,10 @@ pub spec fn have_new_looks(birds: [Bird], elsewhere: [Bird]) -> Bool {
 pub spec fn have_new_names(birds: [Bird], elsewhere: [Bird]) -> Bool {
   every a in birds {
     a.is_locked
-      or ((every b in birds { a.number == b.number or not clash(a.name, b.name) })
+      or (a.given_name is none
+        and (every b in birds { a.number == b.number or not reserves(b, a.name) })
         and every b in elsewhere {
-          not clash(a.name, b.name) and (a.niche != b.niche or a.name.epithet != b.name.epithet)
+          not reserves(b, a.name) and (a.niche != b.niche or a.name.epithet != b.name.epithet)
         })
   }
 }

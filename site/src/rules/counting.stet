@@ -1,5 +1,5 @@
 // Proves that a whole world of rivals can't crowd every look, or hold every spare epithet.
-import ./bird { Bird, Name, english_of, latin_of }
+import ./bird { Bird, Name, english_of, is_called, latin_of }
 import ./elbow_room { differ_twice, max_rivals, unsettled, varies_only_in }
 import ./look { Breast, Crest, LegColor, Look, Plumage, Throat }
 import ./names { holds }
@@ -85,7 +85,7 @@ pub proof fn some_look_is_free(start: Look, rivals: [Look]) {
 
 pub proof fn some_spare_is_free(spares: [(Text, Text)], noun: Text, genus: Text, birds: [Bird]) {
   require spares.all_distinct(it => it.0) and spares.all_distinct(it => it.1)
-  require 3 * birds.size < spares.size
+  require 4 * birds.size < spares.size
   claim any spare in spares { not is_held(spare, noun, genus, birds) }
 
   few_are_held(spares, noun, genus, birds)
@@ -99,7 +99,7 @@ spec fn is_held(spare: (Text, Text), noun: Text, genus: Text, birds: [Bird]) -> 
 
 proof fn few_are_held(spares: [(Text, Text)], noun: Text, genus: Text, birds: [Bird]) {
   require spares.all_distinct(it => it.0) and spares.all_distinct(it => it.1)
-  claim spares.count(it => is_held(it, noun, genus, birds)) <= 3 * birds.size
+  claim spares.count(it => is_held(it, noun, genus, birds)) <= 4 * birds.size
 
   if birds.is_empty() { return }
   (name, rest) = (birds[0].name, birds[1..])
@@ -107,6 +107,7 @@ proof fn few_are_held(spares: [(Text, Text)], noun: Text, genus: Text, birds: [B
   prove spares.count(it => name.epithet == it.0) <= 1
   prove spares.count(it => english_of(name) == "{it.0} {noun}") <= 1
   prove spares.count(it => latin_of(name) == "{genus} {it.1}") <= 1
+  prove spares.count(it => is_called(birds[0], "{it.0} {noun}")) <= 1
   counts_cover(
     spares,
     it => is_held(it, noun, genus, birds),
@@ -114,6 +115,7 @@ proof fn few_are_held(spares: [(Text, Text)], noun: Text, genus: Text, birds: [B
     it => name.epithet == it.0,
     it => english_of(name) == "{it.0} {noun}",
     it => latin_of(name) == "{genus} {it.1}",
+    it => is_called(birds[0], "{it.0} {noun}"),
   )
 }
 
@@ -124,9 +126,11 @@ proof fn counts_cover<T: Exact>(
   b: fn(T) -> Bool,
   c: fn(T) -> Bool,
   d: fn(T) -> Bool,
+  e: fn(T) -> Bool,
 ) {
-  require every it in items { not whole(it) or a(it) or b(it) or c(it) or d(it) }
-  claim items.count(whole) <= items.count(a) + items.count(b) + items.count(c) + items.count(d)
+  require every it in items { not whole(it) or a(it) or b(it) or c(it) or d(it) or e(it) }
+  claim items.count(whole)
+    <= items.count(a) + items.count(b) + items.count(c) + items.count(d) + items.count(e)
 
-  if not items.is_empty() { counts_cover(items[1..], whole, a, b, c, d) }
+  if not items.is_empty() { counts_cover(items[1..], whole, a, b, c, d, e) }
 }

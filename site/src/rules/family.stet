@@ -25,7 +25,7 @@ fn guild_branch(guild: Guild, ancestor: Look, birds: [Bird]) -> Branch? {
 fn genus_branch(members: [Bird]) -> Branch? {
   member = try members.first()
   species = members.map(
-    bird => Branch("{bird.number} {bird.name.english()}", bird.look, bird.genus_forebear, [])
+    bird => Branch("{bird.number} {bird.shown_name()}", bird.look, bird.genus_forebear, [])
   )
 
   Branch(member.name.genus, member.genus_forebear, member.guild_forebear, species)

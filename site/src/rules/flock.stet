@@ -316,7 +316,8 @@ fn Flock.named(self, run: Evolution, elsewhere: [Bird]) -> Flock {
       var rng = run.dice("name {bird.niche.name}")
       telling = telling_features(bird.look, @birds)
       prove every other in holders { other.look != bird.look }
-      newcomer = Bird { ..bird, name: name_for(bird, telling, holders, elsewhere, edit rng) }
+      name = name_for(bird, telling, holders, elsewhere, edit rng)
+      newcomer = Bird { ..bird, name, given_name: none }
       proof stay_well_named(holders, holders + [newcomer], elsewhere)
       holders.push(newcomer)
       birds.push(newcomer)
@@ -337,7 +338,7 @@ fn Flock.named(self, run: Evolution, elsewhere: [Bird]) -> Flock {
 }
 
 spec fn is_named_copy(named: Bird, bird: Bird) -> Bool {
-  named == if bird.is_locked { bird } else { Bird { ..bird, name: named.name } }
+  named == if bird.is_locked { bird } else { Bird { ..bird, name: named.name, given_name: none } }
 }
 
 pub Flock is Json

@@ -1,6 +1,6 @@
 // Names for the birds and their country.
 import random { Rng }
-import ./bird { Bird, Name, all_share_nouns, clash }
+import ./bird { Bird, Name, all_share_nouns, reserves }
 import ./counting { some_spare_is_free }
 import ./look { Feature }
 import ./niche { Niche }
@@ -32,14 +32,16 @@ const plain_epithets: List<(Text, Text)> = [
   ("Forgotten", "oblita"), ("Evening", "vespertina"),
 ]
 
-// A bird holds three of these at most: by its epithet, its English name and its Latin name.
-const spare_epithets: List<(Text, Text)> = plain_epithets + eponyms()
+// A bird holds four of these at most: by its epithet, and its English, Latin and given names.
+const spare_epithets: List<(Text, Text)> = plain_epithets
+  + eponyms("ley ton wick by ford mont ham worth field well bury dale combe stead")
+  + eponyms("wood more den shaw thorpe gate low")
 
-// Epithets that honor 210 naturalists. Since 15 and 14 have no common factor, none is repeated.
-fn eponyms() -> List<(Text, Text)> {
+// Epithets that honor naturalists. Since 15 has no factor in common with 14 or 7, none is repeated.
+fn eponyms(endings: Str) -> List<(Text, Text)> {
   starts = "Ains Bram Cress Dow Ells Farn Gar Hal Ives Kings Lang Mor Nor Pem Rad".split(' ').list()
-  ends = "ley ton wick by ford mont ham worth field well bury dale combe stead".split(' ').list()
-  surnames = List.filled_by(15 * 14, i => starts[i % 15] + ends[i % 14])
+  ends = endings.split(' ').list()
+  surnames = List.filled_by(15 * ends.size, i => starts[i % 15] + ends[i % ends.size])
   surnames.map(surname => ("{surname}'s", "{surname.lower_ascii()}i"))
 }
 
@@ -94,13 +96,13 @@ pub fn name_for(
   elsewhere: [Bird],
   edit rng: Rng,
 ) -> Name {
-  proved require 3 * (neighbors.size + elsewhere.size) < spare_epithets.size
+  proved require 4 * (neighbors.size + elsewhere.size) < spare_epithets.size
   claim every bird in neighbors { bird.name.epithet != result.epithet }
   claim every bird in elsewhere {
     bird.niche != newcomer.niche or bird.name.epithet != result.epithet
   }
 
-  claim every bird in neighbors + elsewhere { not clash(bird.name, result) }
+  claim every bird in neighbors + elsewhere { not reserves(bird, result) }
   claim if all_share_nouns(neighbors, elsewhere) {
     every bird in neighbors + elsewhere {
       bird.niche != newcomer.niche or bird.name.noun == result.noun
@@ -134,7 +136,7 @@ pub fn name_for(
   Name { epithet, noun, genus, species }
 }
 
-// Whole names are compared too, since a file may give a bird any names at all.
+// Whole names are compared too, since a person or a file may give a bird any names at all.
 fn is_free(name: Name, niche: Niche, neighbors: [Bird], elsewhere: [Bird]) -> Bool {
   claim result
     == ((every bird in neighbors { not holds(bird, name) })
@@ -142,15 +144,17 @@ fn is_free(name: Name, niche: Niche, neighbors: [Bird], elsewhere: [Bird]) -> Bo
 
   not neighbors.any(bird => bird.name.epithet == name.epithet)
     and not elsewhere.any(bird => bird.niche == niche and bird.name.epithet == name.epithet)
-    and not (neighbors + elsewhere).any(bird => bird.name.clashes_with(name))
+    and not (neighbors + elsewhere).any(
+      bird => bird.name.clashes_with(name) or bird.was_given(name.english())
+    )
 }
 
 pub spec fn holds(bird: Bird, name: Name) -> Bool {
-  bird.name.epithet == name.epithet or clash(bird.name, name)
+  bird.name.epithet == name.epithet or reserves(bird, name)
 }
 
 spec fn holds_from_afar(bird: Bird, name: Name, niche: Niche) -> Bool {
-  if bird.niche == niche { holds(bird, name) } else { clash(bird.name, name) }
+  if bird.niche == niche { holds(bird, name) } else { reserves(bird, name) }
 }
 
 const place_starts = "Om Vel Harr Quill Sil Thess Mar Eld Orr Fen Tarn Ys Wyth Cal Brann Lor"

@@ -1,3 +1,4 @@
+import ./given_name { GivenName }
 import ./look { Look }
 import ./specimens { birds_like }
 
@@ -33,6 +34,16 @@ test "a name that a file gave to a bird of another genus isn't used again" {
   wanted = name_among([], [])
   name = each(Name { ..wanted, genus: "Avis" }, Name { ..wanted, noun: "Bird" })
   expect name_among([], [Bird { ..called("", niche: :diver), name }]).epithet == "Plain-throated"
+}
+
+test "nor is a name that she gave to any bird, here or elsewhere" {
+  named = Bird {
+    ..called("", niche: :diver),
+    given_name: GivenName.of(name_among([], []).english()),
+  }
+
+  expect name_among([named], []).epithet == "Plain-throated"
+  expect name_among([], [named]).epithet == "Plain-throated"
 }
 
 test "a whole world of birds that want the same name each get one, with no numbers" {

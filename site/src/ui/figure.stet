@@ -29,5 +29,5 @@ pub view Figure(bird: Bird, marks: [Feature]) {
 
 pub view NumberedName(bird: Bird) {
   <span class="numeral">"{bird.number} "</span>
-  {bird.name.english()}
+  {bird.shown_name()}
 }

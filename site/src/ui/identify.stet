@@ -104,7 +104,7 @@ view Verdict(bird: Bird) {
     }
     <p class="verdict">
       if outing.mystery is not none { "Well spotted! " }
-      "It's no. {bird.number}, the " <b>{bird.name.english()}</b> "."
+      "It's no. {bird.number}, the " <b>{bird.shown_name()}</b> "."
     </p>
   }
 }

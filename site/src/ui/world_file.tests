@@ -42,6 +42,10 @@ test "any other file is refused with a message, and changes nothing" {
   (name, look) = (json.encode(bird.name), json.encode(bird.look))
   ancestor = json.encode(six.places[0].run.ancestor)
   (epithet, species) = (bird.name.epithet, bird.name.species)
+  given = ["", "Plum  Thief", "W".repeat(31), stranger.name.english()].map(
+    it => file.replace(name, "{name},\"given_name\":{json.quote(it)}")
+  )
+
   texts: List<Text> = [
     "",
     download(tab, "Save picture"),
@@ -60,7 +64,7 @@ test "any other file is refused with a message, and changes nothing" {
   ]
 
   before = tab.texts(css("main"))
-  for contents in texts.map(text => concat([text])) + [concat([[u8(0xff)]])] {
+  for contents in (texts + given).map(text => concat([text])) + [concat([[u8(0xff)]])] {
     choose_file(tab, contents)
     expect tab.has_text(role(:alert), refusal)
     expect tab.texts(css("main")) == before and tab.is_disabled("Undo")
