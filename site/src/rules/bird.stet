@@ -1,6 +1,6 @@
 import json { Json }
 import ./elbow_room { differ_twice }
-import ./given_name { GivenName }
+import ./given_name { GivenName, read_alike }
 import ./habitat { Habitat }
 import ./look { Look }
 import ./niche { Niche, finds_food, suits }
@@ -48,6 +48,11 @@ pub spec fn shown_name_of(bird: Bird) -> Text {
 }
 
 pub fn Bird.was_given(self, name: Str) -> Bool { @given_name is some(given) and given == name }
+
+// This goes for its made-up name too, even while a given one hides it.
+pub fn Bird.answers_to(self, name: Str) -> Bool {
+  read_alike(name, @shown_name()) or read_alike(name, @name.english())
+}
 
 pub fn Bird.is_vagrant_in(self, habitat: Habitat) -> Bool { @niche.living(habitat) == 0 }
 

@@ -9,6 +9,7 @@ import ./census { open_niches }
 import ./crowding { Nest, admits_newcomer, avoids_catches, order_is_no_matter }
 import ./elbow_room { differ_twice, max_rivals }
 import ./evolution { Evolution }
+import ./given_name { GivenName }
 import ./kinship { holds_for_fewer, is_same_bird, welcomes }
 import ./look { Look, parts_unlike }
 import ./names { are_well_named, is_well_named, name_for, stay_well_named }
@@ -94,6 +95,14 @@ pub fn Flock.set_locked(edit self, number: Int, is_locked: Bool) {
   claim if is_one_family(old @birds, []) { is_one_family(@birds, []) }
 
   @birds[number - 1].is_locked = is_locked
+}
+
+pub fn Flock.with_given_name(self, look: Look, given_name: GivenName?) -> Flock {
+  claim every i, bird in @birds {
+    result.birds[i] == if bird.look == look { Bird { ..bird, given_name } } else { bird }
+  }
+
+  Flock { birds: @birds.map(bird => if bird.look == look { Bird { ..bird, given_name } } else { bird }) }
 }
 
 // Why a plate can't take in a bird from another.

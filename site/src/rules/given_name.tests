@@ -13,3 +13,6 @@ test "once it's tidied, only its length can keep a text from being a name" (
   typed = parts.map(((glyph, spaces)) => "{glyph}{" ".repeat(spaces % 3)}").join("")
   expect (GivenName.of(tidy(typed)) is none) == unicode.trim(typed).is_empty()
 }
+
+expect read_alike("Söhne", "So\u{308}hne") and read_alike("Mud Piper", "Mud \u{200b} Pi\u{ad}per")
+expect not read_alike("Söhne", "Sohne") and not read_alike("Mud Piper", "Mud piper")

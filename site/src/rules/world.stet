@@ -3,12 +3,14 @@ import json { Json }
 import ./bird { Bird, names_agree }
 import ./evolution { Evolution }
 import ./flock { can_take_in, flock_size, has_taken_in }
+import ./given_name { GivenName, tidy }
 import ./guide { Guide, has_evolved_in, keeps_locked_birds, keeps_names_and_ancestor }
 import ./habitat { Habitat }
 import ./kinship {
   all_besides, all_birds, all_names_agree, holds_after_growth, holds_among, holds_without_growth,
   is_a_family,
 }
+import ./look { Look }
 import ./names { place_name, place_names }
 
 pub const max_places = 6
@@ -111,6 +113,37 @@ pub fn World.name_place(edit self, position: Int, name: Str) {
   claim changes_only(position, old self, self) and stays_a_family(old self, self)
 
   @places[position].given_name = name
+}
+
+// Why a bird can't have a name. `taken` has the bird that answers to it, and that one's position.
+pub type Refusal = too_long | taken(holder: Bird, position: Int)
+
+pub fn World.rename(edit self, position: Int, number: Int, typed: Str) -> Refusal? {
+  require 0 <= position < @places.size and 1 <= number <= flock_size
+
+  bird = copy @places[position].flock.birds[number - 1]
+  name = tidy(typed)
+  if name == bird.shown_name() { return none }
+  if name.is_empty() {
+    @name_everywhere(bird.look, none)
+    return none
+  }
+
+  given = GivenName.of(name) else return :too_long
+  for i, place in @places {
+    for other in place.flock.birds {
+      if other.look != bird.look and other.answers_to(given) { return :taken(other, i) }
+    }
+  }
+
+  @name_everywhere(bird.look, given)
+  @set_locked(position, number, true)
+  none
+}
+
+// A bird that lives in several places has the same name in them all.
+fn World.name_everywhere(edit self, look: Look, name: GivenName?) {
+  @places = @places.map(place => Guide { ..place, flock: place.flock.with_given_name(look, name) })
 }
 
 pub fn World.add_place(edit self, habitat: Habitat, seed: u32, given_name: Str = "") {

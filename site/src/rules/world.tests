@@ -1,5 +1,8 @@
+import ./couplets { key_to }
 import ./flock { expect_only_locks_catch }
+import ./pointers { field_marks }
 import ./presets { Preset }
+import ./wording
 
 // These follow the ticket's words.
 fn expect_one_family(world: World) {
@@ -12,10 +15,11 @@ fn expect_one_family(world: World) {
       if a.niche == b.niche { expect a.genus_forebear == b.genus_forebear }
       expect (a.name.noun == b.name.noun) == (a.niche == b.niche)
       if a.look == b.look {
-        expect a.name == b.name
+        expect a.name == b.name and a.shown_name() == b.shown_name()
       } else {
         expect a.look.differences(b.look).size >= 2
         expect a.name.english() != b.name.english() and a.name.latin() != b.name.latin()
+        expect a.shown_name() != b.shown_name()
       }
     }
   }
@@ -102,4 +106,112 @@ test "a made-up name that she has given to a place counts as used" {
   world.name_place(0, "the {place_name(8)} Desert")
   world.add_place(Habitat {}, 8)
   expect world.places[0].title() != world.places[1].title()
+}
+
+// The marsh and an orchard, with the marsh's no. 1 sent there and then unlocked in both.
+fn with_a_traveler() -> World {
+  var world = World(Preset.marsh.habitat(), 7)
+  world.add_place(Preset.orchard.habitat(), 8)
+  world.send(0, 1, 1)
+  for position in 0..2 { world.unlock_all(position) }
+  world
+}
+
+fn plates_showing(world: World, name: Str) -> List<Int> {
+  world.plates_with(bird => bird.shown_name() == name)
+}
+
+test "a bird is renamed wherever it lives, and locked just where she did it" {
+  var world = with_a_traveler()
+  expect world.rename(0, 1, " Widow's  Lantern") is none
+  expect plates_showing(world, "Widow's Lantern") == [1, 2]
+  expect world.plates_with(bird => bird.is_locked) == [1]
+
+  world.unlock_all(0)
+  unlocked = copy world
+  expect world.rename(0, 1, "Widow's Lantern ") is none and world == unlocked
+  expect world.rename(0, 1, " ") is none and world == with_a_traveler()
+  expect world.rename(0, 1, "White-cheeked Stabbern") is none and world == with_a_traveler()
+}
+
+test "a name that a different bird has, or would get back, is refused on any plate" {
+  var world = with_a_traveler()
+  expect world.rename(0, 2, "Söhne") is none
+  before = copy world
+  (position, name) = (each(0, 1), each("Söhne", " So\u{308}hne ", "Ruby-throated  Stabbern"))
+  expect world.rename(position, 3, name) == Refusal.taken(before.places[0].flock.birds[1], 0)
+  expect world == before
+}
+
+test "a bird can be given its own made-up name, which locks it as any other does" {
+  var world = with_a_traveler()
+  expect world.rename(0, 2, "Söhne") is none
+  world.unlock_all(0)
+  expect world.rename(0, 2, "Ruby-throated Stabbern") is none
+  expect plates_showing(world, "Ruby-throated Stabbern") == [1]
+  expect world.places[0].flock.birds[1].is_locked
+}
+
+test "a bird that would have grown with her name for another takes its next epithet" {
+  var world = with_a_traveler()
+  world.set_locked(0, 1, true)
+  position = each(0, 1)
+  var unnamed = copy world
+  unnamed.regrow(position, 3)
+  wanted = unnamed.places[position].flock.birds.first_where(
+    it => plates_showing(world, it.shown_name()).is_empty()
+  ) else panic("no name is new")
+
+  expect world.rename(0, 1, wanted.shown_name()) is none
+  world.regrow(position, 3)
+  expect_one_family(world)
+  grown = world.places[position].flock.birds[wanted.number - 1]
+  expect grown.look == wanted.look and grown.name.noun == wanted.name.noun
+}
+
+// All that a name mustn't touch.
+fn what_is_drawn_and_asked(world: World) -> List<Text> {
+  world.places
+    .map(place => place.flock.birds)
+    .flat_map(
+      birds => birds.map(it => wording.description(it.look))
+        + birds.map(it => wording.labels(field_marks(it.look, birds)))
+        + key_to(birds).map(couplet => wording.question(couplet.feature))
+    )
+}
+
+type Naming = type_in(Text) | borrow_a_name | clear | send | regrow | turn(Habitat) | unlock_all
+
+test "whatever she calls them, names follow looks, and locked birds keep theirs" (
+  steps: [(Naming, u8, u32); 10],
+) {
+  set_time_limit(2m)
+  var world = with_a_traveler()
+  for (change, choice, seed) in steps {
+    (position, number) = (Int(choice % 2), 1 + Int(choice / 2 % 3))
+    before = copy world
+    other = before.places[Int(seed % 2)].flock.birds[Int(seed / 2 % 3)]
+    match change {
+      :type_in(typed) => _ = world.rename(position, number, typed)
+      :borrow_a_name => _ = world.rename(position, number, other.name.english())
+      :clear => _ = world.rename(position, number, "")
+      :send => world.send(position, number, 1 - position)
+      :regrow => world.regrow(position, seed)
+      :turn(habitat) => world.move_to(position, habitat)
+      :unlock_all => world.unlock_all(position)
+    }
+
+    expect_one_family(world)
+    if change is :type_in(_) | :borrow_a_name | :clear {
+      expect what_is_drawn_and_asked(world) == what_is_drawn_and_asked(before)
+    } else {
+      for i, bird in birds_of(before.places) {
+        if bird.is_locked {
+          expect birds_of(world.places)[i].shown_name() == bird.shown_name()
+        }
+      }
+    }
+  }
+
+  expect from_storage(json.encode(world)) == world
 }
