@@ -20,8 +20,8 @@ data Outing {
 pub var mode = Mode.habitat
 var latest = Outing {}
 
-// Locking a bird doesn't change the key, so it doesn't end the outing.
-live on_plate = state.birds.map(bird => Bird { ..bird, is_locked: false })
+// Locking or naming a bird doesn't change the key, so it doesn't end the outing.
+live on_plate = state.birds.map(bird => Bird { ..bird, is_locked: false, given_name: none })
 live fresh = Outing { birds: @on_plate, switches: state.switches }
 live is_under_way = @latest.birds == @on_plate and @latest.switches == state.switches
 live current = if @is_under_way { @latest } else { @fresh }

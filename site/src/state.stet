@@ -4,7 +4,7 @@ import extra/undo { History }
 import ./rules/couplets { key_to }
 import ./rules/habitat { Dial, Habitat, Level }
 import ./rules/presets { Preset }
-import ./rules/world { World, from_storage }
+import ./rules/world { Refusal, World, from_storage }
 
 const first_seed: u32 = 7
 
@@ -127,6 +127,12 @@ pub fn start_new_family() { change(it => it.start_new_family(fresh_seed())) }
 
 pub fn set_locked(number: Int, is_locked: Bool) {
   change(it => it.set_locked(@position, number, is_locked))
+}
+
+pub fn rename(number: Int, typed: Str) -> Refusal? {
+  var refusal: Refusal? = none
+  change(it => refusal = it.rename(@position, number, typed))
+  refusal
 }
 
 pub fn unlock_all() { change(it => it.unlock_all(@position)) }

@@ -21,7 +21,8 @@ pub view Identify() {
     <div class="slip" aria-live="polite">
       match outing.progress.lead {
         :couplet(position) => <Question position={position}/>
-        :bird(bird) => <Verdict bird={bird}/>
+        // The walk has the bird as it was when it was found, and she may have renamed it since.
+        :bird(found) => <Verdict bird={state.birds[found.number - 1]}/>
       }
     </div>
     <Trail/>

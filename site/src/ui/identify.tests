@@ -9,7 +9,7 @@ fn open_key() -> BrowserTab {
   tab
 }
 
-fn answer_truthfully(tab: BrowserTab, features: [Text]) {
+pub fn answer_truthfully(tab: BrowserTab, features: [Text]) {
   while tab.count(css(".question")) > 0 {
     tab.click(if features.has(feature_asked_in(tab, ".question")) { "Yes" } else { "No" })
   }

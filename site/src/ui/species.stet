@@ -8,6 +8,7 @@ import ../rules/pointers { field_marks, nearest_lookalike }
 import ../rules/wording { also_note }
 import ../state
 import ./figure { Figure, NumberedName }
+import ./naming { NameField }
 
 var open_number: Int? = none
 
@@ -34,6 +35,7 @@ view Account(bird: Bird) {
       <Icon name={icons.x}/>
     </button>
   </header>
+  <NameField key={bird.number} bird={bird}/>
   <div class="pair">
     <div class="subject">
       <Figure bird={bird} marks={field_marks(bird.look, state.birds)}/>
@@ -90,12 +92,24 @@ view Destination(bird: Bird, position: Int, place: Guide) {
           match obstacle {
             :lives_there => "It already lives there."
             :all_locked => "All twelve there are locked."
-            :epithet_locked => "A locked bird there is also called {bird.name.epithet}."
+            :epithet_locked => "{epithet_note(bird, place)}"
           }
         </span>
       }
     </span>
   </div>
+}
+
+// The epithet that's in the way may be hidden by her name for either bird.
+fn epithet_note(bird: Bird, place: Guide) -> Text {
+  epithet = bird.name.epithet
+  if ([bird] + place.flock.birds).any(
+    it => it.name.epithet == epithet and it.given_name is not none
+  ) {
+    "Its made-up name begins with {epithet}, and so does a locked bird's there."
+  } else {
+    "A locked bird there is also called {epithet}."
+  }
 }
 
 fn send(bird: Bird, to: Int) {

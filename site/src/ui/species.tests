@@ -7,6 +7,7 @@ import ../reading {
 }
 import ../rules/habitat { Habitat }
 import ../rules/world { World, six_places_of }
+import ./naming { rename }
 import ./places { birds_on, open_six_of_seeds, open_with }
 
 with test_tabs
@@ -103,6 +104,22 @@ test "the page says when a locked namesake or twelve locks keep a bird out" {
     go_to_plate(tab, 1)
     expect obstacle_to_plate_2(tab, i + 1) == reason
   }
+}
+
+test "if her name for either bird hides the epithet that's in the way, the page says so" {
+  set_time_limit(2m)
+  tab = open_with(["Orchard"])
+  [there, here] = [2, 1].map(plate => birds_on(tab, plate).map(it => "{it.english.cut(' ').0}"))
+    else panic("there are two plates")
+  i = here.find_where(it => there.has(it)) else panic("the plates share no epithet")
+  j = there.find(here[i]) else panic("it was there")
+  is_visitor_named = each(true, false)
+  go_to_plate(tab, 2)
+  if is_visitor_named { tab.click("Lock no. {j + 1}") } else { rename(tab, j + 1, "Reed Ghost") }
+  go_to_plate(tab, 1)
+  if is_visitor_named { rename(tab, i + 1, "Reed Ghost") }
+  expect obstacle_to_plate_2(tab, i + 1)
+    == "Its made-up name begins with {here[i]}, and so does a locked bird's there."
 }
 
 fn leaves_a_bird_caught(take atlas: World, number: Int) -> Bool {

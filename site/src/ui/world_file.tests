@@ -8,12 +8,12 @@ import ./species { open_crowded_world }
 
 with test_tabs
 
-fn choose_file(tab: BrowserTab, contents: [u8]) {
+pub fn choose_file(tab: BrowserTab, contents: [u8]) {
   tab.add_file("chosen.json", "application/json", contents)
   tab.type(css("input[type=file]"), "chosen.json")
 }
 
-fn download(tab: BrowserTab, button: Str) -> Text {
+pub fn download(tab: BrowserTab, button: Str) -> Text {
   tab.click(button)
   tab.downloads().last()?.text() else panic("nothing was saved")
 }

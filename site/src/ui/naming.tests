@@ -1,0 +1,189 @@
+import test_tabs { BrowserTab, css, open_tab }
+import ../old_lagoon { open_saved }
+import ../reading { go_to_plate, plate_entries, plate_features, plate_names }
+import ../state { old_world }
+import ./identify { answer_truthfully }
+import ./places { birds_on }
+import ./world_file { choose_file, download }
+
+with test_tabs
+
+const field = "Your name for it"
+
+// This leaves the bird's view open.
+fn propose(tab: BrowserTab, number: Int, name: Str) {
+  tab.click(css("#name-{number}"))
+  tab.type(field, name)
+  tab.click("Rename")
+}
+
+pub fn rename(tab: BrowserTab, number: Int, name: Str) {
+  propose(tab, number, name)
+  expect tab.count(css(".naming [role=alert]")) == 0
+  tab.click("Close")
+}
+
+fn locked(tab: BrowserTab) -> List<Text> { tab.texts(css(".locked h3")) }
+
+test "her name stands in everywhere, and comes and goes with its lock in one step" {
+  set_time_limit(2m)
+  tab = open_tab("/")
+  (entries, questions) = (plate_entries(tab), tab.texts(css(".asks")))
+  propose(tab, 1, "Widow's Lantern")
+  expect tab.texts(css("#species-name")) == ["1 Widow's Lantern"]
+  tab.click("Close")
+  expect tab.texts(css(".locked h3, .locked .latin")) == ["1 Widow's Lantern", "Hastaria leucotis"]
+  expect plate_entries(tab) == entries and tab.texts(css(".asks")) == questions
+  for part in [".lead", ".tree b"] { expect tab.texts(css(part)).has("1 Widow's Lantern") }
+  expect not tab.has_text(css("body"), "White-cheeked Stabbern")
+
+  svg = download(tab, "Save picture").replace("&#39;", "'")
+  expect svg.contains(">1 Widow's Lantern<") and svg.contains(": 1 Widow's Lantern<")
+  expect not svg.contains("White-cheeked Stabbern")
+
+  tab.click(css("#name-2"))
+  expect tab.texts(css("#species-name, .rival button"))
+    == ["2 Ruby-throated Stabbern", "1 Widow's Lantern"]
+  for step in ["Close", "Undo"] { tab.click(step) }
+  expect plate_names(tab)[0] == "1 White-cheeked Stabbern" and locked(tab).is_empty()
+  tab.click("Redo")
+  expect locked(tab) == ["1 Widow's Lantern"]
+}
+
+test "Identify ends at her name, and her answers outlast a renaming" {
+  tab = open_tab("/")
+  rename(tab, 1, "Widow's Lantern")
+  tab.click("Identify")
+  answer_truthfully(tab, plate_features(tab)[0])
+  expect tab.texts(css(".verdict")) == ["It's no. 1, the Widow's Lantern."]
+  rename(tab, 1, "Reed Ghost")
+  expect tab.texts(css(".verdict")) == ["It's no. 1, the Reed Ghost."]
+}
+
+test "the name stays while the bird is locked, and goes when it's regrown" {
+  set_time_limit(3m)
+  tab = open_tab("/")
+  rename(tab, 1, "Widow's Lantern")
+  var cousins = 0
+  for _ in 0..20 {
+    tab.click("Regrow 11 cousins")
+    (names, habits) = (plate_names(tab), tab.texts(css(".plate .habit")))
+    expect names[0] == "1 Widow's Lantern"
+    for i in 1..12 {
+      expect names[i].ends_with(" Stabbern") == (habits[i] == habits[0])
+      if habits[i] == habits[0] { cousins += 1 }
+    }
+  }
+
+  expect cousins > 0
+  tab.click("Orchard")
+  expect locked(tab) == ["1 Widow's Lantern"] and tab.count(css("#bird-1 .vagrant")) == 1
+  for step in ["Lock no. 1", "Regrow all twelve", css("#name-1")] { tab.click(step) }
+  expect not tab.has_text(css("body"), "Widow's Lantern") and tab.value(field) == ""
+}
+
+test "spaces are tidied, the same name is no step, and no name leaves the lock" {
+  tab = open_tab("/")
+  tab.click(css("#name-7"))
+  for (typed, kept) in [
+    ("  Plum  Thief  ", "Plum Thief"), ("Plum Thief ", "Plum Thief"), ("   ", ""),
+  ] {
+    tab.type(field, typed)
+    tab.press_in(field, "enter")
+    expect tab.value(field) == kept and tab.is_focused(field)
+    expect locked(tab) == [if kept.is_empty() { "7 Rosy Figgin" } else { "7 Plum Thief" }]
+  }
+
+  for step in ["Close", "Undo", css("#name-7")] { tab.click(step) }
+  expect locked(tab) == ["7 Plum Thief"] and tab.value(field) == "Plum Thief"
+  for step in ["Close", "Undo"] { tab.click(step) }
+  expect plate_names(tab)[6] == "7 Rosy Figgin" and locked(tab).is_empty()
+  expect tab.is_disabled("Undo")
+}
+
+test "typing alone changes nothing, and doesn't follow her to the lookalike" {
+  tab = open_tab("/")
+  names = plate_names(tab)
+  tab.click(css("#name-5"))
+  tab.type(field, "Mud Piper")
+  tab.click(css(".rival button"))
+  expect tab.value(field) == ""
+  tab.click("Close")
+  expect plate_names(tab) == names and locked(tab).is_empty() and tab.is_disabled("Undo")
+}
+
+test "a refusal says why, keeps what she typed, and changes nothing" {
+  set_time_limit(2m)
+  tab = open_saved(old_world)
+  rename(tab, 7, "Plum Thief")
+  tab.reload()
+  saved = tab.stored(:local, "guide")
+  for (typed, why) in [
+    ("W".repeat(31), "That's too long. A name can have up to 30 characters."),
+    (" Plum  Thief", "No. 7 already has that name."),
+    ("Moss Zester", "No. 7 on plate 2 already has that name."),
+    ("Rosy Figgin", "That's the made-up name of no. 7, which may need it back."),
+  ] {
+    propose(tab, 2, typed)
+    expect tab.texts(css(".naming [role=alert]")) == [why] and tab.value(field) == typed
+    tab.click(css(".rival button"))
+    expect tab.count(css(".naming [role=alert]")) == 0
+    tab.click("Close")
+    expect tab.stored(:local, "guide") == saved and tab.is_disabled("Undo")
+  }
+}
+
+test "markup in a name is just characters" {
+  tab = open_tab("/")
+  rename(tab, 3, `Tom & <b>"Söhne"</b> 2`)
+  expect locked(tab) == [`3 Tom & <b>"Söhne"</b> 2`] and tab.count(css(".name b")) == 0
+  svg = download(tab, "Save picture").replace("&quot;", `"`).replace("&#34;", `"`)
+  expect svg.contains(`>3 Tom &amp; &lt;b&gt;"Söhne"&lt;/b&gt; 2<`) and not svg.contains("<b>")
+}
+
+test "her names outlast a reload, and go with a saved world" {
+  set_time_limit(2m)
+  (home, away) = (open_tab("/"), open_tab("/", browser: "away"))
+  rename(home, 1, "Widow's Lantern")
+  home.click("Add a place")
+  rename(home, 4, "Reed Ghost")
+  home.reload()
+  choose_file(away, download(home, "Save world"))
+  for tab in [home, away] {
+    go_to_plate(tab, 2)
+    expect locked(tab) == ["4 Reed Ghost"]
+    go_to_plate(tab, 1)
+    expect locked(tab) == ["1 Widow's Lantern"]
+  }
+
+  rename(away, 1, "")
+  expect locked(away) == ["1 White-cheeked Stabbern"]
+}
+
+test "in an older world, a bird on two plates is renamed on both, and one Undo restores both" {
+  tab = open_saved(old_world)
+  rename(tab, 1, "Widow's Lantern")
+  expect birds_on(tab, 2)[8].english == "Widow's Lantern"
+  tab.click("Undo")
+  expect tab.stored(:local, "guide") == old_world.replace("\n", "")
+}
+
+test "a bird takes her name along when it's sent" {
+  tab = open_saved(old_world)
+  rename(tab, 7, "Plum Thief")
+  for step in [css("#name-7"), "Send to plate 2"] { tab.click(step) }
+  expect locked(tab).any(name => name.ends_with(" Plum Thief"))
+}
+
+test "two tabs can't give one name to two birds, even if one of them slept through it" {
+  (one, other) = (open_tab("/"), open_tab("/"))
+  other.click(css("#name-1"))
+  rename(one, 1, "Reed Ghost")
+  expect other.value(field) == "Reed Ghost"
+
+  sleeper = open_tab("/", browser: "asleep")
+  sleeper.store(:local, "guide", one.stored(:local, "guide"), is_heard: false)
+  propose(sleeper, 2, "Reed Ghost")
+  expect sleeper.texts(css(".naming [role=alert]")) == ["No. 1 already has that name."]
+  expect sleeper.value(field) == "Reed Ghost" and locked(sleeper) == ["1 Reed Ghost"]
+}
