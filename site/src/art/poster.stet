@@ -22,8 +22,11 @@ const plate_columns = 4
 const caption_height = 135.0
 const note_height = 22.0
 const key_rows = 4
+const key_size = 20.0
 const couplet_width = 510.0
 const couplet_height = 100.0
+const name_width = 335.0
+const answer_width = 410.0
 
 pub fn poster(atlas: World, shown: Int) -> Text {
   require 0 <= shown < atlas.places.size
@@ -93,6 +96,38 @@ fn ems_across(glyph: Char) -> F64 {
   if unicode.char_width(glyph) == 2 { 1.25 } else { 1.0 }
 }
 
+// Her name for a bird is set smaller too, if its line wouldn't fit. A made-up one always does.
+fn size_for(bird: Bird, line: Str, usual: F64, room: F64) -> F64 {
+  if bird.given_name is none { return usual }
+  var ems = 0.0
+  for letter in unicode.graphemes(line) { ems += letter_ems(letter) }
+  min(usual, (10.0 * room / ems).floor() / 10.0)
+}
+
+// A letter includes its accents, and a joined emoji is one letter.
+fn letter_ems(letter: Str) -> F64 {
+  if " fijlt'-.,/".contains(letter) { return 0.4 }
+  if `0123456789"`.contains(letter) { return 0.65 }
+  var ems = 0.0
+  for glyph in letter.chars {
+    if unicode.char_width(glyph) == 2 {
+      return if unicode.is_letter(glyph) { 1.0 } else { 1.25 }
+    }
+
+    if unicode.char_width(glyph) > 0 { ems += ems_across(glyph) * breadth(unicode.script(glyph)) }
+  }
+
+  ems
+}
+
+// How much wider than a W the widest letters of an alphabet are.
+table breadth(script: unicode.Script) -> F64 {
+  :cyrillic or :arabic or :georgian or :ethiopic or :canadian_aboriginal => 1.15
+  :tamil or :malayalam or :sinhala or :kannada or :telugu or :khmer => 2.0
+  :myanmar or :javanese or :balinese or :cuneiform => 2.0
+  else => 1.0
+}
+
 fn specimen(bird: Bird, birds: [Bird], lines: [Text]) -> Html {
   var parts = paths(figure(bird))
   for label in labels_for(bird.look, field_marks(bird.look, birds)) {
@@ -102,7 +137,8 @@ fn specimen(bird: Bird, birds: [Bird], lines: [Text]) -> Html {
   }
 
   lookalike = nearest_lookalike(bird.look, birds)
-  parts.push(centered(0.0, 68.0, 24.0, "{bird.number} {bird.shown_name()}"))
+  name = "{bird.number} {bird.shown_name()}"
+  parts.push(centered(0.0, 68.0, size_for(bird, name, 24.0, name_width), name))
   parts.push(centered(0.0, 91.0, 18.0, bird.name.latin(), slant: "italic"))
   parts.push(centered(0.0, 113.0, 16.0, "{bird.niche.habit}. Most like no. {lookalike.number}."))
   for i, note in lines {
@@ -124,11 +160,17 @@ fn notes(bird: Bird, atlas: World, shown: Int) -> List<Text> {
 
 fn key_entry(position: Int, couplet: Couplet) -> Html {
   """
-    <g font-size="20"><text font-weight="bold">{letter(position)}</text>
+    <g font-size="{key_size}"><text font-weight="bold">{letter(position)}</text>
     <text x="28">{wording.question(couplet.feature)}</text>
-    <text x="28" y="28">Yes: {lead_text(couplet.yes)}</text>
-    <text x="28" y="56">No: {lead_text(couplet.no)}</text></g>
+    {answer(28.0, "Yes", couplet.yes)}
+    {answer(56.0, "No", couplet.no)}</g>
     """
+}
+
+fn answer(y: F64, word: Str, lead: Lead) -> Html {
+  line = "{word}: {lead_text(lead)}"
+  size = if lead is :bird(bird) { size_for(bird, line, key_size, answer_width) } else { key_size }
+  "<text x='28' y='{y}' font-size='{size}'>{line}</text>"
 }
 
 fn lead_text(lead: Lead) -> Text {

@@ -15,6 +15,7 @@ import ./shapes { Point }
 data Piece {
   words: Text = "",
   top: F64 = 0.0,
+  size: F64 = 0.0,
   place: Point = Point(0.0, 0.0),
   layers: List<Layer> = [],
 }
@@ -38,6 +39,7 @@ fn groups_in(svg: Str) -> List<List<Piece>> {
       :start(tag) if tag.name == "text" => {
         piece.words.clear()
         piece.top = top
+        piece.size = number_in(tag, "font-size")
         piece.place = Point(number_in(tag, "x"), number_in(tag, "y"))
       }
       :text(words) => piece.words.add(words)
@@ -221,4 +223,52 @@ test "so does any name that the field allows, and no title is needlessly small" 
     across = size * (birds_of + ems * F64(count))
     expect across <= 1600.0 and (size == 54.0 or across > 1000.0)
   }
+}
+
+// The sizes of no. 12's name in its caption and in the key, if she calls it this.
+fn name_sizes(name: Str) -> (F64, F64) {
+  var atlas = World(Preset.marsh.habitat(), 7)
+  expect atlas.rename(0, 12, name) is none
+  shown = if name.is_empty() { "12 Gold-throated Stemwren" } else { "12 {name}" }
+  [caption, answer] = groups_in(poster(atlas, 0))
+      .flat_map(pieces => pieces)
+      .filter(piece => piece.words.ends_with(shown))
+    else panic("it isn't there twice")
+  (caption.size, answer.size)
+}
+
+test "a made-up name, or an ordinary one of hers, is set at the usual size" {
+  expect name_sizes(each("", "Widow's Lantern", `<b>"Söhne"</b>`)) == (24.0, 20.0)
+}
+
+test "her longest names fit their columns, and aren't needlessly small" {
+  set_time_limit(2m)
+
+  // The widths are in ems, for a wide font such as DejaVu Serif.
+  (number, yes) = (1.6, 2.4)
+  (letter, ems) = each(
+    ("t", 0.41),
+    ("n", 0.65),
+    ("W", 1.03),
+    ("Ж", 1.13),
+    ("島", 1.0),
+    ("ஔ", 2.1),
+    ("W\u{302}", 1.03),
+    ("🐦\u{200d}⬛", 1.25),
+  )
+
+  for count in [1, 12, 30] {
+    (caption, answer) = name_sizes(letter.repeat(count))
+    across = number + ems * F64(count)
+
+    // A bird's column is 375 wide, and the key's last column has 452 to the edge of the paper.
+    expect caption * across <= 365.0 and (caption == 24.0 or caption * across > 280.0)
+    expect answer * (yes + across) <= 442.0 and (answer == 20.0 or answer * (yes + across) > 330.0)
+  }
+}
+
+test "a control character that's pasted into a name doesn't spoil the file" {
+  var atlas = World(Preset.marsh.habitat(), 7)
+  expect atlas.rename(0, 1, "Mud\u{1}Piper") is none
+  expect poster(atlas, 0).contains(">1 Mud\u{fffd}Piper<")
 }

@@ -54,6 +54,10 @@ li li::after {
   break-inside: avoid;
 }
 
+.living b {
+  overflow-wrap: anywhere;
+}
+
 .picture {
   flex: none;
   width: 5rem;

@@ -39,6 +39,7 @@
 .verdict {
   text-align: center;
   text-wrap: balance;
+  overflow-wrap: anywhere;
 }
 
 .found {

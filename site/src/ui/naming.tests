@@ -187,3 +187,64 @@ test "two tabs can't give one name to two birds, even if one of them slept throu
   expect sleeper.texts(css(".naming [role=alert]")) == ["No. 1 already has that name."]
   expect sleeper.value(field) == "Reed Ghost" and locked(sleeper) == ["1 Reed Ghost"]
 }
+
+// Each of these is within its own part of the page, so it's clear of its neighbors' text.
+fn expect_within(tab: BrowserTab, parts: Str, name: Str) {
+  for part in [parts, "{parts} {name}"] { expect tab.count(css(part)) > 0 }
+  rooms = tab.bounding_boxes(css(parts))
+  for box in tab.bounding_boxes(css("{parts} {name}")) {
+    expect rooms.any(
+      room => room.x <= box.x + 1.0
+        and box.x + box.width <= room.x + room.width + 1.0
+        and room.y <= box.y + 1.0
+        and box.y + box.height <= room.y + room.height + 1.0
+    )
+  }
+}
+
+fn open_with_widest_names() -> BrowserTab {
+  tab = open_tab("/")
+  rename(tab, 1, "W".repeat(30))
+  rename(tab, 2, "Ж".repeat(30))
+  tab
+}
+
+test "the widest names show whole and clear, on a phone, a desk and paper" {
+  set_time_limit(3m)
+  tab = open_with_widest_names()
+  for (width, is_printing) in [(390, false), (1280, false), (794, true)] {
+    tab.resize(width, 800)
+    tab.set_printing(is_printing)
+    for name in ["1 {"W".repeat(30)}", "2 {"Ж".repeat(30)}"] {
+      expect tab.texts(css(".name, .lead, .tree b")).count(it => it == name) == 3
+    }
+
+    for part in ["html", ".plate", "#bird-1", "#bird-2", ".couplets", ".tree"] {
+      expect not tab.overflows_horizontally(css(part))
+    }
+
+    expect_within(tab, ".specimen", ".name")
+    expect_within(tab, ".answer", ".lead")
+    expect_within(tab, ".living", "b")
+  }
+}
+
+test "they fit the enlarged view and Identify too, and the field isn't printed" {
+  set_time_limit(3m)
+  tab = open_with_widest_names()
+  tab.click("Identify")
+  answer_truthfully(tab, plate_features(tab)[0])
+  for width in [390, 1280] {
+    tab.resize(width, 800)
+    expect not tab.overflows_horizontally(css(".panel"))
+    propose(tab, 1, "W".repeat(31))
+    expect not tab.overflows_horizontally(css("dialog"))
+    expect_within(tab, "dialog .rival", "button")
+    tab.click("Close")
+  }
+
+  tab.click(css("#name-1"))
+  expect tab.is_visible("Rename")
+  tab.set_printing(true)
+  expect tab.is_visible(css("#species-name")) and not tab.is_visible("Rename")
+}

@@ -32,6 +32,7 @@
   margin: 0;
   font-size: 1rem;
   line-height: 1.25;
+  overflow-wrap: anywhere;
 }
 
 .name {

@@ -51,4 +51,5 @@
 
 .lead {
   text-align: right;
+  overflow-wrap: anywhere;
 }

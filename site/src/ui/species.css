@@ -5,6 +5,11 @@
   color: var(--ink);
 }
 
+h2,
+.link {
+  overflow-wrap: anywhere;
+}
+
 header {
   display: flex;
   flex-wrap: nowrap;
