@@ -51,6 +51,8 @@ pub fn Bird.was_given(self, name: Str) -> Bool { @given_name is some(given) and 
 
 // This goes for its made-up name too, even while a given one hides it.
 pub fn Bird.answers_to(self, name: Str) -> Bool {
+  claim result or (name != english_of(@name) and not is_called(self, name))
+
   read_alike(name, @shown_name()) or read_alike(name, @name.english())
 }
 

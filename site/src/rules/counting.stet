@@ -102,12 +102,12 @@ proof fn few_are_held(spares: [(Text, Text)], noun: Text, genus: Text, birds: [B
   claim spares.count(it => is_held(it, noun, genus, birds)) <= 4 * birds.size
 
   if birds.is_empty() { return }
-  (name, rest) = (birds[0].name, birds[1..])
+  (bird, name, rest) = (birds[0], birds[0].name, birds[1..])
   few_are_held(spares, noun, genus, rest)
   prove spares.count(it => name.epithet == it.0) <= 1
   prove spares.count(it => english_of(name) == "{it.0} {noun}") <= 1
   prove spares.count(it => latin_of(name) == "{genus} {it.1}") <= 1
-  prove spares.count(it => is_called(birds[0], "{it.0} {noun}")) <= 1
+  prove spares.count(it => is_called(bird, "{it.0} {noun}")) <= 1
   counts_cover(
     spares,
     it => is_held(it, noun, genus, birds),
@@ -115,7 +115,7 @@ proof fn few_are_held(spares: [(Text, Text)], noun: Text, genus: Text, birds: [B
     it => name.epithet == it.0,
     it => english_of(name) == "{it.0} {noun}",
     it => latin_of(name) == "{genus} {it.1}",
-    it => is_called(birds[0], "{it.0} {noun}"),
+    it => is_called(bird, "{it.0} {noun}"),
   )
 }
 

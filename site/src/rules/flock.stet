@@ -102,7 +102,9 @@ pub fn Flock.with_given_name(self, look: Look, given_name: GivenName?) -> Flock 
     result.birds[i] == if bird.look == look { Bird { ..bird, given_name } } else { bird }
   }
 
-  Flock { birds: @birds.map(bird => if bird.look == look { Bird { ..bird, given_name } } else { bird }) }
+  Flock {
+    birds: @birds.map(bird => if bird.look == look { Bird { ..bird, given_name } } else { bird }),
+  }
 }
 
 // Why a plate can't take in a bird from another.

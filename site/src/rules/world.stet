@@ -1,6 +1,6 @@
 // All of a person's places. A `position` counts them from 0, and a plate's number from 1.
 import json { Json }
-import ./bird { Bird, names_agree }
+import ./bird { Bird, english_of, is_called, looks_of, names_agree, shown_name_of }
 import ./evolution { Evolution }
 import ./flock { can_take_in, flock_size, has_taken_in }
 import ./given_name { GivenName, tidy }
@@ -24,6 +24,13 @@ pub fn World.new(habitat: Habitat, seed: u32) -> World {
   claim is_a_family(result.places)
 
   World { places: [Guide(habitat, seed)] }
+}
+
+// What she sees: a name never stands for two birds, and a bird never has two names.
+pub proof fn shows_one_name_for_each_look(world: World) {
+  claim every a in all_birds(world.places) {
+    every b in all_birds(world.places) { (a.shown_name() == b.shown_name()) == (a.look == b.look) }
+  }
 }
 
 // The browser may still hold a single guide, from before there were worlds.
@@ -120,6 +127,30 @@ pub type Refusal = too_long | taken(holder: Bird, position: Int)
 
 pub fn World.rename(edit self, position: Int, number: Int, typed: Str) -> Refusal? {
   require 0 <= position < @places.size and 1 <= number <= flock_size
+  spec was = old @places[position].flock.birds[number - 1]
+  spec wanted = tidy(typed)
+  claim if result is not none or wanted == shown_name_of(was) {
+    self == old self
+  } else {
+    has_renamed(was, position, wanted, old self, self)
+  }
+
+  // A name is refused only for its length, or for a different bird that really answers to it.
+  claim match result {
+    some(:too_long) => not wanted.is_empty() and GivenName.of(wanted) is none
+    some(:taken(holder, at)) => 0 <= at < @places.size
+      and @places[at].flock.birds.has(holder)
+      and holder.look != was.look
+      and holder.answers_to(wanted)
+    none => true
+  }
+
+  // The key and the pointers are worked out from the looks.
+  claim @places.size == old @places.size and every i, place in old @places {
+    identical(looks_of(@places[i].flock.birds), looks_of(place.flock.birds))
+  }
+
+  claim stays_a_family(old self, self)
 
   bird = copy @places[position].flock.birds[number - 1]
   name = tidy(typed)
@@ -130,20 +161,46 @@ pub fn World.rename(edit self, position: Int, number: Int, typed: Str) -> Refusa
   }
 
   given = GivenName.of(name) else return :too_long
-  for i, place in @places {
-    for other in place.flock.birds {
-      if other.look != bird.look and other.answers_to(given) { return :taken(other, i) }
-    }
-  }
-
+  if @namesake(bird.look, given) is some((holder, at)) { return :taken(holder, at) }
   @name_everywhere(bird.look, given)
   @set_locked(position, number, true)
   none
 }
 
+// A bird with another look that answers to this name, and its position.
+fn World.namesake(self, look: Look, name: Str) -> (Bird, Int)? {
+  claim match result {
+    some((holder, at)) => 0 <= at < @places.size
+      and @places[at].flock.birds.has(holder)
+      and holder.look != look
+      and holder.answers_to(name)
+    none => is_free_for(look, name, @places)
+  }
+
+  for at, place in @places {
+    invariant is_free_for(look, name, @places[..at])
+
+    holder = place.flock.birds.first_where(it => it.look != look and it.answers_to(name))
+    if holder is some(found) { return (found, at) }
+  }
+
+  none
+}
+
 // A bird that lives in several places has the same name in them all.
-fn World.name_everywhere(edit self, look: Look, name: GivenName?) {
-  @places = @places.map(place => Guide { ..place, flock: place.flock.with_given_name(look, name) })
+fn World.name_everywhere(edit self, look: Look, given_name: GivenName?) {
+  proved require if given_name is some(name) { is_free_for(look, name, @places) }
+  claim @places.size == old @places.size and stays_a_family(old self, self)
+  claim every i, place in old @places {
+    @places[i] == Guide { ..place, flock: @places[i].flock }
+      and every j, bird in place.flock.birds {
+        @places[i].flock.birds[j]
+          == if bird.look == look { Bird { ..bird, given_name } } else { bird }
+      }
+  }
+
+  @places =
+    @places.map(place => Guide { ..place, flock: place.flock.with_given_name(look, given_name) })
 }
 
 pub fn World.add_place(edit self, habitat: Habitat, seed: u32, given_name: Str = "") {
@@ -289,6 +346,32 @@ spec fn has_regrown(position: Int, habitat: Habitat, before: World, after: World
   keeps_locked_birds(was, now)
     and keeps_names_and_ancestor(was, now)
     and has_evolved_in(now, habitat, all_besides(before.places, position))
+}
+
+spec fn is_free_for(look: Look, name: Text, places: [Guide]) -> Bool {
+  every place in places {
+    every other in place.flock.birds {
+      other.look == look or (name != english_of(other.name) and not is_called(other, name))
+    }
+  }
+}
+
+// Every bird with this one's look has the name, and this one is locked unless the name is nothing.
+// Nothing else in the world is different.
+spec fn has_renamed(named: Bird, position: Int, name: Text, before: World, after: World) -> Bool {
+  after.places.size == before.places.size and every i, place in before.places {
+    after.places[i] == Guide { ..place, flock: after.places[i].flock }
+      and every j, was in place.flock.birds {
+        now = after.places[i].flock.birds[j]
+        gains_lock = i == position and was == named and not name.is_empty()
+        if was.look != named.look {
+          now == was
+        } else {
+          now == Bird { ..was, given_name: now.given_name, is_locked: was.is_locked or gains_lock }
+            and if name.is_empty() { now.given_name is none } else { is_called(now, name) }
+        }
+      }
+  }
 }
 
 // Each place has grown again with its dials and its given name, among those that come before it.
