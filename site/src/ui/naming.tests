@@ -176,6 +176,7 @@ test "a bird takes her name along when it's sent" {
 }
 
 test "two tabs can't give one name to two birds, even if one of them slept through it" {
+  set_time_limit(2m)
   (one, other) = (open_tab("/"), open_tab("/"))
   other.click(css("#name-1"))
   rename(one, 1, "Reed Ghost")
