@@ -46,3 +46,44 @@ Each starts on a first visit.
 - **Is a Russian name too small in the saved picture?** "Серебристая болотная цапля" is set at size 11, beside a Latin name at 18, and fills under half of its room. "Silvery Heron of the Marsh", which has as many characters, is set at 20.
 - **Should a name that's wholly invisible count as nothing?** A lone zero-width space is accepted and locks the bird, which then shows only its number.
 - **Should she be able to get back a world that was set aside?** If the browser's copy loses even its last character, the page starts afresh, with its notice. The old text is kept under `guide.unread`, but nothing on the page offers it.
+
+## 2027-01-08, second review, at 915d462
+
+Two bugs: a plate that needs two sheets prints over itself, and the pointers' words can't be read when the browser darkens the page. The code hasn't changed since the review above, so its bugs stand, and I looked elsewhere.
+
+### What I tried
+
+All of it was on the built page, in Chromium 156.
+
+- Printing to PDF, and looking at the sheets: Letter, A4 and A5, landscape, wide margins, larger scales, and the enlarged view.
+- 250 random plates with no locks, in worlds of up to six places. A dial that was turned back always gave the same world. The family tree and a bird's list of differences agreed with the plate. No text in the saved picture touched other text or left the picture, and no two pointers' words met on the page.
+- Names of places with slashes, markup, control characters and half an emoji, typing in the middle of one, and an input method. The picture and the world still saved, and the name outlasted a reload.
+- Identify, the dials and the enlarged view by keyboard. The key's links, with Back and a reload. All 200 steps of Undo.
+- Opening one file twice, and one that was reformatted with a byte order mark and Windows line ends. A browser that blocks storage, where the page works and says that it can't save.
+- Touch on a phone, a phone on its side, and one 320 pixels wide. A high-contrast theme, and Chromium's automatic dark mode. All of these were emulated.
+- Six places with only insects, deep water and high grass. No bird was caught, and a dial took under 0.1 s.
+
+### Bugs
+
+Each starts on a first visit.
+
+**1. When the plate doesn't fit on one sheet, birds can print on top of each other.**
+
+- Input: print in landscape, on Letter or A4, with the default margins and scale.
+- Right: twelve separate birds, each with its own pointers and caption, on as many sheets as that takes. The spec says that the pointers mark what distinguishes each bird, and that following the key leads to the right one.
+- Seen: the first sheet has nos. 1 to 4. On the second, nos. 9 to 12 are drawn over nos. 5 to 8, and the eight captions are printed over one another. What shows is a mix of two birds: no. 12 seems to have no. 8's huge orange bill, under its own pointer "tiny bill", and "green back" points at no. 10's sandy back. The screen shows nothing wrong.
+- The other presets go wrong in landscape on Letter too. Prairie's rows overlap in the same way. Orchard has the key's heading and its first line printed through the captions of nos. 10 and 11. Lagoon has the last two lines of the captions of nos. 5 to 8 on the next sheet, just above nos. 9 to 12.
+- In portrait on Letter, the opening plate is right at scales of 100% and 125%. At 150%, nos. 10 to 12 cover the captions of nos. 7 to 9.
+- A tall plate spills in portrait at 100% too, though mildly. Set Seeds, Fruit and Nectar to none, add a place, and send plate 1's nos. 1, 5 and 9 there. Set plate 1's Water to its lowest, and print it on Letter. No. 9's "Most like no. 5." is by itself at the top of the second sheet.
+
+**2. With a dark high-contrast theme, the pointers' words can't be read.**
+
+- Input: open the page with forced colors and a dark scheme, as a Windows contrast theme gives. In Chromium's DevTools, under Rendering, emulate `forced-colors: active` and `prefers-color-scheme: dark`.
+- Right: the words are as readable as the rest of the text. They're what says which feature a pointer marks.
+- Seen: the paper turns black and the captions turn white, but "white cheek", "plain throat" and all the others stay dark brown (#33291f), a contrast of about 1.5 to 1. So it is in the enlarged view. Dark bills, such as no. 4's upturned one, which the key asks about, nearly vanish too.
+- With Chromium's automatic dark mode, in the same panel, the words are all but invisible.
+
+### For the owner to decide
+
+- **Should scrolling the controls on a phone be able to turn a dial?** At 390 by 780 pixels, she has to scroll the tray to reach Regrow, and the dials take up half of its width. Put a finger near the left end of Fruit's track, and swipe straight up. The tray scrolls, but Fruit also goes to none, and the Figgins and the Zester are gone from a plate that's mostly out of view. A bare slider does the same in Chromium, and one Undo takes it back.
+- **Should following "Nearest lookalike" on a phone go to the top of the enlarged view?** It stays scrolled down, so the new bird's name is out of view, and the only name that shows is that of its own lookalike.
