@@ -2,6 +2,7 @@
 """Prints the page to PDF, and reads back where each of its pieces landed."""
 import base64
 import itertools
+import random
 import re
 import zlib
 from collections import defaultdict, namedtuple
@@ -9,18 +10,21 @@ from collections import defaultdict, namedtuple
 from chromium import finish, open_tab
 
 # In inches.
-LETTER, A4 = (8.5, 11), (8.27, 11.69)
+LETTER, A4, A5, LEGAL = (8.5, 11), (8.27, 11.69), (5.83, 8.27), (8.5, 14)
 
 # Each piece gets a background whose color is its number, which changes nothing in the layout. A
-# piece's `unit` is the bird, couplet or relative that it has to share a sheet with.
+# piece's `unit` is the bird, couplet or relative that it has to share a sheet with. The plate
+# keeps its marks when a bird is enlarged, so it's noticed if it's printed underneath.
 MARK_PIECES = """
+  for (const animation of document.getAnimations()) animation.finish();
   const units = all(".specimen, .pair > div, .couplet, .relative");
   all("svg, h2, h3, p, .relative b, .pair li, .letter", one("dialog") ?? one(".sheet"))
     .filter(piece => piece.matches("svg") ? !piece.closest("button") : piece.textContent)
     .map((piece, i) => {
       piece.style.background = `rgb(1 ${i >> 7} ${i & 127})`;
       piece.style.borderRadius = 0;
-      const unit = units.findIndex(it => it.contains(piece));
+      const unit = units.findIndex(
+        it => it.contains(piece) || (it.matches(".subject") && piece.closest("header")));
       const owner = piece.closest(".specimen")?.id ?? units[unit]?.className ?? "";
       return [`${owner} ${piece.getAttribute("class") ?? piece.tagName}`.trim(), unit];
     })
@@ -73,6 +77,9 @@ def faults_in_print(tab, title, paper, is_landscape=False, scale=1, is_one_sheet
     names = [name for name, _ in pieces]
     faults = [f"{name} isn't printed" for i, name in enumerate(names) if not boxes[i]]
 
+    if max(boxes) >= len(pieces):
+        faults.append("the plate is printed underneath")
+
     sheets = defaultdict(set)
     for i, (name, unit) in enumerate(pieces):
         together = unit if unit >= 0 else name + str(i)
@@ -103,6 +110,22 @@ def make_tall_plate(tab):
     tab.type("#dial-water", "0")
 
 
+def faults_on_any_paper(tab, seed):
+    """Prints a plate of any habitat, and then one of its birds enlarged, in any way."""
+    dice = random.Random(seed)
+    tab.first_visit()
+    tab.rename(dice.randint(1, 12), "W" * dice.randint(1, 30))
+    for dial in tab.run("all('[type=range]').map(it => it.id)"):
+        tab.type(f"#{dial}", dice.choice("001234"))
+
+    def any_way():
+        return dice.choice([LETTER, A4, A5, LEGAL]), dice.random() < 0.6, dice.randint(7, 20) / 10
+
+    faults = faults_in_print(tab, f"plate {seed}", *any_way())
+    tab.click(f"#name-{dice.randint(1, 12)}")
+    return faults + faults_in_print(tab, f"enlarged bird {seed}", *any_way())
+
+
 with open_tab() as tab:
     faults = []
     tab.first_visit()
@@ -118,5 +141,8 @@ with open_tab() as tab:
     tab.first_visit()
     make_tall_plate(tab)
     faults += faults_in_print(tab, "a tall plate", LETTER)
+    faults += faults_in_print(tab, "a tall plate", A5, is_landscape=True, scale=2)
+    for seed in range(12):
+        faults += faults_on_any_paper(tab, seed)
 
 finish(faults)
