@@ -144,7 +144,7 @@ button:where(:not(.primary, .ghost, .plain, .link, [role="tab"])) {
   width: 100%;
 }
 
-/* On paper, the plate is shrunk to fit one page. */
+/* On paper, the plate is shrunk, so that it usually fits one upright sheet. */
 @media print {
   html,
   body,
@@ -159,6 +159,9 @@ button:where(:not(.primary, .ghost, .plain, .link, [role="tab"])) {
   .sheet {
     zoom: 0.68;
   }
+
+  /* An enlarged bird is printed in place of the page, and not on top of it. */
+  .desk:has(dialog[open]) main { display: none; }
 
   .chapter {
     border: 0;

@@ -10,3 +10,8 @@
   font-style: italic;
   text-anchor: middle;
 }
+
+/* However short the sheet is, there's room on it for the caption too. */
+@media print {
+  .figure { max-height: 55vh; }
+}

@@ -1,17 +1,18 @@
 .plate {
+  --columns: 2;
   display: grid;
-  grid-template-columns: repeat(2, minmax(0, 1fr));
+  grid-template-columns: repeat(var(--columns), minmax(0, 1fr));
   margin: 0;
   padding: 0;
   list-style: none;
 }
 
 @container (min-width: 36rem) {
-  .plate { grid-template-columns: repeat(3, minmax(0, 1fr)); }
+  .plate { --columns: 3; }
 }
 
 @container (min-width: 52rem) {
-  .plate { grid-template-columns: repeat(4, minmax(0, 1fr)); }
+  .plate { --columns: 4; }
 }
 
 /* The birds in a row stand on one line, however tall they are. */
@@ -88,5 +89,21 @@
     border-radius: 8px;
     background: #f4e8c9;
     box-shadow: inset 0 0 0 2px var(--paper), inset 0 0 0 3px var(--rule);
+  }
+}
+
+/* A sheet can end in the middle of a grid's row, but not of a line. So on paper the birds are set
+   like words, with their feet on the baseline. */
+@media print {
+  .plate {
+    display: block;
+    orphans: 1;
+    widows: 1;
+  }
+
+  .specimen {
+    display: inline-grid;
+    grid-template: none / minmax(0, 1fr);
+    width: calc(100% / var(--columns));
   }
 }

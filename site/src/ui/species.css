@@ -68,6 +68,16 @@ h3 {
   font-size: 0.875rem;
 }
 
+/* Both birds fit on one sheet with their names and notes, however small the sheet is. */
 @media print {
+  .species {
+    padding-block: 0;
+    font-size: min(1rem, 2.6vmin);
+  }
+
+  h2 { font-size: 1.8em; }
+  .pair { grid-template-columns: repeat(2, minmax(0, 1fr)); }
+
+  header button,
   .sending { display: none; }
 }
