@@ -1,0 +1,85 @@
+#!/usr/bin/env python3
+"""Has the browser darken the page, and looks at the pixels."""
+from collections import Counter
+
+from chromium import finish, open_tab
+
+THEMES = ["a dark high-contrast theme", "automatic dark mode"]
+WHITE, BLACK, BROWN = (0xFF, 0xFD, 0xF6), (0x26, 0x22, 0x1F), (0x4A, 0x42, 0x3C)
+
+COUNT_COLORS = """(async () => {
+  const bytes = Uint8Array.from(atob("%s"), letter => letter.charCodeAt(0));
+  const picture = await createImageBitmap(new Blob([bytes]));
+  const pen = new OffscreenCanvas(picture.width, picture.height).getContext("2d");
+  pen.drawImage(picture, 0, 0);
+  const pixels = pen.getImageData(0, 0, picture.width, picture.height).data, counts = new Map();
+  for (const pixel of new Uint32Array(pixels.buffer)) counts.set(pixel, 1 + (counts.get(pixel) ?? 0));
+  return [...counts].map(([pixel, count]) => [[0, 8, 16].map(by => pixel >> by & 255), count]);
+})()"""
+
+
+def set_theme(tab, theme):
+    tab.call("Emulation.setEmulatedMedia", features=[
+        {"name": "prefers-color-scheme", "value": "dark" if theme else "light"},
+        {"name": "forced-colors", "value": "active" if theme == THEMES[0] else "none"}])
+    tab.call("Emulation.setAutoDarkModeOverride", enabled=theme == THEMES[1])
+
+
+def colors_in(tab, element):
+    """How many pixels of each color there are in an element's box."""
+    clip = tab.run(f"""
+        for (const animation of document.getAnimations()) animation.finish();
+        {element}.scrollIntoView({{ block: "center" }});
+        const box = {element}.getBoundingClientRect();
+        ({{ x: box.x + scrollX, y: box.y + scrollY, width: box.width, height: box.height }})""")
+    picture = tab.call("Page.captureScreenshot", clip={**clip, "scale": 1})["data"]
+    return Counter({tuple(color): count for color, count in tab.run(COUNT_COLORS % picture)})
+
+
+def luminance(color):
+    """This and `contrast` are as WCAG defines them."""
+    red, green, blue = [part / 255 / 12.92 if part <= 10 else ((part / 255 + 0.055) / 1.055) ** 2.4
+                        for part in color]
+    return 0.2126 * red + 0.7152 * green + 0.0722 * blue
+
+
+def contrast(a, b):
+    darker, lighter = sorted([luminance(a), luminance(b)])
+    return (lighter + 0.05) / (darker + 0.05)
+
+
+def ground(colors):
+    return colors.most_common(1)[0][0]
+
+
+def faint_words(tab, figure):
+    faults = []
+    for i, words in enumerate(tab.run(f"all('{figure} text').map(it => it.textContent)")):
+        colors = colors_in(tab, f"all('{figure} text')[{i}]")
+        best = max(contrast(color, ground(colors)) for color in colors if colors[color] >= 20)
+        if best < 4.5:
+            faults.append(f"in {figure}, '{words}' has a contrast of {best:.1f}")
+    return faults
+
+
+def faults_of_marsh(tab):
+    tab.first_visit()
+    faults = faint_words(tab, "#bird-1")
+    if colors_in(tab, "one('#bird-1 .figure')")[WHITE] < 200:
+        faults.append("no. 1's cheek isn't white")
+    for number, part, color in [(2, "mask", BLACK), (4, "bill", BROWN)]:
+        colors = colors_in(tab, f"one('#bird-{number} .figure')")
+        if colors[color] < 100 or contrast(color, ground(colors)) < 4.5:
+            faults.append(f"no. {number}'s {part} doesn't show")
+    tab.click("#name-1")
+    return faults + faint_words(tab, ".subject")
+
+
+with open_tab() as tab:
+    tab.resize(1280, 800, pixel_ratio=2)
+    faults = []
+    for theme in THEMES:
+        set_theme(tab, theme)
+        faults += [f"with {theme}, {fault}" for fault in faults_of_marsh(tab)]
+
+finish(faults)
