@@ -5,6 +5,7 @@ import functools
 import http.server
 import json
 import os
+import select
 import shutil
 import subprocess
 import sys
@@ -33,7 +34,8 @@ class Tab:
         self.browser.stdin.flush()
         while True:
             while b"\0" not in self.unread:
-                more = self.browser.stdout.read1(1 << 20)
+                assert select.select([self.browser.stdout], [], [], 90)[0], f"{method} has hung"
+                more = os.read(self.browser.stdout.fileno(), 1 << 20)
                 assert more, "Chromium has gone"
                 self.unread += more
             message, self.unread = self.unread.split(b"\0", 1)

@@ -26,12 +26,14 @@ def set_theme(tab, theme):
 
 
 def colors_in(tab, element):
-    """How many pixels of each color there are in an element's box."""
+    """How many pixels of each color there are in an element's box, or within it if it's round."""
     clip = tab.run(f"""
         for (const animation of document.getAnimations()) animation.finish();
         {element}.scrollIntoView({{ block: "center" }});
         const box = {element}.getBoundingClientRect();
-        ({{ x: box.x + scrollX, y: box.y + scrollY, width: box.width, height: box.height }})""")
+        const rim = getComputedStyle({element}).borderRadius == "50%" ? 0.16 * box.width : 0;
+        ({{ x: box.x + scrollX + rim, width: box.width - 2 * rim,
+            y: box.y + scrollY + rim, height: box.height - 2 * rim }})""")
     picture = tab.call("Page.captureScreenshot", clip={**clip, "scale": 1})["data"]
     return Counter({tuple(color): count for color, count in tab.run(COUNT_COLORS % picture)})
 
@@ -75,11 +77,54 @@ def faults_of_marsh(tab):
     return faults + faint_words(tab, ".subject")
 
 
+def recolored(tab, where, css):
+    """Compares these drawings in each theme with how they look by day."""
+    def look(theme):
+        set_theme(tab, theme)
+        return [colors_in(tab, f"all({css!r})[{i}]") for i in range(tab.run(f"all({css!r}).length"))]
+
+    by_day = look(None)
+    assert by_day, f"{where} has no drawing"
+    return [f"with {theme}, drawing {i + 1} in {where} isn't in its own colors"
+            for theme in THEMES for i, colors in enumerate(look(theme))
+            if is_recolored(by_day[i], colors)]
+
+
+def faults_of_every_drawing(tab):
+    tab.first_visit()
+    faults = recolored(tab, "the guide", ".sheet svg[role=img]")
+    tab.click("#name-4")
+    faults += recolored(tab, "the enlarged view", "dialog svg[role=img]")
+    for step in ["[aria-label=Close]", "Identify"]:
+        tab.click(step)
+    faults += recolored(tab, "a question", ".sample")
+    while tab.run("one('.question') != null"):
+        tab.click("No")
+    faults += recolored(tab, "a verdict", ".found svg")
+    tab.click("Spot a mystery bird")
+    faults += recolored(tab, "the spyglass", ".spyglass")
+    tab.click("Habitat")
+    tab.show_picture(tab.saved_picture())
+    return faults + recolored(tab, "the saved picture", "rect")
+
+
+def is_recolored(light, dark):
+    """Whether any patch has lost its color, or the ground has darkened."""
+    patches = [color for color, count in light.items() if count >= 150 and luminance(color) < 0.6]
+    return (any(dark[color] < light[color] / 2 for color in patches)
+            or count_pale(dark) < 0.8 * count_pale(light))
+
+
+def count_pale(colors):
+    return sum(count for color, count in colors.items() if luminance(color) >= 0.6)
+
+
 with open_tab() as tab:
     tab.resize(1280, 800, pixel_ratio=2)
     faults = []
     for theme in THEMES:
         set_theme(tab, theme)
         faults += [f"with {theme}, {fault}" for fault in faults_of_marsh(tab)]
+    faults += faults_of_every_drawing(tab)
 
 finish(faults)
