@@ -21,6 +21,17 @@ body,
 .desk {
   background: var(--desk);
   color: var(--ink);
+
+  /* The birds' colors are what tells them apart, so the browser mustn't darken them. */
+  color-scheme: only light;
+}
+
+/* A high-contrast theme recolors the text, but each drawing keeps its ink and its paper. */
+@media (forced-colors: active) {
+  :where(svg:has(> .drawing)) {
+    forced-color-adjust: none;
+    background: var(--paper);
+  }
 }
 
 .desk {

@@ -4,7 +4,7 @@ import ../rules/look { Look }
 import ../rules/wording
 
 pub view Drawing(shapes: [Shape]) {
-  <g stroke-linecap="round" stroke-linejoin="round">
+  <g class="drawing" stroke-linecap="round" stroke-linejoin="round">
     for i, shape in shapes key i {
       <path
         d={shape.path}

@@ -82,11 +82,13 @@
   border-radius: 50%;
   background: linear-gradient(#d9e8e6, #f3f0d8 60%, #cfdcaa);
   box-shadow: inset 0 0 1.25rem #33291f55;
+  forced-color-adjust: none;
 }
 
 /* It faces the other way from the birds on the plate, which makes it harder to match at a glance. */
 .spyglass :global(svg) {
   scale: -0.92 0.92;
+  background: none;
 }
 
 @media (width < 56rem) {
