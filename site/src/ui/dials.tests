@@ -1,5 +1,5 @@
-import test_tabs { css, open_tab }
-import ../reading { plate_features }
+import test_tabs { BrowserTab, css, open_blank_tab, open_tab }
+import ../reading { plate_features, plate_names }
 
 with test_tabs
 
@@ -62,4 +62,37 @@ test "a name of her own outlasts a new ancestor, and a blank one gives the made-
 
   for _ in 0..2 { tab.click("Undo") }
   expect tab.texts(css(".sheet-title")) == made_up and tab.value("Name") == ""
+}
+
+fn open_phone() -> BrowserTab {
+  tab = open_blank_tab()
+  tab.add_touch_screen()
+  tab.resize(390, 780)
+  tab.visit("/")
+  tab
+}
+
+// `from` is a share of the track's length, and the finger then goes so many pixels right and down.
+fn swipe(tab: BrowserTab, dial: Str, from: F64, right: F64, down: F64) {
+  track = tab.bounding_box(dial)
+  (x, y) = (from * track.width, track.height / 2.0)
+  tab.finger_down(dial, x, y)
+  tab.finger_move(dial, x + right, y + down)
+  tab.finger_up()
+}
+
+test "a swipe up from Fruit's track only scrolls, and a drag of its knob is one step" {
+  set_time_limit(2m)
+  tab = open_phone()
+  tab.focus("Fruit")
+  before = tab.bounding_box("Fruit")
+  swipe(tab, "Fruit", 0.05, 0.0, -80.0)
+  expect tab.bounding_box("Fruit").y < before.y - 40.0
+  expect tab.attribute("Fruit", "aria-valuetext") == "some" and tab.value("Fruit") == "2"
+  expect plate_names(tab)[6] == "7 Rosy Figgin" and tab.is_disabled("Undo")
+
+  swipe(tab, "Fruit", 0.5, -0.5 * before.width, 0.0)
+  expect tab.attribute("Fruit", "aria-valuetext") == "none" and tab.value("Fruit") == "0"
+  tab.click("Undo")
+  expect plate_names(tab)[6] == "7 Rosy Figgin" and tab.is_disabled("Undo")
 }
