@@ -96,3 +96,49 @@ test "a swipe up from Fruit's track only scrolls, and a drag of its knob is one 
   tab.click("Undo")
   expect plate_names(tab)[6] == "7 Rosy Figgin" and tab.is_disabled("Undo")
 }
+
+test "no swipe up or down changes the world, wherever it starts and however it leans" {
+  set_time_limit(3m)
+  tab = open_phone()
+  (from, right) = each((0.03, 0.0), (0.3, 25.0), (0.5, -25.0), (0.7, 0.0), (0.97, -10.0))
+  for dial in Dial.all {
+    level = tab.value(dial.label)
+    tab.focus(dial.label)
+    has_room_below = tab.bounding_box(dial.label).y < 650.0
+    swipe(tab, dial.label, from, right, if has_room_below { 70.0 } else { -70.0 })
+    expect tab.value(dial.label) == level and tab.is_disabled("Undo")
+  }
+}
+
+test "nor does a finger that wavers before it scrolls, or is interrupted" {
+  set_time_limit(2m)
+  tab = open_phone()
+  tab.focus("Grass")
+  tab.finger_down("Grass", 5.0, 12.0)
+  tab.cancel_touch()
+  tab.finger_down("Grass", 5.0, 12.0)
+  for (x, y) in [(9.0, 12.0), (9.0, -60.0), (120.0, 12.0)] { tab.finger_move("Grass", x, y) }
+  tab.finger_up()
+  expect tab.value("Grass") == "2" and tab.is_disabled("Undo")
+}
+
+type Turning = finger | mouse | arrow_keys
+
+test "after a swipe, the dial still turns in every way" {
+  set_time_limit(3m)
+  tab = open_phone()
+  tab.focus("Grass")
+  swipe(tab, "Grass", 0.03, 0.0, 70.0)
+  width = tab.bounding_box("Grass").width
+  match Turning.all[each(0..3)] {
+    :finger => swipe(tab, "Grass", 0.5, 0.5 * width, 10.0)
+    :mouse => {
+      tab.point_at("Grass", width - 5.0, 12.0)
+      tab.pointer_down()
+      tab.pointer_up()
+    }
+    :arrow_keys => for _ in 0..2 { tab.press_in("Grass", "right") }
+  }
+
+  expect tab.attribute("Grass", "aria-valuetext") == "head high"
+}
