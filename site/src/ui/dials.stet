@@ -6,6 +6,9 @@ import ../rules/presets { Preset }
 import ../state
 import ./drawing { Drawing }
 
+// In pixels.
+const finger_wobble = 8.0
+
 pub view Dials() {
   <div class="dials">
     <div class="presets button-row" role="group" aria-label="Habitats to start from">
@@ -56,7 +59,15 @@ view PlaceName() {
 
 // A drag that ends where it began has no change event, so letting go ends the gesture too.
 view Slider(dial: Dial) {
-  <div class="dial">
+  // The browser moves the knob as soon as a finger lands, though it may only have come to scroll.
+  // So the dial doesn't follow until the finger has gone sideways.
+  var landing = PointerEvent {}
+  var may_be_scrolling = false
+
+  <div
+    class="dial"
+    on.pointermove={if has_gone_sideways(@landing, event) { @may_be_scrolling = false }}
+  >
     <svg viewBox="-12 -12 24 24" aria-hidden="true"><Drawing shapes={sprite(dial)}/></svg>
     <label for="dial-{dial.name}">{dial.label}</label>
     <input
@@ -66,10 +77,19 @@ view Slider(dial: Dial) {
       max={top_level}
       aria-valuetext={state.habitat.reading(dial)}
       value={state.habitat.level(dial)}
-      on.input={state.turn(dial, value)}
+      on.pointerdown={@landing = event}
+      on.touchstart={@may_be_scrolling = true}
+      on.touchend={@may_be_scrolling = false}
+      on.touchcancel={@may_be_scrolling = false}
+      on.input={if not @may_be_scrolling { state.turn(dial, value) }}
       on.change={state.end_gesture()}
       on.pointerup={state.end_gesture()}
     />
     <span class="reading" aria-hidden="true">{state.habitat.reading(dial)}</span>
   </div>
+}
+
+fn has_gone_sideways(from: PointerEvent, to: PointerEvent) -> Bool {
+  (across, down) = (to.client_x - from.client_x, to.client_y - from.client_y)
+  to.id == from.id and across.abs() > max(down.abs(), finger_wobble)
 }
