@@ -189,6 +189,38 @@ test "two tabs can't give one name to two birds, even if one of them slept throu
   expect sleeper.value(field) == "Reed Ghost" and locked(sleeper) == ["1 Reed Ghost"]
 }
 
+test "a new bird doesn't take a name that hers only seems to differ from" {
+  tab = open_tab("/")
+  rename(tab, 1, "Sandy Slopwit\u{200b}")
+  tab.click("Lagoon")
+  rename(tab, 2, "Black 🐦\u{200d}⬛")
+  expect plate_names(tab)[..3]
+    == ["1 Sandy Slopwit\u{200b}", "2 Black 🐦\u{200d}⬛", "3 Spoon-billed Slopwit"]
+}
+
+test "a name in which nothing shows is no name" {
+  tab = open_tab("/")
+  rename(tab, 1, "\u{200b}")
+  expect plate_names(tab)[0] == "1 White-cheeked Stabbern" and locked(tab).is_empty()
+  expect tab.is_disabled("Undo")
+  for name in ["Reed Ghost", "\u{200b} \u{2060}"] { rename(tab, 1, name) }
+  expect locked(tab) == ["1 White-cheeked Stabbern"]
+}
+
+// The Lagoon, as the page saved it when it let no. 1 be "Sandy Slopwit" and a zero-width space,
+// beside the real one, and no. 5 be that space alone.
+const old_twins: Str = embed "../old_twins.json"
+
+test "a world that was saved with such names opens without them, from a file or the browser" {
+  set_time_limit(2m)
+  (home, away) = (open_saved(old_twins), open_tab("/", browser: "away"))
+  choose_file(away, old_twins)
+  for tab in [home, away] {
+    expect locked(tab) == ["1 White-cheeked Stabbern", "5 Plain-winged Dunkard", "6 Plum Thief"]
+    expect plate_names(tab)[2] == "3 Sandy Slopwit" and tab.count(css(".toast")) == 0
+  }
+}
+
 // Each of these is within its own part of the page, so it's clear of its neighbors' text.
 fn expect_within(tab: BrowserTab, parts: Str, name: Str) {
   for part in [parts, "{parts} {name}"] { expect tab.count(css(part)) > 0 }
