@@ -1,6 +1,6 @@
 import json { Json }
 import ./elbow_room { differ_twice }
-import ./given_name { GivenName, read_alike }
+import ./given_name { GivenName, read_alike, seen }
 import ./habitat { Habitat }
 import ./look { Look }
 import ./niche { Niche, finds_food, suits }
@@ -96,6 +96,10 @@ pub spec fn are_named_by_looks(a: Bird, b: Bird) -> Bool {
       and not is_called(b, english_of(a.name))
       and (a.given_name is none or a.given_name != b.given_name)
   }
+}
+
+pub spec fn has_an_invisible_name(bird: Bird) -> Bool {
+  bird.given_name is some(given) and seen(given).is_empty()
 }
 
 pub spec fn is_called(bird: Bird, name: Text) -> Bool {

@@ -1,9 +1,11 @@
 // All of a person's places. A `position` counts them from 0, and a plate's number from 1.
 import json { Json }
-import ./bird { Bird, english_of, is_called, looks_of, names_agree, shown_name_of }
+import ./bird {
+  Bird, english_of, has_an_invisible_name, is_called, looks_of, names_agree, shown_name_of,
+}
 import ./evolution { Evolution }
 import ./flock { can_take_in, flock_size, has_taken_in }
-import ./given_name { GivenName, tidy }
+import ./given_name { GivenName, seen, tidy }
 import ./guide { Guide, has_evolved_in, keeps_locked_birds, keeps_names_and_ancestor }
 import ./habitat { Habitat }
 import ./kinship {
@@ -26,11 +28,20 @@ pub fn World.new(habitat: Habitat, seed: u32) -> World {
   World { places: [Guide(habitat, seed)] }
 }
 
-// What she sees: a name never stands for two birds, and a bird never has two names.
+// What she sees: a name never stands for two birds, a bird never has two names, and none of her
+// names is invisible.
 pub proof fn shows_one_name_for_each_look(world: World) {
   claim every a in all_birds(world.places) {
-    every b in all_birds(world.places) { (a.shown_name() == b.shown_name()) == (a.look == b.look) }
+    every b in all_birds(world.places) {
+      if a.look == b.look {
+        a.shown_name() == b.shown_name()
+      } else {
+        seen(a.shown_name()) != seen(b.shown_name())
+      }
+    }
   }
+
+  claim every bird in all_birds(world.places) { not has_an_invisible_name(bird) }
 }
 
 // The browser may still hold a single guide, from before there were worlds.
@@ -128,7 +139,7 @@ pub type Refusal = too_long | taken(holder: Bird, position: Int)
 pub fn World.rename(edit self, position: Int, number: Int, typed: Str) -> Refusal? {
   require 0 <= position < @places.size and 1 <= number <= flock_size
   spec was = old @places[position].flock.birds[number - 1]
-  spec wanted = tidy(typed)
+  spec wanted = if seen(tidy(typed)).is_empty() { "" } else { tidy(typed) }
   claim if result is not none or wanted == shown_name_of(was) {
     self == old self
   } else {

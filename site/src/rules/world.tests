@@ -1,3 +1,5 @@
+import unicode
+import ./bird { Name }
 import ./couplets { key_to }
 import ./flock { expect_only_locks_catch }
 import ./pointers { field_marks }
@@ -214,4 +216,93 @@ test "whatever she calls them, names follow looks, and locked birds keep theirs"
   }
 
   expect from_storage(json.encode(world)) == world
+}
+
+// The last three aren't among Unicode's ignorable characters, but Chromium draws nothing for them.
+table Unseen       | text: Str {
+  zero_width_space | "\u{200b}"
+  joiner           | "\u{200d}"
+  soft_hyphen      | "\u{ad}"
+  override         | "\u{202e}"
+  hangul_filler    | "\u{3164}"
+  tag              | "\u{e0067}"
+  annotation       | "\u{fff9}"
+  object           | "\u{fffc}"
+  blank_braille    | " \u{2800} "
+}
+
+// This reads just as the name does.
+fn disguised(name: Str, unseen: Unseen, at: u8) -> Text {
+  letters = unicode.nfd(name)
+  start = if unseen == :blank_braille { "" } else { letters.first_chars(Int(at % 8)) }
+  tidy("{start}{unseen.text}{letters[start.size..]}")
+}
+
+test "however her name is disguised, the same birds grow around it" (
+  unseen: Unseen,
+  at: u8,
+  seed: u32,
+) {
+  var world = with_a_traveler()
+  world.set_locked(0, 1, true)
+  var unnamed = copy world, plain = copy world
+  unnamed.regrow(1, seed)
+  wanted = unnamed.places[1].flock.birds[Int(at % 12)].shown_name()
+  expect plain.rename(0, 1, wanted) == world.rename(0, 1, disguised(wanted, unseen, at))
+  plain.regrow(1, seed)
+  world.regrow(1, seed)
+  expect birds_of(world.places).map(it => it.name) == birds_of(plain.places).map(it => it.name)
+}
+
+test "any number of characters that don't show is no name, for a bird or a place" {
+  var world = with_a_traveler()
+  nothing = Unseen.all[each(0..Unseen.all.size)].text.repeat(each(1, 40))
+  expect world.rename(0, 1, nothing) is none and world == with_a_traveler()
+  world.name_place(0, nothing)
+  expect world.places[0].title() == "Birds of the Ysavel Marshes"
+}
+
+// Changes every bird with this look, as an older page or a text editor could.
+fn edited(saved: Str, bird: Bird, name: Name, given: Str?) -> Text {
+  addition = if given is some(text) { ",\"given_name\":{json.quote(text)}" } else { "" }
+  saved.replace(json.encode(bird.name), json.encode(name) + addition)
+}
+
+test "a saved world loses just those of her names that are invisible or read like another's" (
+  unseen: Unseen,
+  at: u8,
+) {
+  var world = with_a_traveler()
+  expect world.rename(0, 6, "Plum\u{200b} Thief") is none
+  birds = birds_of(world.places)
+  var saved = json.encode(world)
+  for (position, given) in [
+    (0, disguised(birds[13].shown_name(), unseen, at)),
+    (1, disguised(birds[5].name.english(), unseen, at)),
+    (2, tidy(unseen.text)),
+    (3, "Söhne"),
+    (14, disguised("Söhne", unseen, at)),
+  ] {
+    saved = edited(saved, birds[position], birds[position].name, given)
+  }
+
+  expect saved != json.encode(world) and from_storage(saved) == world
+}
+
+test "if a file was edited so that made-up names read alike, the later bird gets a spare one" (
+  unseen: Unseen,
+  at: u8,
+  is_latin: Bool,
+) {
+  world = with_a_traveler()
+  [first, second, ..] = world.places[0].flock.birds else panic("there are twelve")
+  twin = if is_latin {
+    Name { ..first.name, species: disguised(second.name.species, unseen, at) }
+  } else {
+    Name { ..first.name, epithet: disguised(second.name.epithet, unseen, at) }
+  }
+
+  saved = edited(json.encode(world), first, twin, none)
+  spare = Name { ..second.name, epithet: "Common", species: "vulgaris" }
+  expect json.encode(from_storage(saved)) == edited(saved, second, spare, none)
 }
