@@ -13,14 +13,14 @@ pub fn Name.latin(self) -> Text { "{@genus} {@species}" }
 pub fn Name.clashes_with(self, other: Name) -> Bool {
   claim result == clash(self, other)
 
-  @english() == other.english() or @latin() == other.latin()
+  read_alike(@english(), other.english()) or read_alike(@latin(), other.latin())
 }
 
 pub spec fn english_of(name: Name) -> Text { "{name.epithet} {name.noun}" }
 pub spec fn latin_of(name: Name) -> Text { "{name.genus} {name.species}" }
 
 pub spec fn clash(a: Name, b: Name) -> Bool {
-  english_of(a) == english_of(b) or latin_of(a) == latin_of(b)
+  seen(english_of(a)) == seen(english_of(b)) or seen(latin_of(a)) == seen(latin_of(b))
 }
 
 // A species descends from the ancestor by way of two forebears: the first of its guild, and then
@@ -47,19 +47,24 @@ pub spec fn shown_name_of(bird: Bird) -> Text {
   if bird.given_name is some(given) { given } else { english_of(bird.name) }
 }
 
-pub fn Bird.was_given(self, name: Str) -> Bool { @given_name is some(given) and given == name }
+pub fn Bird.was_given(self, name: Str) -> Bool {
+  claim result == is_called(self, name)
+
+  @given_name is some(given) and read_alike(given, name)
+}
 
 // This goes for its made-up name too, even while a given one hides it.
 pub fn Bird.answers_to(self, name: Str) -> Bool {
-  claim result or (name != english_of(@name) and not is_called(self, name))
+  claim result == goes_by(self, name)
 
-  read_alike(name, @shown_name()) or read_alike(name, @name.english())
+  @was_given(name) or read_alike(name, @name.english())
 }
 
 pub fn Bird.is_vagrant_in(self, habitat: Habitat) -> Bool { @niche.living(habitat) == 0 }
 
+// A saved world is held only to how its names are spelled. Those that just read alike are mended.
 pub fn Bird.agrees_with(self, other: Bird) -> Bool {
-  claim result == are_named_by_looks(self, other)
+  claim result == are_spelled_by_looks(self, other)
 
   is_alike = @look == other.look
   (@name.english() == other.name.english()) == is_alike
@@ -72,7 +77,20 @@ pub fn Bird.agrees_with(self, other: Bird) -> Bool {
 }
 
 fn Bird.has_taken_a_name_of(self, other: Bird) -> Bool {
-  @given_name is some(given) and (given == other.name.english() or other.was_given(given))
+  @given_name is some(given) and (given == other.name.english() or @given_name == other.given_name)
+}
+
+pub spec fn are_spelled_by_looks(a: Bird, b: Bird) -> Bool {
+  is_alike = a.look == b.look
+  (english_of(a.name) == english_of(b.name)) == is_alike
+    and (latin_of(a.name) == latin_of(b.name)) == is_alike
+    and if is_alike {
+      a.given_name == b.given_name
+    } else {
+      (if a.given_name is some(given) { given != english_of(b.name) })
+        and (if b.given_name is some(given) { given != english_of(a.name) })
+        and (a.given_name is none or a.given_name != b.given_name)
+    }
 }
 
 pub spec fn looks_of(birds: [Bird]) -> [Look] { birds.map(bird => bird.look) }
@@ -83,18 +101,17 @@ pub spec fn all_look_different(birds: [Bird]) -> Bool {
   }
 }
 
-// Birds that look the same have the same names, and birds that look different share none. That
-// covers a made-up name that's hidden by a given one, since it can come back at any time.
+// Birds that look the same have the same names, which show, and birds that look different have none
+// that read alike. That covers a made-up name that's hidden by a given one, since it can come back
+// at any time.
 pub spec fn are_named_by_looks(a: Bird, b: Bird) -> Bool {
   if a.look == b.look {
     english_of(a.name) == english_of(b.name)
       and latin_of(a.name) == latin_of(b.name)
       and a.given_name == b.given_name
+      and not has_an_invisible_name(a)
   } else {
-    not clash(a.name, b.name)
-      and not is_called(a, english_of(b.name))
-      and not is_called(b, english_of(a.name))
-      and (a.given_name is none or a.given_name != b.given_name)
+    not clash(a.name, b.name) and not has_a_name_of(a, b) and not has_a_name_of(b, a)
   }
 }
 
@@ -102,8 +119,16 @@ pub spec fn has_an_invisible_name(bird: Bird) -> Bool {
   bird.given_name is some(given) and seen(given).is_empty()
 }
 
+pub spec fn has_a_name_of(bird: Bird, other: Bird) -> Bool {
+  bird.given_name is some(given) and goes_by(other, given)
+}
+
+pub spec fn goes_by(bird: Bird, name: Text) -> Bool {
+  seen(english_of(bird.name)) == seen(name) or is_called(bird, name)
+}
+
 pub spec fn is_called(bird: Bird, name: Text) -> Bool {
-  bird.given_name is some(given) and given == name
+  bird.given_name is some(given) and seen(given) == seen(name)
 }
 
 // No other bird can have this made-up name while this one lives.

@@ -1,6 +1,7 @@
 // Proves that a whole world of rivals can't crowd every look, or hold every spare epithet.
 import ./bird { Bird, Name, english_of, is_called, latin_of }
 import ./elbow_room { differ_twice, max_rivals, unsettled, varies_only_in }
+import ./given_name { are_seen_in_turn, is_plain, seen }
 import ./look { Breast, Crest, LegColor, Look, Plumage, Throat }
 import ./names { holds }
 
@@ -85,6 +86,7 @@ pub proof fn some_look_is_free(start: Look, rivals: [Look]) {
 
 pub proof fn some_spare_is_free(spares: [(Text, Text)], noun: Text, genus: Text, birds: [Bird]) {
   require spares.all_distinct(it => it.0) and spares.all_distinct(it => it.1)
+  require every it in spares { is_plain(it.0) and is_plain(it.1) }
   require 4 * birds.size < spares.size
   claim any spare in spares { not is_held(spare, noun, genus, birds) }
 
@@ -99,24 +101,46 @@ spec fn is_held(spare: (Text, Text), noun: Text, genus: Text, birds: [Bird]) -> 
 
 proof fn few_are_held(spares: [(Text, Text)], noun: Text, genus: Text, birds: [Bird]) {
   require spares.all_distinct(it => it.0) and spares.all_distinct(it => it.1)
+  require every it in spares { is_plain(it.0) and is_plain(it.1) }
   claim spares.count(it => is_held(it, noun, genus, birds)) <= 4 * birds.size
 
   if birds.is_empty() { return }
   (bird, name, rest) = (birds[0], birds[0].name, birds[1..])
   few_are_held(spares, noun, genus, rest)
+  spares_read_differently(spares, noun, genus)
   prove spares.count(it => name.epithet == it.0) <= 1
-  prove spares.count(it => english_of(name) == "{it.0} {noun}") <= 1
-  prove spares.count(it => latin_of(name) == "{genus} {it.1}") <= 1
+  prove spares.count(it => seen(english_of(name)) == seen("{it.0} {noun}")) <= 1
+  prove spares.count(it => seen(latin_of(name)) == seen("{genus} {it.1}")) <= 1
   prove spares.count(it => is_called(bird, "{it.0} {noun}")) <= 1
   counts_cover(
     spares,
     it => is_held(it, noun, genus, birds),
     it => is_held(it, noun, genus, rest),
     it => name.epithet == it.0,
-    it => english_of(name) == "{it.0} {noun}",
-    it => latin_of(name) == "{genus} {it.1}",
+    it => seen(english_of(name)) == seen("{it.0} {noun}"),
+    it => seen(latin_of(name)) == seen("{genus} {it.1}"),
     it => is_called(bird, "{it.0} {noun}"),
   )
+}
+
+proof fn spares_read_differently(spares: [(Text, Text)], noun: Text, genus: Text) {
+  require spares.all_distinct(it => it.0) and spares.all_distinct(it => it.1)
+  require every it in spares { is_plain(it.0) and is_plain(it.1) }
+  claim spares.all_distinct(it => seen("{it.0} {noun}"))
+  claim spares.all_distinct(it => seen("{genus} {it.1}"))
+
+  prove every it in spares {
+    seen("{it.0} {noun}").size > 0 and seen("{it.0} {noun}")[0] == it.0
+  } by {
+    are_seen_in_turn(it.0, noun)
+  }
+
+  prove every it in spares {
+    seen("{genus} {it.1}").size > seen(genus).size
+      and seen("{genus} {it.1}")[seen(genus).size] == it.1
+  } by {
+    are_seen_in_turn(genus, it.1)
+  }
 }
 
 proof fn counts_cover<T: Exact>(

@@ -107,6 +107,21 @@ pub fn Flock.with_given_name(self, look: Look, given_name: GivenName?) -> Flock 
   }
 }
 
+pub fn Flock.with_names_of(self, renamed: [Bird]) -> Flock {
+  proved require renamed.size == flock_size
+  claim every i, bird in @birds {
+    result.birds[i] == Bird { ..bird, name: renamed[i].name, given_name: renamed[i].given_name }
+  }
+
+  Flock {
+    birds: List.filled_by(flock_size, i => Bird {
+      ..@birds[i],
+      name: renamed[i].name,
+      given_name: renamed[i].given_name,
+    }),
+  }
+}
+
 // Why a plate can't take in a bird from another.
 pub type Obstacle = lives_there | all_locked | epithet_locked
 

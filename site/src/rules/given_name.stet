@@ -50,14 +50,32 @@ spec fn seen_in(piece: [u8]) -> List<List<u8>> {
   if is_plain(piece) { [piece] } else { words_in(piece) else [] }
 }
 
+pub proof fn are_seen_in_turn(first: Text, second: Text) {
+  claim seen("{first} {second}") == seen(first) + seen(second)
+  claim if is_plain(first) { seen(first) == [first] }
+  claim if is_plain(second) { seen(second) == [second] }
+
+  parts_join(first, ' ', second)
+  flat_map_join(first.parts(' '), second.parts(' '), piece => seen_in(piece))
+}
+
 // An accent can be encoded in two ways, and pasted text can hold characters that don't show. This
 // is none if that's all there is.
 fn words_in(piece: Str) -> List<Text>? {
   var visible = ""
   for glyph in piece.chars {
-    if not unicode.is_default_ignorable(glyph) { visible.push_char(glyph) }
+    if not is_invisible(glyph) {
+      visible.push_char(if glyph == blank_braille { ' ' } else { glyph })
+    }
   }
 
   if visible.is_empty() { return none }
   unicode.words(unicode.nfc(visible)).map(word => "{word}")
+}
+
+const blank_braille: Char = '\u{2800}'
+
+// Unicode's list leaves out the marks for annotations and embedded objects, which aren't drawn.
+fn is_invisible(glyph: Char) -> Bool {
+  unicode.is_default_ignorable(glyph) or glyph is '\u{fff9}'..='\u{fffc}'
 }

@@ -7,6 +7,7 @@ import ./bird {
 import ./crowding { avoids_catches }
 import ./evolution { Evolution, ancestor_from }
 import ./flock { Flock, flock_size, max_elsewhere }
+import ./given_name { shows }
 import ./habitat { Habitat }
 import ./names { are_well_named, place_name }
 import ./ties { none_caught }
@@ -40,7 +41,7 @@ pub fn Guide.made_up_name(self) -> Text { "the {@place} {@run.habitat.landscape(
 
 pub fn Guide.name(self) -> Text {
   given = unicode.trim(@given_name)
-  if given.is_empty() { @made_up_name() } else { given }
+  if shows(given) { given } else { @made_up_name() }
 }
 
 pub fn Guide.title(self) -> Text { "Birds of {@name()}" }

@@ -1,11 +1,9 @@
 // All of a person's places. A `position` counts them from 0, and a plate's number from 1.
 import json { Json }
-import ./bird {
-  Bird, english_of, has_an_invisible_name, is_called, looks_of, names_agree, shown_name_of,
-}
+import ./bird { Bird, goes_by, has_an_invisible_name, looks_of, shown_name_of }
 import ./evolution { Evolution }
 import ./flock { can_take_in, flock_size, has_taken_in }
-import ./given_name { GivenName, seen, tidy }
+import ./given_name { GivenName, seen, shows, tidy }
 import ./guide { Guide, has_evolved_in, keeps_locked_birds, keeps_names_and_ancestor }
 import ./habitat { Habitat }
 import ./kinship {
@@ -13,6 +11,7 @@ import ./kinship {
   is_a_family,
 }
 import ./look { Look }
+import ./mending { are_mended_copies, mended, spellings_agree }
 import ./names { place_name, place_names }
 
 pub const max_places = 6
@@ -53,23 +52,28 @@ pub fn from_storage(text: Str) -> World? {
 // Whatever is read from a file or from the browser has to pass this.
 fn world_of(places: [Guide]) -> World? {
   claim match result {
-    some(world) => identical(world.places[..], places)
-    none =>
-      not (1 <= places.size <= max_places and have_one_ancestor(places) and all_names_agree(places))
+    some(world) => is_acceptable(places) and are_mended_copies(world.places, places)
+    none => not is_acceptable(places)
   }
 
   if not 1 <= places.size <= max_places { return none }
   if places.any(place => place.run.ancestor != places[0].run.ancestor) { return none }
   birds = birds_of(places)
   for i, a in birds {
-    invariant names_agree(birds[..i], birds)
+    invariant spellings_agree(birds[..i], birds)
 
     for b in birds {
       if not a.agrees_with(b) { return none }
     }
   }
 
-  World { places }
+  World { places: mended(places) }
+}
+
+spec fn is_acceptable(places: [Guide]) -> Bool {
+  1 <= places.size <= max_places
+    and have_one_ancestor(places)
+    and spellings_agree(all_birds(places), all_birds(places))
 }
 
 pub fn World.move_to(edit self, position: Int, habitat: Habitat) {
@@ -164,7 +168,7 @@ pub fn World.rename(edit self, position: Int, number: Int, typed: Str) -> Refusa
   claim stays_a_family(old self, self)
 
   bird = copy @places[position].flock.birds[number - 1]
-  name = tidy(typed)
+  name = if shows(tidy(typed)) { tidy(typed) } else { "" }
   if name == bird.shown_name() { return none }
   if name.is_empty() {
     @name_everywhere(bird.look, none)
@@ -200,7 +204,10 @@ fn World.namesake(self, look: Look, name: Str) -> (Bird, Int)? {
 
 // A bird that lives in several places has the same name in them all.
 fn World.name_everywhere(edit self, look: Look, given_name: GivenName?) {
-  proved require if given_name is some(name) { is_free_for(look, name, @places) }
+  proved require if given_name is some(name) {
+    not seen(name).is_empty() and is_free_for(look, name, @places)
+  }
+
   claim @places.size == old @places.size and stays_a_family(old self, self)
   claim every i, place in old @places {
     @places[i] == Guide { ..place, flock: @places[i].flock }
@@ -328,7 +335,7 @@ pub fn World.plates_with(self, is_wanted: fn(Bird) -> Bool) -> List<Int> {
     .filter(number => @places[number - 1].flock.birds.any(bird => is_wanted(bird)))
 }
 
-fn birds_of(places: [Guide]) -> List<Bird> {
+pub fn birds_of(places: [Guide]) -> List<Bird> {
   claim identical(result[..], all_birds(places))
 
   places.flat_map(place => place.flock.birds)
@@ -361,9 +368,7 @@ spec fn has_regrown(position: Int, habitat: Habitat, before: World, after: World
 
 spec fn is_free_for(look: Look, name: Text, places: [Guide]) -> Bool {
   every place in places {
-    every other in place.flock.birds {
-      other.look == look or (name != english_of(other.name) and not is_called(other, name))
-    }
+    every other in place.flock.birds { other.look == look or not goes_by(other, name) }
   }
 }
 
@@ -379,7 +384,11 @@ spec fn has_renamed(named: Bird, position: Int, name: Text, before: World, after
           now == was
         } else {
           now == Bird { ..was, given_name: now.given_name, is_locked: was.is_locked or gains_lock }
-            and if name.is_empty() { now.given_name is none } else { is_called(now, name) }
+            and if name.is_empty() {
+              now.given_name is none
+            } else {
+              now.given_name is some(given) and given == name
+            }
         }
       }
   }

@@ -1,0 +1,136 @@
+// A saved world may have names that are spelled differently but read alike, or that don't show.
+import random
+import ./bird {
+  Bird, are_named_by_looks, are_spelled_by_looks, clash, has_a_name_of, has_an_invisible_name,
+  names_agree,
+}
+import ./flock { flock_size }
+import ./given_name { shows }
+import ./guide { Guide }
+import ./kinship { all_birds, all_names_agree }
+import ./names { name_for }
+import ./world { birds_of, max_places }
+
+pub fn mended(places: [Guide]) -> List<Guide> {
+  proved require places.size <= max_places
+  proved require spellings_agree(all_birds(places), all_birds(places))
+  claim all_names_agree(result) and are_mended_copies(result, places)
+
+  saved = birds_of(places)
+  kept = saved.map(bird => without_bad_name(bird, saved))
+  birds = with_twins_renamed(kept)
+  prove every i, bird in saved { has_a_twin(kept[i], kept) == has_a_twin(bird, saved) }
+  prove every i, was in saved { is_mended_copy(birds[i], was, saved) }
+  var copies = List<Guide>()
+  for i, place in places {
+    invariant copies.size == i
+    invariant every k, done in copies { is_mended_place(done, places[k], saved) }
+    invariant every done in copies {
+      every bird in done.flock.birds { birds.has(bird) }
+    }
+
+    start = i * flock_size
+    proof are_listed_in_order(places, i)
+    flock = place.flock.with_names_of(birds[start..start + flock_size])
+    prove every j, bird in flock.birds { bird == birds[start + j] }
+    copies.push(Guide { ..place, flock })
+  }
+
+  copies
+}
+
+proof fn are_listed_in_order(places: [Guide], position: Int) {
+  require 0 <= position < places.size
+  claim every j, bird in places[position].flock.birds {
+    all_birds(places)[position * flock_size + j] == bird
+  }
+
+  if position > 0 { are_listed_in_order(places[1..], position - 1) }
+}
+
+fn without_bad_name(bird: Bird, birds: [Bird]) -> Bird {
+  claim result == if has_a_bad_name(bird, birds) { Bird { ..bird, given_name: none } } else { bird }
+
+  given = bird.given_name else return bird
+  is_taken = birds.any(other => other.look != bird.look and other.answers_to(given))
+  if shows(given) and not is_taken { bird } else { Bird { ..bird, given_name: none } }
+}
+
+// Made-up names read alike only in a file that was edited by hand. The later bird gets a spare one.
+fn with_twins_renamed(saved: [Bird]) -> List<Bird> {
+  proved require saved.size <= max_places * flock_size and agree_but_for_twins(saved)
+  claim names_agree(result, result) and differ_only_in_twins(result, saved)
+
+  var birds: List<Bird> = saved, rng = random.new(0)
+  for i in 0..saved.size {
+    invariant agree_but_for_twins(birds) and differ_only_in_twins(birds, saved)
+    invariant every j in 0..i {
+      every k in 0..j { not are_twins(birds[k], birds[j]) }
+    }
+
+    invariant every j, now in birds {
+      now.name == saved[j].name or every other in birds { not are_twins(other, now) }
+    }
+
+    bird = copy birds[i]
+    if birds[..i].any(other => other.look != bird.look and other.name.clashes_with(bird.name)) {
+      prove has_a_twin(saved[i], saved)
+      prove every was in saved { was.look != bird.look or has_a_twin(was, saved) }
+      name = name_for(bird, [], birds, [], edit rng)
+      birds = birds.map(it => if it.look == bird.look { Bird { ..it, name } } else { it })
+    }
+  }
+
+  birds
+}
+
+pub spec fn spellings_agree(here: [Bird], there: [Bird]) -> Bool {
+  every a in here {
+    every b in there { are_spelled_by_looks(a, b) }
+  }
+}
+
+spec fn has_a_bad_name(bird: Bird, birds: [Bird]) -> Bool {
+  has_an_invisible_name(bird)
+    or any other in birds { other.look != bird.look and has_a_name_of(bird, other) }
+}
+
+spec fn are_twins(a: Bird, b: Bird) -> Bool { a.look != b.look and clash(a.name, b.name) }
+
+spec fn has_a_twin(bird: Bird, birds: [Bird]) -> Bool {
+  any other in birds { are_twins(other, bird) }
+}
+
+spec fn agree_but_for_twins(birds: [Bird]) -> Bool {
+  every a in birds {
+    every b in birds {
+      if a.look == b.look { are_named_by_looks(a, b) } else { not has_a_name_of(a, b) }
+    }
+  }
+}
+
+spec fn differ_only_in_twins(birds: [Bird], saved: [Bird]) -> Bool {
+  birds.size == saved.size and every i, was in saved {
+    birds[i] == Bird { ..was, name: if has_a_twin(was, saved) { birds[i].name } else { was.name } }
+  }
+}
+
+pub spec fn are_mended_copies(places: [Guide], saved: [Guide]) -> Bool {
+  places.size == saved.size
+    and every i, place in saved { is_mended_place(places[i], place, all_birds(saved)) }
+}
+
+spec fn is_mended_place(now: Guide, was: Guide, saved: [Bird]) -> Bool {
+  now == Guide { ..was, flock: now.flock }
+    and every i, bird in was.flock.birds { is_mended_copy(now.flock.birds[i], bird, saved) }
+}
+
+// Her name goes just if it's bad, the made-up one changes only if it has a twin, and nothing else
+// is different.
+spec fn is_mended_copy(now: Bird, was: Bird, saved: [Bird]) -> Bool {
+  now == Bird {
+    ..was,
+    name: if has_a_twin(was, saved) { now.name } else { was.name },
+    given_name: if has_a_bad_name(was, saved) { none } else { was.given_name },
+  }
+}
