@@ -9,6 +9,19 @@ GEORGE = ("ג'ורג'", "ג'ורג'"[::-1])
 STARS = ("7 כוכבים", "7 כוכבים"[::-1])
 NIGHT_BIRD = ("طائر الليل!", "طائر الليل!"[::-1])
 
+# Only the first letter counts, whatever comes before it, and no unseen mark turns a name around or
+# reaches beyond it.
+MIXED = [
+    ("🇮🇱 דרור!", "!" + "דרור"[::-1] + "🇮🇱"),
+    ("\u200eנשר Rex", "Rex" + "נשר"[::-1]),
+    ("\u200fRex עורב!", "Rex" + "עורב"[::-1] + "!"),
+    ("\u202eOwl בז", "Owl" + "בז"[::-1]),
+    ("\u2069\u2067שחף 12", "12" + "שחף"[::-1]),
+    ("؟ Kite דיה", "؟ Kite" + "דיה"[::-1]),
+    ("\u3164ދޫނި 3!", "!3" + "ނިދޫ"),
+    ("ߞߐ\u2029ߣߐ!", "!" + "ߞߐߣߐ"[::-1]),
+]
+
 # For each block that has some text, its characters in the order typed and the order shown.
 READ_LINES = """
   const walker = root => document.createTreeWalker(root, NodeFilter.SHOW_TEXT);
@@ -18,13 +31,14 @@ READ_LINES = """
   const lines = new Set(nodes(document.documentElement)
     .filter(node => /[\\u0590-\\u07ff]/.test(node.data) && node.parentElement.checkVisibility())
     .map(node => block(node.parentElement)));
+  const letter = /\\p{RI}{2}|[^\\s\\p{DI}]\\p{M}*/gu;
   [...lines].map(line => {
-    const letters = nodes(line).flatMap(node => [...node.data.matchAll(/\\S/gu)].map(letter => {
+    const letters = nodes(line).flatMap(node => [...node.data.matchAll(letter)].map(found => {
       const range = new Range();
-      range.setStart(node, letter.index);
-      range.setEnd(node, letter.index + letter[0].length);
-      return { text: letter[0], box: range.getBoundingClientRect() };
-    })).filter(letter => !/\\p{Cf}/u.test(letter.text));
+      range.setStart(node, found.index);
+      range.setEnd(node, found.index + found[0].length);
+      return { text: found[0], box: range.getBoundingClientRect() };
+    }));
     const spell = () => letters.map(letter => letter.text).join(""), typed = spell();
     letters.sort(({ box: a }, { box: b }) =>
       Math.abs(a.bottom - b.bottom) > a.height / 2 ? a.bottom - b.bottom : a.x - b.x);
@@ -34,7 +48,8 @@ READ_LINES = """
 
 
 def inked(text):
-    return "".join(it for it in text if it != " " and unicodedata.category(it) != "Cf")
+    return "".join(it for it in text if unicodedata.category(it) not in ["Cf", "Zs", "Zp"]
+                   and it != "\u3164")
 
 
 def misplaced(tab, where, names, count):
@@ -87,5 +102,7 @@ def faults_everywhere(tab, names, place):
 with open_tab() as tab:
     tab.resize(1600, 1000)
     faults = faults_everywhere(tab, [GEORGE, STARS, NIGHT_BIRD], place=GEORGE)
+    for i, place in enumerate(MIXED):
+        faults += faults_everywhere(tab, [place, MIXED[i - 1], MIXED[i - 2]], place)
 
 finish(faults)

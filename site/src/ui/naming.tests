@@ -281,3 +281,12 @@ test "they fit the enlarged view and Identify too, and the field isn't printed" 
   tab.set_printing(true)
   expect tab.is_visible(css("#species-name")) and not tab.is_visible("Rename")
 }
+
+test "the fields run in the direction of the first letter too" {
+  tab = open_tab("/")
+  (name, direction) = each(("7 כוכבים", "rtl"), ("7 Stars", "ltr"), ("", "ltr"))
+  tab.type("Name", name)
+  tab.click(css("#name-1"))
+  tab.type(field, name)
+  for id in ["#place-name", "#bird-name"] { expect tab.attribute(css(id), "dir") == direction }
+}
