@@ -4,7 +4,8 @@ import unicode
 import ../rules/account { comparison }
 import ../rules/bird { Bird }
 import ../rules/couplets { Couplet, Lead, key_to, letter }
-import ../rules/guide { Guide }
+import ../rules/direction { direction_of, without_steering }
+import ../rules/guide { Guide, title_opening }
 import ../rules/pointers { field_marks, nearest_lookalike }
 import ../rules/wording
 import ../rules/world { World }
@@ -37,7 +38,7 @@ pub fn poster(atlas: World, shown: Int) -> Text {
   page = atlas.places[shown]
   var parts = List<Html>(), y = 0.0
   if atlas.plate_heading(shown) is some(plate) {
-    parts.push(centered(width / 2.0, 54.0, 26.0, plate))
+    parts.push(centered(width / 2.0, 54.0, 26.0, "{plate}"))
     y += number_height
   }
 
@@ -74,8 +75,10 @@ fn document(parts: [Html], height: F64) -> Html {
 }
 
 fn heading(page: Guide, top: F64) -> Html {
-  title = centered(width / 2.0, top + 85.0, title_size(page.title()), page.title())
-  summary = centered(width / 2.0, top + 122.0, 22.0, page.run.habitat.summary(), slant: "italic")
+  words = with_name(title_opening, page.name())
+  title = centered(width / 2.0, top + 85.0, title_size(page.title()), words)
+  summary =
+    centered(width / 2.0, top + 122.0, 22.0, "{page.run.habitat.summary()}", slant: "italic")
   """
     {title}{summary}
     <svg x="{margin}" y="{top + 145.0}" width="1500" height="250" viewBox="{scene_bounds.text()}">
@@ -97,10 +100,10 @@ fn ems_across(glyph: Char) -> F64 {
 }
 
 // Her name for a bird is set smaller too, if its line wouldn't fit. A made-up one always does.
-fn size_for(bird: Bird, line: Str, usual: F64, room: F64) -> F64 {
+fn size_for(bird: Bird, opening: Str, usual: F64, room: F64) -> F64 {
   if bird.given_name is none { return usual }
   var ems = 0.0
-  for letter in unicode.graphemes(line) { ems += letter_ems(letter) }
+  for letter in unicode.graphemes(opening + bird.shown_name()) { ems += letter_ems(letter) }
   min(usual, (10.0 * room / ems).floor() / 10.0)
 }
 
@@ -133,16 +136,17 @@ fn specimen(bird: Bird, birds: [Bird], lines: [Text]) -> Html {
   for label in labels_for(bird.look, field_marks(bird.look, birds)) {
     parts.append(paths(label.arrow()))
     baseline = label.center.y + 0.3 * font_size
-    parts.push(centered(label.center.x, baseline, font_size, label.text(), slant: "italic"))
+    parts.push(centered(label.center.x, baseline, font_size, "{label.text()}", slant: "italic"))
   }
 
   lookalike = nearest_lookalike(bird.look, birds)
-  name = "{bird.number} {bird.shown_name()}"
-  parts.push(centered(0.0, 68.0, size_for(bird, name, 24.0, name_width), name))
-  parts.push(centered(0.0, 91.0, 18.0, bird.name.latin(), slant: "italic"))
+  number = "{bird.number} "
+  size = size_for(bird, number, 24.0, name_width)
+  parts.push(centered(0.0, 68.0, size, with_name(number, bird.shown_name())))
+  parts.push(centered(0.0, 91.0, 18.0, "{bird.name.latin()}", slant: "italic"))
   parts.push(centered(0.0, 113.0, 16.0, "{bird.niche.habit}. Most like no. {lookalike.number}."))
   for i, note in lines {
-    parts.push(centered(0.0, 113.0 + F64(i + 1) * note_height, 16.0, note, slant: "italic"))
+    parts.push(centered(0.0, 113.0 + F64(i + 1) * note_height, 16.0, "{note}", slant: "italic"))
   }
 
   "{parts}"
@@ -168,23 +172,32 @@ fn key_entry(position: Int, couplet: Couplet) -> Html {
 }
 
 fn answer(y: F64, word: Str, lead: Lead) -> Html {
-  line = "{word}: {lead_text(lead)}"
-  size = if lead is :bird(bird) { size_for(bird, line, key_size, answer_width) } else { key_size }
-  "<text x='28' y='{y}' font-size='{size}'>{line}</text>"
+  match lead {
+    :couplet(position) => answer_line(y, key_size, "{word}: go to {letter(position)}")
+    :bird(bird) => {
+      opening = "{word}: {bird.number} "
+      size = size_for(bird, opening, key_size, answer_width)
+      answer_line(y, size, with_name(opening, bird.shown_name()))
+    }
+  }
 }
 
-fn lead_text(lead: Lead) -> Text {
-  match lead {
-    :couplet(position) => "go to {letter(position)}"
-    :bird(bird) => "{bird.number} {bird.shown_name()}"
-  }
+fn answer_line(y: F64, size: F64, words: Html) -> Html {
+  "<text x='28' y='{y}' font-size='{size}'>{words}</text>"
+}
+
+// A name ends its line, so it needs setting apart only if it runs the other way.
+fn with_name(opening: Str, name: Str) -> Html {
+  plain = without_steering(name)
+  if direction_of(name) == :ltr { return "{opening}{plain}" }
+  "{opening}<tspan direction='rtl' unicode-bidi='embed'>{plain}</tspan>"
 }
 
 fn moved(x: F64, y: F64, content: Html) -> Html {
   "<g transform='translate({x} {y})'>{content}</g>\n"
 }
 
-fn centered(x: F64, y: F64, size: F64, words: Str, slant: Literal = "normal") -> Html {
+fn centered(x: F64, y: F64, size: F64, words: Html, slant: Literal = "normal") -> Html {
   "<text x='{x}' y='{y}' font-size='{size}' font-style='{slant}' text-anchor='middle'>{words}</text>"
 }
 

@@ -3,8 +3,15 @@ import ./bird { Bird }
 import ./look { Feature, Look }
 import ./niche { Guild, Niche }
 
-// `gains` are the features that this one has and its parent didn't.
-pub data Branch { key title: Text, look: Look, gains: List<Feature>, children: List<Branch> }
+// `gains` are the features that this one has and its parent didn't. Only a living bird has a
+// number.
+pub data Branch {
+  key title: Text,
+  look: Look,
+  gains: List<Feature>,
+  children: List<Branch>,
+  number: Int? = none,
+}
 
 fn Branch.new(title: Str, look: Look, parent: Look, take children: List<Branch>) -> Branch {
   Branch { title, look, gains: look.differences(parent), children }
@@ -24,9 +31,10 @@ fn guild_branch(guild: Guild, ancestor: Look, birds: [Bird]) -> Branch? {
 
 fn genus_branch(members: [Bird]) -> Branch? {
   member = try members.first()
-  species = members.map(
-    bird => Branch("{bird.number} {bird.shown_name()}", bird.look, bird.genus_forebear, [])
-  )
+  species = members.map(bird => Branch {
+    ..Branch(bird.shown_name(), bird.look, bird.genus_forebear, []),
+    number: bird.number,
+  })
 
   Branch(member.name.genus, member.genus_forebear, member.guild_forebear, species)
 }

@@ -44,7 +44,9 @@ pub fn Guide.name(self) -> Text {
   if shows(given) { given } else { @made_up_name() }
 }
 
-pub fn Guide.title(self) -> Text { "Birds of {@name()}" }
+pub const title_opening = "Birds of "
+
+pub fn Guide.title(self) -> Text { title_opening + @name() }
 
 // The dice stay as they were, so with no locks, the same habitat gives the same birds for as long
 // as those elsewhere are the same.

@@ -1,6 +1,7 @@
 // The controls that describe the habitat.
 import icons { Icon }
 import ../art/sprites { sprite }
+import ../rules/direction { direction_of }
 import ../rules/habitat { Dial, foods, top_level }
 import ../rules/presets { Preset }
 import ../state
@@ -49,6 +50,7 @@ view PlaceName() {
       id="place-name"
       maxlength="36"
       autocomplete="off"
+      dir={direction_of(state.current.given_name).name}
       placeholder={state.current.made_up_name()}
       value={state.current.given_name}
       on.input={state.name_place(value)}

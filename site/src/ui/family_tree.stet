@@ -3,6 +3,7 @@ import ../rules/family { Branch, family_tree }
 import ../rules/wording
 import ../state
 import ./drawing { Portrait }
+import ./figure { ProperName }
 
 pub view FamilyTree() {
   <section class="chapter family" aria-labelledby="family-title">
@@ -19,7 +20,10 @@ view Lineage(branch: Branch) {
     <div class="relative" class.living={branch.children.is_empty()}>
       <div class="picture"><Portrait look={branch.look}/></div>
       <div>
-        <b>{branch.title}</b>
+        <b>
+          if branch.number is some(number) { "{number} " }
+          <ProperName name={branch.title}/>
+        </b>
         <p class="gains">{wording.labels(branch.gains)}</p>
       </div>
     </div>

@@ -1,6 +1,7 @@
 import ../art/figure { figure, figure_bounds }
 import ../art/labels { font_size, labels_for }
 import ../rules/bird { Bird }
+import ../rules/direction { direction_of, without_steering }
 import ../rules/look { Feature }
 import ../rules/wording
 import ./drawing { Drawing }
@@ -29,5 +30,10 @@ pub view Figure(bird: Bird, marks: [Feature]) {
 
 pub view NumberedName(bird: Bird) {
   <span class="numeral">"{bird.number} "</span>
-  {bird.shown_name()}
+  <ProperName name={bird.shown_name()}/>
+}
+
+// The name of a bird or a place runs its own way, and leaves the words around it where they are.
+pub view ProperName(name: Str) {
+  <bdi dir={direction_of(name).name}>{without_steering(name)}</bdi>
 }

@@ -1,8 +1,10 @@
 // The top of the guide's page: its title, and a view of the country.
 import ../art/scene { scene }
 import ../art/terrain { scene_bounds }
+import ../rules/guide { title_opening }
 import ../state
 import ./drawing { Drawing }
+import ./figure { ProperName }
 
 pub view Heading() {
   <header>
@@ -10,7 +12,8 @@ pub view Heading() {
       if state.atlas.plate_heading(state.position) is some(plate) {
         <span class="plate-number">"{plate} "</span>
       }
-      {state.current.title()}
+      {title_opening}
+      <ProperName name={state.current.name()}/>
     </h2>
     <p class="intro">{state.habitat.summary()}</p>
     <svg

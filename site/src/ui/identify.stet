@@ -10,6 +10,7 @@ import ../rules/look { Feature, Look }
 import ../rules/wording
 import ../state
 import ./drawing { Drawing, Portrait }
+import ./figure { ProperName }
 
 pub view Identify() {
   <div class="identify" tabindex="-1">
@@ -105,7 +106,7 @@ view Verdict(bird: Bird) {
     }
     <p class="verdict">
       if outing.mystery is not none { "Well spotted! " }
-      "It's no. {bird.number}, the " <b>{bird.shown_name()}</b> "."
+      "It's no. {bird.number}, the " <b><ProperName name={bird.shown_name()}/></b> "."
     </p>
   }
 }

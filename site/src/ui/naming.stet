@@ -1,5 +1,6 @@
 // The field in which she gives a bird a name of her own.
 import ../rules/bird { Bird }
+import ../rules/direction { direction_of }
 import ../rules/given_name { max_name_length, read_alike }
 import ../rules/world { Refusal }
 import ../state
@@ -33,6 +34,7 @@ pub view NameField(bird: Bird) {
     <input
       id="bird-name"
       autocomplete="off"
+      dir={direction_of(@typed).name}
       aria-invalid={@complaint is not none}
       aria-describedby="bird-name-complaint"
       value={edit @typed}

@@ -3,6 +3,7 @@ import icons { Icon }
 import widgets/tabs
 import ../rules/world { max_places }
 import ../state
+import ./figure { ProperName }
 
 pub view Places() {
   live names = state.atlas.places.map(place => place.name())
@@ -18,7 +19,7 @@ pub view Places() {
       on.select={state.show(value.0)}
     >
       view label(item) {
-        <span><span class="numeral">"{item.0 + 1} "</span>{item.1}</span>
+        <span><span class="numeral">"{item.0 + 1} "</span><ProperName name={item.1}/></span>
       }
     </tabs.Tabs>
     <div class="button-row">

@@ -7,7 +7,7 @@ import ../rules/guide { Guide }
 import ../rules/pointers { field_marks, nearest_lookalike }
 import ../rules/wording { also_note }
 import ../state
-import ./figure { Figure, NumberedName }
+import ./figure { Figure, NumberedName, ProperName }
 import ./naming { NameField }
 
 var open_number: Int? = none
@@ -86,7 +86,7 @@ view Destination(bird: Bird, position: Int, place: Guide) {
       "Send to plate {position + 1}"
     </button>
     <span id="destination-{position + 1}">
-      "{place.name()} "
+      <ProperName name={place.name()}/> " "
       if @obstacle is some(obstacle) {
         <span class="obstacle">
           match obstacle {
