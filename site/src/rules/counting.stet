@@ -1,7 +1,7 @@
 // Proves that a whole world of rivals can't crowd every look, or hold every spare epithet.
 import ./bird { Bird, Name, english_of, is_called, latin_of }
 import ./elbow_room { differ_twice, max_rivals, unsettled, varies_only_in }
-import ./given_name { are_seen_in_turn, is_plain, seen }
+import ./given_name { is_plain, seen }
 import ./look { Breast, Crest, LegColor, Look, Plumage, Throat }
 import ./names { holds }
 
@@ -128,19 +128,6 @@ proof fn spares_read_differently(spares: [(Text, Text)], noun: Text, genus: Text
   require every it in spares { is_plain(it.0) and is_plain(it.1) }
   claim spares.all_distinct(it => seen("{it.0} {noun}"))
   claim spares.all_distinct(it => seen("{genus} {it.1}"))
-
-  prove every it in spares {
-    seen("{it.0} {noun}").size > 0 and seen("{it.0} {noun}")[0] == it.0
-  } by {
-    are_seen_in_turn(it.0, noun)
-  }
-
-  prove every it in spares {
-    seen("{genus} {it.1}").size > seen(genus).size
-      and seen("{genus} {it.1}")[seen(genus).size] == it.1
-  } by {
-    are_seen_in_turn(genus, it.1)
-  }
 }
 
 proof fn counts_cover<T: Exact>(

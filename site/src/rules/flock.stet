@@ -350,7 +350,6 @@ fn Flock.named(self, run: Evolution, elsewhere: [Bird]) -> Flock {
     }
   }
 
-  prove every it in holders { birds.has(it) }
   prove identical(looks_of(birds), looks_of(@birds))
   prove birds[0].look != birds[1].look
   proof stay_well_named(holders, birds, elsewhere)

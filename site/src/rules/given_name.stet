@@ -50,15 +50,6 @@ spec fn seen_in(piece: [u8]) -> List<List<u8>> {
   if is_plain(piece) { [piece] } else { words_in(piece) else [] }
 }
 
-pub proof fn are_seen_in_turn(first: Text, second: Text) {
-  claim seen("{first} {second}") == seen(first) + seen(second)
-  claim if is_plain(first) { seen(first) == [first] }
-  claim if is_plain(second) { seen(second) == [second] }
-
-  parts_join(first, ' ', second)
-  flat_map_join(first.parts(' '), second.parts(' '), piece => seen_in(piece))
-}
-
 // An accent can be encoded in two ways, and pasted text can hold characters that don't show. This
 // is none if that's all there is.
 fn words_in(piece: Str) -> List<Text>? {

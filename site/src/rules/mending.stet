@@ -19,7 +19,6 @@ pub fn mended(places: [Guide]) -> List<Guide> {
   saved = birds_of(places)
   kept = saved.map(bird => without_bad_name(bird, saved))
   birds = with_twins_renamed(kept)
-  prove every i, bird in saved { has_a_twin(kept[i], kept) == has_a_twin(bird, saved) }
   prove every i, was in saved { is_mended_copy(birds[i], was, saved) }
   var copies = List<Guide>()
   for i, place in places {
@@ -32,7 +31,6 @@ pub fn mended(places: [Guide]) -> List<Guide> {
     start = i * flock_size
     proof are_listed_in_order(places, i)
     flock = place.flock.with_names_of(birds[start..start + flock_size])
-    prove every j, bird in flock.birds { bird == birds[start + j] }
     copies.push(Guide { ..place, flock })
   }
 

@@ -193,8 +193,6 @@ fn World.namesake(self, look: Look, name: Str) -> (Bird, Int)? {
   }
 
   for at, place in @places {
-    invariant is_free_for(look, name, @places[..at])
-
     holder = place.flock.birds.first_where(it => it.look != look and it.answers_to(name))
     if holder is some(found) { return (found, at) }
   }
