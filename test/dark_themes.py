@@ -1,10 +1,13 @@
 #!/usr/bin/env python3
 """Has the browser darken the page, and looks at the pixels."""
-from collections import Counter
+from collections import Counter, namedtuple
 
 from chromium import finish, open_tab
 
-THEMES = ["a dark high-contrast theme", "automatic dark mode"]
+Theme = namedtuple("Theme", "scheme forces_colors darkens", defaults=["light", False, False])
+DAY = Theme()
+THEMES = [Theme("light", darkens=True), Theme("dark", darkens=True),
+          Theme("light", forces_colors=True), Theme("dark", forces_colors=True)]
 WHITE, BLACK, BROWN = (0xFF, 0xFD, 0xF6), (0x26, 0x22, 0x1F), (0x4A, 0x42, 0x3C)
 
 COUNT_COLORS = """(async () => {
@@ -20,9 +23,9 @@ COUNT_COLORS = """(async () => {
 
 def set_theme(tab, theme):
     tab.call("Emulation.setEmulatedMedia", features=[
-        {"name": "prefers-color-scheme", "value": "dark" if theme else "light"},
-        {"name": "forced-colors", "value": "active" if theme == THEMES[0] else "none"}])
-    tab.call("Emulation.setAutoDarkModeOverride", enabled=theme == THEMES[1])
+        {"name": "prefers-color-scheme", "value": theme.scheme},
+        {"name": "forced-colors", "value": "active" if theme.forces_colors else "none"}])
+    tab.call("Emulation.setAutoDarkModeOverride", enabled=theme.darkens)
 
 
 def colors_in(tab, element):
@@ -64,17 +67,56 @@ def faint_words(tab, figure):
     return faults
 
 
-def faults_of_marsh(tab):
-    tab.first_visit()
-    faults = faint_words(tab, "#bird-1")
+def faint_bill(tab, picture):
+    """A thin bill leaves most of its box empty, so the middling shade there is what's behind it."""
+    colors = colors_in(tab, f"""one("{picture} path[fill='#4a423c']")""")
+    behind = sorted(colors.elements(), key=luminance)[colors.total() // 2]
+    is_plain = colors[BROWN] >= 10 and contrast(BROWN, behind) >= 4.5
+    return [] if is_plain else [f"in {picture}, the bill doesn't show"]
+
+
+def faults_of_waders(tab):
+    faults = faint_words(tab, "#bird-1") + faint_words(tab, "#bird-4")
     if colors_in(tab, "one('#bird-1 .figure')")[WHITE] < 200:
         faults.append("no. 1's cheek isn't white")
     for number, part, color in [(2, "mask", BLACK), (4, "bill", BROWN)]:
         colors = colors_in(tab, f"one('#bird-{number} .figure')")
         if colors[color] < 100 or contrast(color, ground(colors)) < 4.5:
             faults.append(f"no. {number}'s {part} doesn't show")
-    tab.click("#name-1")
-    return faults + faint_words(tab, ".subject")
+    for number in [1, 4]:
+        tab.click(f"#name-{number}")
+        faults += faint_words(tab, ".subject")
+        faults += faint_bill(tab, ".subject") if number == 4 else []
+        tab.click("[aria-label=Close]")
+    return faults
+
+
+def faults_of_sickle_bill(tab):
+    """Finds no. 10 wherever it's drawn."""
+    no_10 = "[aria-label^='sandy back, sickle bill']"
+    faults = faint_bill(tab, f".plate {no_10}") + faint_bill(tab, f".living {no_10}")
+    tab.click("#name-11")
+    faults += faint_bill(tab, f".rival {no_10}")
+    for step in ["[aria-label=Close]", "Identify", "Yes", "No"]:
+        tab.click(step)
+    assert tab.run("one('.question').textContent") == "Does it have a thin, down-curved bill?"
+    faults += faint_bill(tab, ".sample")
+    for step in ["Yes", "No"]:
+        tab.click(step)
+    faults += faint_bill(tab, f".found {no_10}")
+    for _ in range(500):
+        tab.click("Spot a mystery bird")
+        if tab.run(f'one(".spyglass {no_10}") != null'):
+            break
+    return faults + faint_bill(tab, f".spyglass {no_10}")
+
+
+def faults_of_marsh(tab):
+    tab.first_visit()
+    faults = faults_of_waders(tab)
+    tab.click("[aria-label='Lock no. 4']")
+    faults += [f"once no. 4 is locked, {fault}" for fault in faults_of_waders(tab)]
+    return faults + faults_of_sickle_bill(tab)
 
 
 def recolored(tab, where, css):
@@ -83,7 +125,7 @@ def recolored(tab, where, css):
         set_theme(tab, theme)
         return [colors_in(tab, f"all({css!r})[{i}]") for i in range(tab.run(f"all({css!r}).length"))]
 
-    by_day = look(None)
+    by_day = look(DAY)
     assert by_day, f"{where} has no drawing"
     return [f"with {theme}, drawing {i + 1} in {where} isn't in its own colors"
             for theme in THEMES for i, colors in enumerate(look(theme))
