@@ -101,7 +101,7 @@ class Tab:
 
 
 @contextlib.contextmanager
-def open_tab():
+def open_tab(*flags):
     program = os.environ.get("CHROME_PATH") or shutil.which("chromium") or sys.exit("no Chromium")
     handler = functools.partial(QuietHandler, directory=os.environ["SITE"])
     server = http.server.ThreadingHTTPServer(("127.0.0.1", 0), handler)
@@ -111,7 +111,7 @@ def open_tab():
         browser = subprocess.Popen(
             ["sh", "-c", 'exec "$@" 3<&0 4>&1 </dev/null >/dev/null 2>&1', "sh", program,
              "--headless", "--no-sandbox", "--remote-debugging-pipe", "--hide-scrollbars",
-             "--disable-background-networking", f"--user-data-dir={profile}"],
+             "--disable-background-networking", f"--user-data-dir={profile}", *flags],
             stdin=subprocess.PIPE, stdout=subprocess.PIPE)
         try:
             yield Tab(browser, f"http://127.0.0.1:{server.server_port}")
