@@ -14,6 +14,9 @@
   --font-heading: var(--serif);
   --font-size: 16px;
   --radius: 4px;
+
+  /* Automatic dark mode takes an SVG of up to 64 by 64 pixels for an icon, and lightens its ink. */
+  --least-drawing-width: 66px;
 }
 
 html,
@@ -24,6 +27,11 @@ body,
 
   /* The birds' colors are what tells them apart, so the browser mustn't darken them. */
   color-scheme: only light;
+}
+
+/* On a light system, Chromium's automatic dark mode overrules that. Only light-dark() can tell. */
+@supports (color: light-dark(white, black)) {
+  .paper { fill: light-dark(transparent, var(--paper)); }
 }
 
 /* A high-contrast theme recolors the text, but each drawing keeps its ink and its paper. */

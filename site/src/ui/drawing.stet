@@ -1,5 +1,5 @@
 import ../art/portrait { portrait, portrait_bounds }
-import ../art/shapes { Shape }
+import ../art/shapes { Bounds, Shape }
 import ../rules/look { Look }
 import ../rules/wording
 
@@ -18,6 +18,19 @@ pub view Drawing(shapes: [Shape]) {
   </g>
 }
 
+// What a bird is drawn on if the browser darkens the page. It's a shape, since a browser that
+// darkens backgrounds leaves shapes alone. At other times it's clear.
+pub view Paper(bounds: Bounds) {
+  <rect
+    class="paper"
+    x={bounds.left}
+    y={bounds.top}
+    width={bounds.width}
+    height={bounds.height}
+    fill="none"
+  />
+}
+
 // A bird by itself, as wide as its parent.
 pub view Portrait(look: Look) {
   <svg
@@ -26,6 +39,7 @@ pub view Portrait(look: Look) {
     role="img"
     aria-label={wording.description(look)}
   >
+    <Paper bounds={portrait_bounds(look)}/>
     <Drawing shapes={portrait(look)}/>
   </svg>
 }

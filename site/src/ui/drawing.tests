@@ -39,7 +39,7 @@ fn expect_drawn_as_described(tab: BrowserTab, picture: Str) {
 
   marks = tab.texts(css("{picture} .pointer text")).map(label => feature_called(label))
   for i, label in labels_for(look, marks) {
-    pointer = "{picture} > .pointer:nth-child({i + 2})"
+    pointer = "{picture} > .pointer:nth-of-type({i + 2})"
     expect ends_with(tab, "{pointer} > g", label.arrow())
     place = ["x", "y"].map(name => tab.attribute(css("{pointer} text"), name)?.to_float())
     expect place.map(it => it?.round()) == [label.center.x.round(), label.center.y.round()]
@@ -80,7 +80,7 @@ test "a mystery bird is drawn as described, and each question's sample has what 
     tab.click("Spot a mystery bird")
     expect_drawn_as_described(tab, ".spyglass svg")
     while tab.count(css(".question")) > 0 {
-      expect ends_with(tab, ".sample > g", portrait(look_with([
+      expect ends_with(tab, ".sample svg > g", portrait(look_with([
         feature_asked_in(tab, ".question"),
       ])))
       tab.click(answer)

@@ -61,6 +61,7 @@ li li::after {
 .picture {
   flex: none;
   width: 5rem;
+  min-width: var(--least-drawing-width);
 }
 
 .gains {

@@ -4,7 +4,7 @@ import ../rules/bird { Bird }
 import ../rules/direction { direction_of, without_steering }
 import ../rules/look { Feature }
 import ../rules/wording
-import ./drawing { Drawing }
+import ./drawing { Drawing, Paper }
 
 // A bird with a labeled pointer to each of these marks.
 pub view Figure(bird: Bird, marks: [Feature]) {
@@ -16,6 +16,7 @@ pub view Figure(bird: Bird, marks: [Feature]) {
     role="img"
     aria-label="{wording.description(bird.look)}.{@pointed}"
   >
+    <Paper bounds={figure_bounds(bird.look)}/>
     <Drawing shapes={figure(bird)}/>
     for i, label in labels_for(bird.look, marks) key i {
       <g class="pointer">

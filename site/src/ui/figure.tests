@@ -54,7 +54,7 @@ test "an arrow's tip is drawn on its feature" {
   expect tab.texts(css("#bird-3 .pointer text"))[0] == "spoon bill"
 
   // This wader's head is at (44.1, -216.2), and the middle of its bill is some 41 to the right.
-  tip = css("#bird-3 .pointer:nth-child(2) path:last-child")
+  tip = css("#bird-3 .pointer:nth-of-type(2) path:last-child")
   expect (tab.attribute(tip, "transform") else "").starts_with("translate(84.9 -213.7)")
 }
 

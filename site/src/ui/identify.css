@@ -23,10 +23,22 @@
 }
 
 .sample {
-  width: 100%;
+  display: flex;
+  justify-content: center;
+  aspect-ratio: 1;
+  overflow: hidden;
   border: 1px solid var(--rule);
   border-radius: 50%;
   background: #e4ede6;
+  forced-color-adjust: none;
+}
+
+/* Any extra width is outside the circle, so the bird is no larger for it. */
+.sample svg {
+  flex: none;
+  width: max(100%, var(--least-drawing-width));
+  height: 100%;
+  background: none;
 }
 
 .question,
@@ -88,7 +100,15 @@
 /* It faces the other way from the birds on the plate, which makes it harder to match at a glance. */
 .spyglass :global(svg) {
   scale: -0.92 0.92;
+  overflow: visible;
   background: none;
+}
+
+/* The paper fills the glass. */
+.spyglass :global(.paper) {
+  scale: 3;
+  transform-box: fill-box;
+  transform-origin: center;
 }
 
 @media (width < 56rem) {

@@ -9,7 +9,7 @@ import ../rules/couplets { letter }
 import ../rules/look { Feature, Look }
 import ../rules/wording
 import ../state
-import ./drawing { Drawing, Portrait }
+import ./drawing { Drawing, Paper, Portrait }
 import ./figure { ProperName }
 
 pub view Identify() {
@@ -67,10 +67,14 @@ view Question(position: Int) {
 // Shows what a feature looks like, on an otherwise plain bird.
 view Sample(feature: Feature) {
   live look = plain_but_for(feature)
+  live bounds = close_up(feature, @look)
 
-  <svg class="sample" viewBox={close_up(feature, @look).text()} aria-hidden="true">
-    <Drawing shapes={portrait(@look)}/>
-  </svg>
+  <div class="sample">
+    <svg viewBox={@bounds.text()} aria-hidden="true">
+      <Paper bounds={@bounds}/>
+      <Drawing shapes={portrait(@look)}/>
+    </svg>
+  </div>
 }
 
 fn plain_but_for(feature: Feature) -> Look {
