@@ -78,6 +78,23 @@ class Tab:
         self.act(f"""(all("button").find(it => it.textContent.trim() == {label!r})
                       ?? one({label!r})).click()""")
 
+    def press(self, key):
+        code = {"Tab": 9, "Enter": 13, "Escape": 27}[key]
+        for kind in ["keyDown", "keyUp"]:
+            self.call("Input.dispatchKeyEvent", type=kind, key=key, code=key,
+                      windowsVirtualKeyCode=code, text="\r" if key == "Enter" else "")
+        self.act("")
+
+    def point_at(self, css, clicks=False):
+        """Moves the mouse to an element, and leaves it there."""
+        spot = self.run(f"""one({css!r}).scrollIntoView({{ block: "center" }});
+            const box = one({css!r}).getClientRects()[0];
+            ({{ x: box.x + box.width / 2, y: box.y + box.height / 2 }})""")
+        self.call("Input.dispatchMouseEvent", type="mouseMoved", **spot)
+        for kind in ["mousePressed", "mouseReleased"] if clicks else []:
+            self.call("Input.dispatchMouseEvent", type=kind, button="left", clickCount=1, **spot)
+        self.act("")
+
     def type(self, css, text):
         self.act(f"""one({css!r}).value = {json.dumps(text)};
             for (const kind of ["input", "change"])
