@@ -72,7 +72,44 @@ def faults_of_enlarged_bird(tab):
     return faults_with_focus_on(tab, ".rival button", untouched)
 
 
+def wander(tab, within):
+    """Stops wherever Tab does, points at each control and follows each link, saying what it did."""
+    tab.run("window.reached = new Set()")
+    for _ in range(200):
+        tab.press("Tab")
+        if tab.run("reached.has(document.activeElement)"):
+            break
+        stop = tab.run("""const it = document.activeElement; reached.add(it);
+                          it.id || it.ariaLabel || it.textContent.slice(0, 30)""")
+        yield f"with the focus on '{stop}'"
+
+    controls = tab.run(f"""all("a, button:enabled:not([tabindex='-1'])", one({within!r})).map((it, i) => {{
+        it.dataset.control = i;
+        return [it.ariaLabel ?? it.textContent, it.tagName == "A"];
+    }})""")
+    assert controls and tab.run("reached.size") >= len(controls), "Tab missed some controls"
+    for i, (words, is_link) in enumerate(controls):
+        tab.point_at(f"{within} [data-control='{i}']", clicks=is_link)
+        yield f"after following '{words}'" if is_link else f"with the mouse on '{words}'"
+
+
+def faults_of_wandering(tab, within):
+    """Backgrounds are on, since they only add to what's printed."""
+    tab.point_at(f"{within} h2")
+    untouched = printout(tab, has_backgrounds=True)
+    return [f"in {within}, {when}, the printout has changed" for when in wander(tab, within)
+            if printout(tab, has_backgrounds=True) != untouched]
+
+
 with open_tab() as tab:
     faults = faults_of_plate(tab) + faults_of_enlarged_bird(tab)
+
+    # A second place adds controls, and a short window makes the enlarged view scroll.
+    tab.resize(1280, 500)
+    for within, opener in [("main", "[aria-label='Lock no. 4']"), ("dialog", "#name-4")]:
+        tab.first_visit()
+        for step in ["Add a place", opener]:
+            tab.click(step)
+        faults += faults_of_wandering(tab, within)
 
 finish(faults)
