@@ -179,6 +179,8 @@ button:where(:not(.primary, .ghost, .plain, .link, [role="tab"])) {
     zoom: 0.68;
   }
 
+  :focus-visible { outline: none; }
+
   /* An enlarged bird is printed in place of the page, and not on top of it. */
   .desk:has(dialog[open]) main { display: none; }
 

@@ -18,9 +18,11 @@
   scroll-margin-top: 25vh;
 }
 
-.couplet:target {
-  border-radius: 6px;
-  background: #f4e8c9;
+@media screen {
+  .couplet:target {
+    border-radius: 6px;
+    background: #f4e8c9;
+  }
 }
 
 .couplet p {
