@@ -31,7 +31,9 @@ body,
 
 /* On a light system, Chromium's automatic dark mode overrules that. Only light-dark() can tell. */
 @supports (color: light-dark(white, black)) {
-  .paper { fill: light-dark(transparent, var(--paper)); }
+  @media screen {
+    .paper { fill: light-dark(transparent, var(--paper)); }
+  }
 }
 
 /* A high-contrast theme recolors the text, but each drawing keeps its ink and its paper. */
