@@ -21,6 +21,14 @@ test "Undo brings back birds that were regrown by mistake, and Redo takes them a
   expect plate_features(tab) == second and tab.is_disabled("Redo")
 }
 
+test "Undo takes back the last 200 changes, and no more" {
+  set_time_limit(3m)
+  tab = open_tab("/")
+  for _ in 0..201 { tab.click("Lock no. 1") }
+  for _ in 0..200 { tab.click("Undo") }
+  expect tab.is_disabled("Undo") and tab.attribute("Lock no. 1", "aria-pressed") == "true"
+}
+
 // Takes hold of the dial at the first of these levels, and lets go at the last.
 fn drag_water(tab: BrowserTab, levels: [Int]) {
   width = tab.bounding_box("Water").width

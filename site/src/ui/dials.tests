@@ -14,6 +14,21 @@ test "a preset sets every dial, and the title follows" {
   expect tab.texts(css(".presets [aria-pressed=true]")) == ["Prairie"]
 }
 
+test "the title names the landscape, which goes by the water, the grass and the fruit" {
+  set_time_limit(2m)
+  tab = open_tab("/")
+  for (water, grass, fruit, landscape) in [
+    (0, 0, 2, "Desert"), (1, 1, 2, "Barrens"), (1, 2, 2, "Steppe"), (2, 1, 2, "Mudflats"),
+    (2, 3, 2, "Meadows"), (4, 3, 2, "Reedbeds"), (4, 3, 3, "Reedbeds"), (2, 3, 3, "Groves"),
+  ] {
+    for (dial, level) in [("Water", water), ("Grass", grass), ("Fruit", fruit)] {
+      tab.type(dial, "{level}")
+    }
+
+    expect tab.texts(css(".sheet-title")) == ["Birds of the Ysavel {landscape}"]
+  }
+}
+
 test "seed eaters get stout bills, and their legs grow with the grass" {
   tab = open_tab("/")
   for dial in Dial.all {

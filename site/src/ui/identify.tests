@@ -29,6 +29,19 @@ test "truthful answers find each bird, and rule out all the others" {
   }
 }
 
+test "each question says how many birds are left, and her answers are listed" {
+  tab = open_key()
+  for (left, answer) in [(12, "Yes"), (6, "No"), (3, "Yes"), (2, "No")] {
+    expect tab.texts(css(".remaining")) == ["{left} birds left"]
+    tab.click(answer)
+  }
+
+  expect tab.texts(css(".verdict")) == ["It's no. 10, the Sickle-billed Tippler."]
+  expect tab.texts(css(".trail .letter")) == ["A", "B", "E", "F"]
+  expect tab.texts(css(".step"))
+    == ["scarlet throat? Yes", "wing patch? No", "sickle bill? Yes", "forked tail? No"]
+}
+
 test "an answer leaves just the birds that fit it, and can be changed" {
   tab = open_key()
   asked = feature_asked_in(tab, ".question")

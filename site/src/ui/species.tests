@@ -223,3 +223,24 @@ test "on a phone she can reach all six places, and nothing scrolls sideways" {
   tab.click(css(".locked .name"))
   expect not tab.overflows_horizontally(css("dialog"))
 }
+
+fn field_notes(tab: BrowserTab, number: Int) -> List<Text> {
+  tab.click(css("#name-{number}"))
+  notes = tab.texts(css(".subject p"))
+  tab.click("Close")
+  notes
+}
+
+test "a bird has its habits and its voice, which a lock keeps" {
+  tab = open_tab("/")
+  notes = field_notes(tab, 4)
+  expect notes == [
+    "Habits. Sweeps pools for larvae, swinging its bill from side to side like a scythe. "
+      + "Its long legs take it well out from the shore.",
+    "Voice. A nasal “wik-wik-kaa”, mostly at dusk.",
+  ]
+  expect field_notes(tab, 11)[1] == "Voice. A thin “zeet-zeet-zeet-lee”, mostly at noon."
+
+  for step in ["Lock no. 4", "Orchard", "Regrow 11 cousins"] { tab.click(step) }
+  expect field_notes(tab, 4) == notes
+}
