@@ -1,7 +1,8 @@
 import json
 import test_tabs { BrowserTab, css, open_tab }
-import ./old_lagoon { old_lagoon, open_saved }
-import ./reading { go_to_plate, plate_features, plate_names }
+import ./testing/driving { open_saved }
+import ./testing/old_saves { old_lagoon, old_marsh, old_world }
+import ./testing/reading { go_to_plate, plate_features, plate_names }
 import ./rules/guide { Guide }
 import ./rules/wording { description }
 
@@ -187,8 +188,6 @@ test "an older guide opens with its own birds, names and locks, and a lock renam
   expect tab.texts(css(".locked h3")) == ["3 Sandy Slopwit", "8 Dagger-billed Dunkard"]
 }
 
-const old_marsh: Str = embed "old_marsh.json"
-
 test "a guide from before there were worlds opens as a world of one place" {
   tab = open_saved(old_marsh)
   expect not tab.has_text(css("body"), "couldn't be read")
@@ -197,9 +196,6 @@ test "a guide from before there were worlds opens as a world of one place" {
   kept = json.decode<World>(tab.stored(:local, "guide") else "")
   expect kept.places == [json.decode<Guide>(old_marsh)]
 }
-
-// Two places, as the page saved them before birds could be named. One bird lives in both.
-pub const old_world: Str = embed "old_world.json"
 
 test "a world from before birds could be named opens as it was" {
   tab = open_saved(old_world)

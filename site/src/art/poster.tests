@@ -1,7 +1,7 @@
 import html
 import json
-import ../old_lagoon { old_lagoon }
-import ../proofreading { Entry, compared_in, expect_true_pointers, lookalike_in }
+import ../testing/old_saves { old_lagoon }
+import ../testing/proofreading { Entry, compared_in, expect_true_pointers, lookalike_in }
 import ../rules/habitat { Habitat }
 import ../rules/look { Part }
 import ../rules/presets { Preset }

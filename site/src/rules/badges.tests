@@ -1,4 +1,4 @@
-import ./specimens { birds_like }
+import ../testing/specimens { birds_like }
 
 test "with badges, each bird has a feature that no other has" (looks: [Look; 12]) {
   birds = with_badges(birds_like(looks))

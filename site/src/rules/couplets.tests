@@ -1,4 +1,4 @@
-import ./specimens { birds_like }
+import ../testing/specimens { birds_like }
 
 test "the questions after a yes are numbered before those after a no" {
   birds = birds_like([

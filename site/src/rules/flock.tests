@@ -1,6 +1,6 @@
 import ./habitat { Habitat }
 import ./look { Bill, Look, Neck }
-import ./specimens { birds_like }
+import ../testing/specimens { birds_like }
 
 const marsh = Evolution {
   ancestor: Look { crest: :fan },

@@ -1,4 +1,4 @@
-import ./specimens { birds_like }
+import ../testing/specimens { birds_like }
 
 test "one bird needs no question" {
   birds = birds_like([Look {}])

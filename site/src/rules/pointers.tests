@@ -1,4 +1,4 @@
-import ./specimens { birds_like }
+import ../testing/specimens { birds_like }
 
 test "a striking feature gets no pointer if the lookalike has it too" {
   look = Look { crest: :fan, leg_color: :red }

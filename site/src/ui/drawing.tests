@@ -2,7 +2,7 @@
 // draws that very list, for the bird that each picture is described as.
 import test_tabs { BrowserTab, css, open_tab }
 import ../art/labels { labels_for }
-import ../reading { feature_asked_in, features_in, plate_features }
+import ../testing/reading { feature_asked_in, features_in, plate_features }
 import ../rules/look { Feature, Part }
 
 with test_tabs

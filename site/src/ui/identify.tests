@@ -1,5 +1,5 @@
 import test_tabs { BrowserTab, css, open_tab }
-import ../reading { feature_asked_in, features_in, plate_features, plate_names }
+import ../testing/reading { feature_asked_in, features_in, plate_features, plate_names }
 
 with test_tabs
 

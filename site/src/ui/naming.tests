@@ -1,7 +1,7 @@
 import test_tabs { BrowserTab, css, open_tab }
-import ../old_lagoon { open_saved }
-import ../reading { go_to_plate, plate_entries, plate_features, plate_names }
-import ../state { old_world }
+import ../testing/driving { open_saved }
+import ../testing/old_saves { old_twins, old_world }
+import ../testing/reading { go_to_plate, plate_entries, plate_features, plate_names }
 import ./identify { answer_truthfully }
 import ./places { birds_on }
 import ./world_file { choose_file, download }
@@ -206,10 +206,6 @@ test "a name in which nothing shows is no name" {
   for name in ["Reed Ghost", "\u{200b} \u{2060}"] { rename(tab, 1, name) }
   expect locked(tab) == ["1 White-cheeked Stabbern"]
 }
-
-// The Lagoon, as the page saved it when it let no. 1 be "Sandy Slopwit" and a zero-width space,
-// beside the real one, and no. 5 be that space alone.
-const old_twins: Str = embed "../old_twins.json"
 
 test "a world that was saved with such names opens without them, from a file or the browser" {
   set_time_limit(2m)

@@ -1,6 +1,7 @@
 import test_tabs { BrowserTab, css, open_tab, role, wait }
-import ../old_lagoon { old_lagoon, open_saved }
-import ../reading { plate_features }
+import ../testing/driving { open_saved }
+import ../testing/old_saves { old_lagoon }
+import ../testing/reading { plate_features }
 
 with test_tabs
 

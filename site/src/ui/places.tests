@@ -1,5 +1,7 @@
 import test_tabs { BrowserTab, css, open_tab }
-import ../reading { features_in, go_to_plate, place_list, plate_features, plate_names, shown_plate }
+import ../testing/reading {
+  features_in, go_to_plate, place_list, plate_features, plate_names, shown_plate,
+}
 
 with test_tabs
 

@@ -1,8 +1,9 @@
 import random
 import test_tabs { BrowserTab, css, open_tab }
-import ../old_lagoon { old_lagoon, open_saved }
-import ../proofreading { expect_true_pointers }
-import ../reading { plate_entries, plate_names }
+import ../testing/driving { open_saved }
+import ../testing/old_saves { old_lagoon }
+import ../testing/proofreading { expect_true_pointers }
+import ../testing/reading { plate_entries, plate_names }
 import ../rules/habitat { Dial }
 import ../rules/look { Part }
 import ../rules/wording { words }

@@ -1,8 +1,9 @@
 import json
 import test_tabs { BrowserTab, css, open_tab }
-import ../old_lagoon { old_lagoon, open_saved }
-import ../proofreading { expect_true_pointers }
-import ../reading {
+import ../testing/driving { open_saved }
+import ../testing/old_saves { old_lagoon }
+import ../testing/proofreading { expect_true_pointers }
+import ../testing/reading {
   features_in, go_to_plate, place_list, plate_entries, plate_features, plate_names, shown_plate,
 }
 import ../rules/habitat { Habitat }

@@ -1,7 +1,8 @@
 import html
 import test_tabs { css, open_tab }
-import ../old_lagoon { old_lagoon, open_saved }
-import ../reading { go_to_plate }
+import ../testing/driving { open_saved }
+import ../testing/old_saves { old_lagoon }
+import ../testing/reading { go_to_plate }
 import ./naming { rename }
 import ./species { send_bird }
 import ./world_file { download }

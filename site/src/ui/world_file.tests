@@ -1,5 +1,5 @@
 import test_tabs { BrowserTab, css, open_tab, role }
-import ../reading { place_list, plate_names }
+import ../testing/reading { place_list, plate_names }
 import ../rules/bird { Name }
 import ../rules/presets { Preset }
 import ../rules/world { six_places_of }

@@ -1,8 +1,7 @@
-// The Lagoon as the page saved it when birds could still grow up caught. No. 8 is, by nos. 5 and 6.
+// Works the page's controls as a person would, for the steps that several tests share.
 import test_tabs { BrowserTab, open_blank_tab }
 
-pub const old_lagoon: Str = embed "old_lagoon.json"
-
+// Opens the page with this text as what the browser has saved.
 pub fn open_saved(text: Str) -> BrowserTab {
   tab = open_blank_tab()
   tab.store(:local, "guide", text)

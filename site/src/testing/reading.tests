@@ -1,8 +1,8 @@
 // Reads the page as a person would, for the tests to compare with answers of their own.
 import test_tabs { BrowserTab, css }
 import ./proofreading { Entry, compared_in, lookalike_in }
-import ./rules/look { Part }
-import ./rules/wording { words }
+import ../rules/look { Part }
+import ../rules/wording { words }
 
 // The features of a drawn bird, as its description lists them.
 pub fn features_in(tab: BrowserTab, selector: Str) -> List<Text> {

@@ -1,6 +1,6 @@
 // Makes birds by hand, for the tests that care only how they look.
-import ./bird { Bird, Name }
-import ./look { Look }
+import ../rules/bird { Bird, Name }
+import ../rules/look { Look }
 
 // Numbers the looks from 1, leaving out any repeats.
 pub fn birds_like(looks: [Look]) -> List<Bird> {
