@@ -1,10 +1,10 @@
 import json
 import test_tabs { BrowserTab, css, open_tab }
+import ./rules/guide { Guide }
+import ./rules/wording { description }
 import ./testing/driving { open_saved }
 import ./testing/old_saves { old_lagoon, old_marsh, old_world }
 import ./testing/reading { go_to_plate, plate_features, plate_names }
-import ./rules/guide { Guide }
-import ./rules/wording { description }
 
 with test_tabs
 

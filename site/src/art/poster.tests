@@ -1,11 +1,12 @@
 import html
 import json
-import ../testing/old_saves { old_lagoon }
-import ../testing/proofreading { Entry, compared_in, expect_true_pointers, lookalike_in }
 import ../rules/habitat { Habitat }
 import ../rules/look { Part }
 import ../rules/presets { Preset }
-import ../rules/world { from_storage, six_places_of }
+import ../rules/world { from_storage }
+import ../testing/old_saves { old_lagoon }
+import ../testing/proofreading { Entry, compared_in, expect_true_pointers, lookalike_in }
+import ../testing/specimens { six_places_of }
 import ./birdwatcher { Sighting, part_at, sightings }
 import ./easel { Layer }
 import ./shapes { Point }

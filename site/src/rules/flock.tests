@@ -1,6 +1,7 @@
+import ../testing/catches { expect_only_locks_catch }
+import ../testing/specimens { birds_like }
 import ./habitat { Habitat }
 import ./look { Bill, Look, Neck }
-import ../testing/specimens { birds_like }
 
 const marsh = Evolution {
   ancestor: Look { crest: :fan },
@@ -71,22 +72,6 @@ test "kept birds and newcomers make one family, with no name used twice" (
       expect (a.name.noun == b.name.noun) == (a.niche == b.niche)
     }
   }
-}
-
-// This follows the owner's words, and calls nothing in ties.stet.
-pub fn expect_only_locks_catch(birds: [Bird]) {
-  for bird in birds {
-    others = birds.filter(other => other != bird)
-    fewest = others.map(other => bird.look.differences(other.look).size).min()
-    nearest = others.filter(other => bird.look.differences(other.look).size == fewest)
-    if have_every_feature(nearest, bird) {
-      expect bird.is_locked and have_every_feature(nearest.filter(other => other.is_locked), bird)
-    }
-  }
-}
-
-fn have_every_feature(birds: [Bird], of: Bird) -> Bool {
-  of.look.features().all(feature => birds.any(bird => bird.look.has(feature)))
 }
 
 test "growing leaves no bird caught, unless it's locked and locked birds catch it" (

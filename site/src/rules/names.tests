@@ -1,6 +1,6 @@
+import ../testing/specimens { birds_like }
 import ./given_name { GivenName }
 import ./look { Look }
-import ../testing/specimens { birds_like }
 
 // This forager differs from its lookalike only by a white cheek and a plain throat.
 fn name_among(neighbors: [Bird], elsewhere: [Bird]) -> Name {

@@ -1,12 +1,13 @@
 import unicode
+import ../testing/catches { expect_only_locks_catch }
+import ../testing/specimens { six_places_of }
 import ./bird { Name }
 import ./couplets { key_to }
-import ./flock { expect_only_locks_catch }
 import ./pointers { field_marks }
 import ./presets { Preset }
 import ./wording
 
-// These follow the ticket's words.
+// This spells out the rules for a world's names and kin, and uses none of the claims' definitions.
 fn expect_one_family(world: World) {
   expect Set.of(world.places.map(it => it.run.ancestor)).size == 1
   expect Set.of(world.places.map(it => it.place)).size == world.places.size
@@ -55,12 +56,6 @@ test "any changes leave one family, and those to a place leave the others alone"
       expect world.places.filter(it => others.has(it)) == others
     }
   }
-}
-
-pub fn six_places_of(habitat: Habitat, seed: u32) -> World {
-  var world = World(habitat, seed)
-  for _ in 0..5 { world.add_place(habitat, seed) }
-  world
 }
 
 test "six places hold 72 different birds of one genus, even if their dice are the same" {

@@ -1,8 +1,8 @@
 // Reads the page as a person would, for the tests to compare with answers of their own.
 import test_tabs { BrowserTab, css }
-import ./proofreading { Entry, compared_in, lookalike_in }
 import ../rules/look { Part }
 import ../rules/wording { words }
+import ./proofreading { Entry, compared_in, lookalike_in }
 
 // The features of a drawn bird, as its description lists them.
 pub fn features_in(tab: BrowserTab, selector: Str) -> List<Text> {
@@ -42,4 +42,24 @@ pub fn shown_plate(tab: BrowserTab) -> Int {
 
 pub fn go_to_plate(tab: BrowserTab, number: Int) {
   tab.click(css(".places [role=tab]:nth-child({number})"))
+}
+
+pub data Seen { english: Text, latin: Text, features: List<Text>, caption: Text }
+
+pub fn birds_on(tab: BrowserTab, plate: Int) -> List<Seen> {
+  go_to_plate(tab, plate)
+  (names, features) = (plate_names(tab), plate_features(tab))
+  (latin, captions) = (tab.texts(css(".plate .latin")), tab.texts(css(".caption")))
+  List.filled_by(12, i => Seen {
+    english: names[i].strip_prefix("{i + 1} ") else panic("{names[i]}"),
+    latin: latin[i],
+    features: features[i],
+    caption: captions[i],
+  })
+}
+
+pub fn all_birds(tab: BrowserTab) -> List<Seen> {
+  var birds = List<Seen>()
+  for plate in 1..=place_list(tab).size { birds.append(birds_on(tab, plate)) }
+  birds
 }

@@ -1,8 +1,11 @@
-// Makes birds by hand, for the tests that care only how they look.
+// Birds and worlds for the tests to start from.
 import ../rules/bird { Bird, Name }
+import ../rules/habitat { Habitat }
 import ../rules/look { Look }
+import ../rules/world { World }
 
-// Numbers the looks from 1, leaving out any repeats.
+// This is for the tests that care only how birds look. It numbers the looks from 1,
+// leaving out any repeats.
 pub fn birds_like(looks: [Look]) -> List<Bird> {
   var birds = List<Bird>()
   for look in Set.of(looks) {
@@ -17,4 +20,10 @@ pub fn birds_like(looks: [Look]) -> List<Bird> {
   }
 
   birds
+}
+
+pub fn six_places_of(habitat: Habitat, seed: u32) -> World {
+  var world = World(habitat, seed)
+  for _ in 0..5 { world.add_place(habitat, seed) }
+  world
 }

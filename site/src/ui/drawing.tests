@@ -2,8 +2,8 @@
 // draws that very list, for the bird that each picture is described as.
 import test_tabs { BrowserTab, css, open_tab }
 import ../art/labels { labels_for }
-import ../testing/reading { feature_asked_in, features_in, plate_features }
 import ../rules/look { Feature, Part }
+import ../testing/reading { feature_asked_in, features_in, plate_features }
 
 with test_tabs
 

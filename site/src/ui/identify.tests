@@ -1,4 +1,5 @@
 import test_tabs { BrowserTab, css, open_tab }
+import ../testing/driving { answer_truthfully }
 import ../testing/reading { feature_asked_in, features_in, plate_features, plate_names }
 
 with test_tabs
@@ -7,12 +8,6 @@ fn open_key() -> BrowserTab {
   tab = open_tab("/")
   tab.click("Identify")
   tab
-}
-
-pub fn answer_truthfully(tab: BrowserTab, features: [Text]) {
-  while tab.count(css(".question")) > 0 {
-    tab.click(if features.has(feature_asked_in(tab, ".question")) { "Yes" } else { "No" })
-  }
 }
 
 fn not_ruled_out(tab: BrowserTab) -> List<Text> { tab.texts(css(".specimen:not(.ruled-out) h3")) }

@@ -1,27 +1,12 @@
 import test_tabs { BrowserTab, css, open_tab }
-import ../testing/driving { open_saved }
+import ../testing/driving {
+  answer_truthfully, choose_file, download, name_field, on_phone_desk_and_paper, open_saved,
+  propose, rename,
+}
 import ../testing/old_saves { old_twins, old_world }
-import ../testing/reading { go_to_plate, plate_entries, plate_features, plate_names }
-import ./identify { answer_truthfully }
-import ./places { birds_on }
-import ./world_file { choose_file, download }
+import ../testing/reading { birds_on, go_to_plate, plate_entries, plate_features, plate_names }
 
 with test_tabs
-
-const field = "Your name for it"
-
-// This leaves the bird's view open.
-fn propose(tab: BrowserTab, number: Int, name: Str) {
-  tab.click(css("#name-{number}"))
-  tab.type(field, name)
-  tab.click("Rename")
-}
-
-pub fn rename(tab: BrowserTab, number: Int, name: Str) {
-  propose(tab, number, name)
-  expect tab.count(css(".naming [role=alert]")) == 0
-  tab.click("Close")
-}
 
 fn locked(tab: BrowserTab) -> List<Text> { tab.texts(css(".locked h3")) }
 
@@ -79,7 +64,7 @@ test "the name stays while the bird is locked, and goes when it's regrown" {
   tab.click("Orchard")
   expect locked(tab) == ["1 Widow's Lantern"] and tab.count(css("#bird-1 .vagrant")) == 1
   for step in ["Lock no. 1", "Regrow all twelve", css("#name-1")] { tab.click(step) }
-  expect not tab.has_text(css("body"), "Widow's Lantern") and tab.value(field) == ""
+  expect not tab.has_text(css("body"), "Widow's Lantern") and tab.value(name_field) == ""
 }
 
 test "spaces are tidied, the same name is no step, and no name leaves the lock" {
@@ -88,14 +73,14 @@ test "spaces are tidied, the same name is no step, and no name leaves the lock" 
   for (typed, kept) in [
     ("  Plum  Thief  ", "Plum Thief"), ("Plum Thief ", "Plum Thief"), ("   ", ""),
   ] {
-    tab.type(field, typed)
-    tab.press_in(field, "enter")
-    expect tab.value(field) == kept and tab.is_focused(field)
+    tab.type(name_field, typed)
+    tab.press_in(name_field, "enter")
+    expect tab.value(name_field) == kept and tab.is_focused(name_field)
     expect locked(tab) == [if kept.is_empty() { "7 Rosy Figgin" } else { "7 Plum Thief" }]
   }
 
   for step in ["Close", "Undo", css("#name-7")] { tab.click(step) }
-  expect locked(tab) == ["7 Plum Thief"] and tab.value(field) == "Plum Thief"
+  expect locked(tab) == ["7 Plum Thief"] and tab.value(name_field) == "Plum Thief"
   for step in ["Close", "Undo"] { tab.click(step) }
   expect plate_names(tab)[6] == "7 Rosy Figgin" and locked(tab).is_empty()
   expect tab.is_disabled("Undo")
@@ -105,9 +90,9 @@ test "typing alone changes nothing, and doesn't follow her to the lookalike" {
   tab = open_tab("/")
   names = plate_names(tab)
   tab.click(css("#name-5"))
-  tab.type(field, "Mud Piper")
+  tab.type(name_field, "Mud Piper")
   tab.click(css(".rival button"))
-  expect tab.value(field) == ""
+  expect tab.value(name_field) == ""
   tab.click("Close")
   expect plate_names(tab) == names and locked(tab).is_empty() and tab.is_disabled("Undo")
 }
@@ -125,7 +110,7 @@ test "a refusal says why, keeps what she typed, and changes nothing" {
     ("Rosy Figgin", "That's the made-up name of no. 7, which may need it back."),
   ] {
     propose(tab, 2, typed)
-    expect tab.texts(css(".naming [role=alert]")) == [why] and tab.value(field) == typed
+    expect tab.texts(css(".naming [role=alert]")) == [why] and tab.value(name_field) == typed
     tab.click(css(".rival button"))
     expect tab.count(css(".naming [role=alert]")) == 0
     tab.click("Close")
@@ -180,13 +165,13 @@ test "two tabs can't give one name to two birds, even if one of them slept throu
   (one, other) = (open_tab("/"), open_tab("/"))
   other.click(css("#name-1"))
   rename(one, 1, "Reed Ghost")
-  expect other.value(field) == "Reed Ghost"
+  expect other.value(name_field) == "Reed Ghost"
 
   sleeper = open_tab("/", browser: "asleep")
   sleeper.store(:local, "guide", one.stored(:local, "guide"), is_heard: false)
   propose(sleeper, 2, "Reed Ghost")
   expect sleeper.texts(css(".naming [role=alert]")) == ["No. 1 already has that name."]
-  expect sleeper.value(field) == "Reed Ghost" and locked(sleeper) == ["1 Reed Ghost"]
+  expect sleeper.value(name_field) == "Reed Ghost" and locked(sleeper) == ["1 Reed Ghost"]
 }
 
 test "a new bird doesn't take a name that hers only seems to differ from" {
@@ -241,9 +226,7 @@ fn open_with_widest_names() -> BrowserTab {
 test "the widest names show whole and clear, on a phone, a desk and paper" {
   set_time_limit(3m)
   tab = open_with_widest_names()
-  for (width, is_printing) in [(390, false), (1280, false), (794, true)] {
-    tab.resize(width, 800)
-    tab.set_printing(is_printing)
+  on_phone_desk_and_paper(tab, () => {
     for name in ["1 {"W".repeat(30)}", "2 {"Ж".repeat(30)}"] {
       expect tab.texts(css(".name, .lead, .tree b")).count(it => it == name) == 3
     }
@@ -255,7 +238,7 @@ test "the widest names show whole and clear, on a phone, a desk and paper" {
     expect_within(tab, ".specimen", ".name")
     expect_within(tab, ".answer", ".lead")
     expect_within(tab, ".living", "b")
-  }
+  })
 }
 
 test "they fit the enlarged view and Identify too, and the field isn't printed" {
@@ -283,6 +266,6 @@ test "the fields run in the direction of the first letter too" {
   (name, direction) = each(("7 כוכבים", "rtl"), ("7 Stars", "ltr"), ("", "ltr"))
   tab.type("Name", name)
   tab.click(css("#name-1"))
-  tab.type(field, name)
+  tab.type(name_field, name)
   for id in ["#place-name", "#bird-name"] { expect tab.attribute(css(id), "dir") == direction }
 }

@@ -1,47 +1,11 @@
 import test_tabs { BrowserTab, css, open_tab }
+import ../testing/driving { open_six_of_seeds, open_with }
 import ../testing/reading {
-  features_in, go_to_plate, place_list, plate_features, plate_names, shown_plate,
+  Seen, all_birds, birds_on, features_in, go_to_plate, place_list, plate_features, plate_names,
+  shown_plate,
 }
 
 with test_tabs
-
-// The opening marsh, and a new place for each preset.
-pub fn open_with(presets: [Str]) -> BrowserTab {
-  tab = open_tab("/")
-  for preset in presets {
-    tab.click("Add a place")
-    tab.click(preset)
-  }
-
-  tab
-}
-
-pub fn open_six_of_seeds() -> BrowserTab {
-  tab = open_tab("/")
-  for dial in ["Water", "Fruit", "Nectar", "Insects", "Worms", "Fish"] { tab.type(dial, "0") }
-  for _ in 0..5 { tab.click("Add a place") }
-  tab
-}
-
-pub data Seen { english: Text, latin: Text, features: List<Text>, caption: Text }
-
-pub fn birds_on(tab: BrowserTab, plate: Int) -> List<Seen> {
-  go_to_plate(tab, plate)
-  (names, features) = (plate_names(tab), plate_features(tab))
-  (latin, captions) = (tab.texts(css(".plate .latin")), tab.texts(css(".caption")))
-  List.filled_by(12, i => Seen {
-    english: names[i].strip_prefix("{i + 1} ") else panic("{names[i]}"),
-    latin: latin[i],
-    features: features[i],
-    caption: captions[i],
-  })
-}
-
-pub fn all_birds(tab: BrowserTab) -> List<Seen> {
-  var birds = List<Seen>()
-  for plate in 1..=place_list(tab).size { birds.append(birds_on(tab, plate)) }
-  birds
-}
 
 fn expect_all_distinct(birds: [Seen]) {
   for i, a in birds {

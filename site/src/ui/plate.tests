@@ -1,12 +1,12 @@
 import random
 import test_tabs { BrowserTab, css, open_tab }
-import ../testing/driving { open_saved }
-import ../testing/old_saves { old_lagoon }
-import ../testing/proofreading { expect_true_pointers }
-import ../testing/reading { plate_entries, plate_names }
 import ../rules/habitat { Dial }
 import ../rules/look { Part }
 import ../rules/wording { words }
+import ../testing/driving { on_phone_desk_and_paper, open_saved }
+import ../testing/old_saves { old_lagoon }
+import ../testing/proofreading { expect_true_pointers }
+import ../testing/reading { plate_entries, plate_names }
 
 with test_tabs
 
@@ -153,12 +153,10 @@ test "it's freed if one of those is regrown, and caught again on Undo" {
 test "its warning is clear of all else, on a phone, in a wide window and on paper" {
   set_time_limit(2m)
   tab = open_saved(old_lagoon)
-  for (width, is_printing) in [(320, false), (1280, false), (794, true)] {
-    tab.resize(width, 800)
-    tab.set_printing(is_printing)
+  on_phone_desk_and_paper(tab, () => {
     expect tab.is_visible("Compare no. 6.")
     note = tab.bounding_box(css(".compare"))
     others = css(".specimen:not(#bird-8), #bird-8 :is(.figure, h3, .latin, .habit, .lock)")
     expect not tab.bounding_boxes(others).any(other => other.overlaps(note))
-  }
+  }, phone_width: 320)
 }

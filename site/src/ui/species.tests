@@ -1,15 +1,17 @@
 import json
 import test_tabs { BrowserTab, css, open_tab }
-import ../testing/driving { open_saved }
+import ../rules/habitat { Habitat }
+import ../rules/world { World }
+import ../testing/driving {
+  on_phone_desk_and_paper, open_crowded_world, open_saved, open_with, rename, send_bird,
+}
 import ../testing/old_saves { old_lagoon }
 import ../testing/proofreading { expect_true_pointers }
 import ../testing/reading {
-  features_in, go_to_plate, place_list, plate_entries, plate_features, plate_names, shown_plate,
+  birds_on, features_in, go_to_plate, place_list, plate_entries, plate_features, plate_names,
+  shown_plate,
 }
-import ../rules/habitat { Habitat }
-import ../rules/world { World, six_places_of }
-import ./naming { rename }
-import ./places { birds_on, open_six_of_seeds, open_with }
+import ../testing/specimens { six_places_of }
 
 with test_tabs
 
@@ -51,12 +53,6 @@ test "a caught bird's pointers have their warning here too" {
   expect tab.texts(css("dialog .compare")) == ["Compare no. 6."]
   tab.click(css(".rival button"))
   expect tab.count(css("dialog .compare")) == 0
-}
-
-pub fn send_bird(tab: BrowserTab, from: Int, number: Int, to: Int) {
-  go_to_plate(tab, from)
-  tab.click(css("#name-{number}"))
-  tab.click("Send to plate {to}")
 }
 
 test "a wader that's sent to an orchard is a locked vagrant there, until one Undo" {
@@ -182,32 +178,18 @@ test "headings and captions follow the numbers as places are removed and brought
   expect place_list(tab) == places and tab.texts(css(".plate-number")) == ["Plate 2"]
 }
 
-// Six places with the widest names, and a bird that lives in them all. Plate 4 is shown.
-pub fn open_crowded_world() -> BrowserTab {
-  tab = open_six_of_seeds()
-  for plate in 1..=6 {
-    if plate == 1 { go_to_plate(tab, 1) } else { send_bird(tab, from: 1, number: 1, to: plate) }
-    tab.type("Name", "W".repeat(30 + plate))
-  }
-
-  go_to_plate(tab, 4)
-  tab
-}
-
 test "the plate's number and the longest caption are clear, on a phone, a desk and paper" {
   set_time_limit(3m)
   tab = open_crowded_world()
   tab.click("Save picture")
   for words in ["Plate 4", "Also on plates 1, 2, 3, 5 and 6."] {
     expect tab.downloads()[0].body.contains(">{words}<")
-    for (width, is_printing) in [(390, false), (1280, false), (794, true)] {
-      tab.resize(width, 800)
-      tab.set_printing(is_printing)
+    on_phone_desk_and_paper(tab, () => {
       expect tab.is_visible(words)
       note = tab.bounding_box(css(".plate-number, .also", text: words))
       others = css(".place-list, .intro, .figure, .caption > :not(.also)")
       expect not tab.bounding_boxes(others).any(other => other.overlaps(note))
-    }
+    })
   }
 }
 

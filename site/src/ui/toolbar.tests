@@ -1,11 +1,8 @@
 import html
 import test_tabs { css, open_tab }
-import ../testing/driving { open_saved }
+import ../testing/driving { download, open_saved, rename, send_bird }
 import ../testing/old_saves { old_lagoon }
 import ../testing/reading { go_to_plate }
-import ./naming { rename }
-import ./species { send_bird }
-import ./world_file { download }
 
 with test_tabs
 

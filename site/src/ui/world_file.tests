@@ -1,22 +1,11 @@
 import test_tabs { BrowserTab, css, open_tab, role }
-import ../testing/reading { place_list, plate_names }
 import ../rules/bird { Name }
 import ../rules/presets { Preset }
-import ../rules/world { six_places_of }
-import ./places { all_birds }
-import ./species { open_crowded_world }
+import ../testing/driving { choose_file, download, open_crowded_world }
+import ../testing/reading { all_birds, place_list, plate_names }
+import ../testing/specimens { six_places_of }
 
 with test_tabs
-
-pub fn choose_file(tab: BrowserTab, contents: [u8]) {
-  tab.add_file("chosen.json", "application/json", contents)
-  tab.type(css("input[type=file]"), "chosen.json")
-}
-
-pub fn download(tab: BrowserTab, button: Str) -> Text {
-  tab.click(button)
-  tab.downloads().last()?.text() else panic("nothing was saved")
-}
 
 test "a saved world opens exactly in another browser, as one step, and outlasts a reload" {
   set_time_limit(3m)
