@@ -1,6 +1,5 @@
 // The guide's page as one SVG file, with the habitat, the plate and the key.
 import markup
-import unicode
 import ../rules/account { comparison }
 import ../rules/bird { Bird }
 import ../rules/couplets { Couplet, Lead, key_to, letter }
@@ -11,6 +10,7 @@ import ../rules/wording
 import ../rules/world { World }
 import ./figure { figure, figure_bounds }
 import ./labels { font_size, labels_for }
+import ./lettering { name_size, title_size }
 import ./scene { scene }
 import ./shapes { Shape, ink, paper }
 import ./terrain { scene_bounds }
@@ -76,7 +76,8 @@ fn document(parts: [Html], height: F64) -> Html {
 
 fn heading(page: Guide, top: F64) -> Html {
   words = with_name(title_opening, page.name())
-  title = centered(width / 2.0, top + 85.0, title_size(page.title()), words)
+  size = title_size(page.title(), usual: 54.0, room: width - 2.0 * margin)
+  title = centered(width / 2.0, top + 85.0, size, words)
   summary =
     centered(width / 2.0, top + 122.0, 22.0, "{page.run.habitat.summary()}", slant: "italic")
   """
@@ -84,51 +85,6 @@ fn heading(page: Guide, top: F64) -> Html {
     <svg x="{margin}" y="{top + 145.0}" width="1500" height="250" viewBox="{scene_bounds.text()}">
     {paths(scene(page.run.habitat, page.flock.birds))}</svg>
     """
-}
-
-// Text in an SVG doesn't wrap, so a long title is set smaller.
-fn title_size(title: Str) -> F64 {
-  var ems = 0.0
-  for glyph in title.chars { ems += ems_across(glyph) }
-  min(54.0, ((width - 2.0 * margin) / ems).floor())
-}
-
-// Fonts differ, so this errs on the wide side.
-fn ems_across(glyph: Char) -> F64 {
-  if glyph is ' ' | 'a'..='l' | 'n'..='v' | 'x'..='z' { return 0.6 }
-  if unicode.char_width(glyph) == 2 { 1.25 } else { 1.0 }
-}
-
-// Her name for a bird is set smaller too, if its line wouldn't fit. A made-up one always does.
-fn size_for(bird: Bird, opening: Str, usual: F64, room: F64) -> F64 {
-  if bird.given_name is none { return usual }
-  var ems = 0.0
-  for letter in unicode.graphemes(opening + bird.shown_name()) { ems += letter_ems(letter) }
-  min(usual, (10.0 * room / ems).floor() / 10.0)
-}
-
-// A letter includes its accents, and a joined emoji is one letter.
-fn letter_ems(letter: Str) -> F64 {
-  if " fijlt'-.,/".contains(letter) { return 0.4 }
-  if `0123456789"`.contains(letter) { return 0.65 }
-  var ems = 0.0
-  for glyph in letter.chars {
-    if unicode.char_width(glyph) == 2 {
-      return if unicode.is_letter(glyph) { 1.0 } else { 1.25 }
-    }
-
-    if unicode.char_width(glyph) > 0 { ems += ems_across(glyph) * breadth(unicode.script(glyph)) }
-  }
-
-  ems
-}
-
-// How much wider than a W the widest letters of an alphabet are.
-table breadth(script: unicode.Script) -> F64 {
-  :cyrillic or :arabic or :georgian or :ethiopic or :canadian_aboriginal => 1.15
-  :tamil or :malayalam or :sinhala or :kannada or :telugu or :khmer => 2.0
-  :myanmar or :javanese or :balinese or :cuneiform => 2.0
-  else => 1.0
 }
 
 fn specimen(bird: Bird, birds: [Bird], lines: [Text]) -> Html {
@@ -184,6 +140,11 @@ fn answer(y: F64, word: Str, lead: Lead) -> Html {
 
 fn answer_line(y: F64, size: F64, words: Html) -> Html {
   "<text x='28' y='{y}' font-size='{size}'>{words}</text>"
+}
+
+// Only her own names are ever set smaller, since a made-up one always fits.
+fn size_for(bird: Bird, opening: Str, usual: F64, room: F64) -> F64 {
+  if bird.given_name is none { usual } else { name_size(opening + bird.shown_name(), usual, room) }
 }
 
 // A name ends its line, so it needs setting apart only if it runs the other way.
