@@ -9,7 +9,7 @@ import ./rules/world { Refusal, World, from_storage }
 const first_seed: u32 = 7
 
 // A world, open at one of its places.
-data Opening { atlas: World, position: Int }
+data Opening { world: World, position: Int }
 
 // A step has both of its sides, since she may switch places before she undoes or redoes it.
 data Step { before: Opening, after: Opening }
@@ -29,33 +29,35 @@ live saved = storage.slot(
   on.outside_change: forget_history(),
 )
 
-// Each tab shows a place of its own. The made-up name finds it again if another tab renumbers it.
-data Bookmark { position: Int, place: Text? = none }
+// Each tab shows a place of its own. Its name's stem finds it again if another tab renumbers it.
+data Bookmark { position: Int, name_stem: Text? = none }
 
 var bookmark = Bookmark { position: remembered_position() }
 
 // How many times this tab has gone to another place.
 pub var switches = 0
 
-pub live atlas = @saved.value
-pub live position = @bookmark.position_in(@atlas)
-pub live current = @atlas.places[@position]
-pub live birds = @current.flock.birds
-pub live habitat = @current.run.habitat
-pub live printed_key = key_to(@current.flock.birds)
+pub live world = @saved.value
+pub live position = @bookmark.position_in(@world)
+pub live place = @world.places[@position]
+pub live birds = @place.flock.birds
+pub live habitat = @place.run.habitat
+pub live printed_key = key_to(@place.flock.birds)
 pub live can_undo = @history.can_undo()
 pub live can_redo = @history.can_redo()
 
-// The opening guide is standing in for one that couldn't be read. A tab that was open before the
+// The opening world is standing in for one that couldn't be read. A tab that was open before the
 // damage still has hers.
 pub live is_standing_in = @saved.is_unreadable and @saved.found is none
 
-fn bookmark_at(at: Int) -> Bookmark { Bookmark { position: at, place: @atlas.places[at].place } }
+fn bookmark_at(at: Int) -> Bookmark {
+  Bookmark { position: at, name_stem: @world.places[at].name_stem }
+}
 
 fn Bookmark.position_in(self, within: World) -> Int {
   nearest = min(@position, within.places.size - 1)
-  if within.places[nearest].place == @place { return nearest }
-  within.places.find_where(it => it.place == @place) else nearest
+  if within.places[nearest].name_stem == @name_stem { return nearest }
+  within.places.find_where(it => it.name_stem == @name_stem) else nearest
 }
 
 // A reload finds this tab's place, and a new tab finds the one that was shown last.
@@ -65,7 +67,7 @@ fn remembered_position() -> Int {
 }
 
 task remember_position {
-  restart on @position, @current.place
+  restart on @position, @place.name_stem
 
   @bookmark = bookmark_at(@position)
   _ = Storage.set(:session, "place", "{@position}")
@@ -112,9 +114,9 @@ pub fn turn(dial: Dial, level: Level) {
   change(it => it.move_to(@position, turned(@habitat, dial, level)), gesture: :turning(dial))
 }
 
-fn turned(take place: Habitat, dial: Dial, level: Level) -> Habitat {
-  place.level(dial) = level
-  place
+fn turned(take dials: Habitat, dial: Dial, level: Level) -> Habitat {
+  dials.level(dial) = level
+  dials
 }
 
 pub fn name_place(name: Str) {
@@ -149,7 +151,7 @@ pub fn redo_step() {
 }
 
 fn restore(opening: Opening) {
-  @saved.set(opening.atlas)
+  @saved.set(opening.world)
   show(opening.position)
   end_gesture()
 }
@@ -173,16 +175,16 @@ fn change(make_change: fn(edit World), gesture: Gesture? = none) {
 
 // Undo will show the place at `from`, and Redo the one at `to`.
 fn take_step(take next: World, from: Int, to: Int, gesture: Gesture? = none) {
-  if next == @atlas { return }
+  if next == @world { return }
 
-  var before = Opening { atlas: @atlas, position: from }
+  var before = Opening { world: @world, position: from }
   if gesture is not none and gesture == @unfinished and @last_step is some(begun) {
     before = begun.before
   } else {
     @history.record(@last_step)
   }
 
-  after = Opening { atlas: next, position: to }
+  after = Opening { world: next, position: to }
   restore(after)
   @last_step = Step { before, after }
   @unfinished = gesture
@@ -191,7 +193,7 @@ fn take_step(take next: World, from: Int, to: Int, gesture: Gesture? = none) {
 // A tab that was frozen may not have heard of another's save, so every change starts from this.
 fn newest() -> World {
   @saved.read_again()
-  @atlas
+  @world
 }
 
 // Once another tab has changed the world, Undo here would erase its work.

@@ -1,6 +1,6 @@
 import json
 import test_tabs { BrowserTab, css, open_tab }
-import ./rules/guide { Guide }
+import ./rules/place { Place }
 import ./rules/wording { description }
 import ./testing/driving { open_saved }
 import ./testing/old_saves { old_lagoon, old_marsh, old_world }
@@ -77,13 +77,13 @@ test "however a dial is handled, Undo stops at each guide that she let go at" {
   set_time_limit(3m)
   tab = open_tab("/")
   tab.click("Lock no. 2")
-  var guides = List<Text?>()
+  var saves = List<Text?>()
   for handling in [Handling.all[each(0..4)], each(Handling.drag_away, Handling.arrow_key)] {
-    guides.push(tab.stored(:local, "guide"))
+    saves.push(tab.stored(:local, "guide"))
     turn_water_down(tab, handling, tab.value("Water").to_int() else panic("it has no level"))
   }
 
-  for earlier in guides.reversed() {
+  for earlier in saves.reversed() {
     tab.click("Undo")
     expect tab.stored(:local, "guide") == earlier
   }
@@ -165,7 +165,7 @@ test "Undo in such a tab goes back as far as the save that it missed" {
 test "a saved guide with two birds that look the same is set aside" {
   tab = open_tab("/")
   first = plate_features(tab)
-  lagoon = Guide(Preset.lagoon.habitat(), 1)
+  lagoon = Place(Preset.lagoon.habitat(), 1)
   looks = lagoon.flock.birds.map(bird => json.encode(bird.look))
   tab.store(:local, "guide", json.encode(lagoon))
   expect tab.value("Water") == "4"
@@ -176,7 +176,7 @@ test "a saved guide with two birds that look the same is set aside" {
 }
 
 test "an older guide opens with its own birds, names and locks, and a lock renames nobody" {
-  var older = json.decode<Guide>(old_lagoon)
+  var older = json.decode<Place>(old_lagoon)
   older.flock.set_locked(3, true)
   tab = open_saved(json.encode(older))
   expect not tab.has_text(css("body"), "couldn't be read")
@@ -194,7 +194,7 @@ test "a guide from before there were worlds opens as a world of one place" {
   expect tab.texts(css(".locked h3")) == ["1 White-cheeked Stabbern", "7 Rosy Figgin"]
   for step in ["Prairie", "Undo"] { tab.click(step) }
   kept = json.decode<World>(tab.stored(:local, "guide") else "")
-  expect kept.places == [json.decode<Guide>(old_marsh)]
+  expect kept.places == [json.decode<Place>(old_marsh)]
 }
 
 test "a world from before birds could be named opens as it was" {

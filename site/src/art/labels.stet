@@ -45,7 +45,7 @@ pub fn target_of(feature: Feature, look: Look) -> Point {
   }
 }
 
-// The places around a bird that are clear of it, whatever its bill, tail and crest.
+// The spots around a bird that are clear of it, whatever its bill, tail and crest.
 fn clearings(look: Look) -> List<Point> {
   pose = Pose(look)
   (body, head) = (pose.body.origin, pose.head.origin)

@@ -1,10 +1,10 @@
 // Text in an SVG doesn't wrap, so a long line of the saved picture is set smaller. There's no font
 // to measure, so its width is estimated in ems, and in one of two ways.
 //
-// A title has the whole picture to itself and seldom shrinks, so a rough estimate by characters will
-// do. A bird's name has a narrow column, where that would shrink ordinary names and still let the
-// widest alphabets spill. So it has a closer estimate, by letters. The two give different sizes for
-// the same words, so using either for both would change her pictures.
+// A title has the whole picture to itself and seldom shrinks, so a rough estimate by characters
+// will do. A bird's name has a narrow column, where that would shrink ordinary names and still let
+// the widest alphabets spill. So it has a closer estimate, by letters. The two give different sizes
+// for the same words, so using either for both would change her pictures.
 import unicode
 
 // This is a whole number.

@@ -1,10 +1,10 @@
-// The guide's page as one SVG file, with the habitat, the plate and the key.
+// A place's page as one SVG file, with the habitat, the plate and the key.
 import markup
 import ../rules/account { comparison }
 import ../rules/bird { Bird }
 import ../rules/couplets { Couplet, Lead, key_to, letter }
 import ../rules/direction { direction_of, without_steering }
-import ../rules/guide { Guide, title_opening }
+import ../rules/place { Place, title_opening }
 import ../rules/pointers { field_marks, nearest_lookalike }
 import ../rules/wording
 import ../rules/world { World }
@@ -29,38 +29,38 @@ const couplet_height = 100.0
 const name_width = 335.0
 const answer_width = 410.0
 
-pub fn poster(atlas: World, shown: Int) -> Text {
-  require 0 <= shown < atlas.places.size
+pub fn poster(world: World, position: Int) -> Text {
+  require 0 <= position < world.places.size
 
   // This covers the scene, the figures and the layout of the labels, which the page draws too.
   claim terminates
 
-  page = atlas.places[shown]
+  place = world.places[position]
   var parts = List<Html>(), y = 0.0
-  if atlas.plate_heading(shown) is some(plate) {
+  if world.plate_heading(position) is some(plate) {
     parts.push(centered(width / 2.0, 54.0, 26.0, "{plate}"))
     y += number_height
   }
 
-  parts.push(heading(page, top: y))
+  parts.push(heading(place, top: y))
   y += heading_height
-  for row in page.flock.birds.chunks(plate_columns) {
+  for row in place.flock.birds.chunks(plate_columns) {
     y += row.map(bird => -figure_bounds(bird.look).top).max() else 0.0
     for column, bird in row {
       x = margin + (width - 2.0 * margin) * (F64(column) + 0.5) / F64(plate_columns)
-      parts.push(moved(x, y, specimen(bird, page.flock.birds, notes(bird, atlas, shown))))
+      parts.push(moved(x, y, specimen(bird, place.flock.birds, notes(bird, world, position))))
     }
 
-    lines = row.map(bird => notes(bird, atlas, shown).size).max() else 0
+    lines = row.map(bird => notes(bird, world, position).size).max() else 0
     y += caption_height + F64(lines) * note_height
   }
 
   parts.push(centered(width / 2.0, y + 55.0, 36.0, "Key to the species"))
   y += 110.0
-  for position, couplet in key_to(page.flock.birds) {
-    (column, row) = (F64(position / key_rows), F64(position % key_rows))
+  for index, couplet in key_to(place.flock.birds) {
+    (column, row) = (F64(index / key_rows), F64(index % key_rows))
     x = 2.0 * margin + column * couplet_width
-    parts.push(moved(x, y + row * couplet_height, key_entry(position, couplet)))
+    parts.push(moved(x, y + row * couplet_height, key_entry(index, couplet)))
   }
 
   document(parts, height: y + F64(key_rows) * couplet_height + 20.0).xml()
@@ -74,16 +74,16 @@ fn document(parts: [Html], height: F64) -> Html {
     """
 }
 
-fn heading(page: Guide, top: F64) -> Html {
-  words = with_name(title_opening, page.name())
-  size = title_size(page.title(), usual: 54.0, room: width - 2.0 * margin)
+fn heading(place: Place, top: F64) -> Html {
+  words = with_name(title_opening, place.name())
+  size = title_size(place.title(), usual: 54.0, room: width - 2.0 * margin)
   title = centered(width / 2.0, top + 85.0, size, words)
   summary =
-    centered(width / 2.0, top + 122.0, 22.0, "{page.run.habitat.summary()}", slant: "italic")
+    centered(width / 2.0, top + 122.0, 22.0, "{place.run.habitat.summary()}", slant: "italic")
   """
     {title}{summary}
     <svg x="{margin}" y="{top + 145.0}" width="1500" height="250" viewBox="{scene_bounds.text()}">
-    {paths(scene(page.run.habitat, page.flock.birds))}</svg>
+    {paths(scene(place.run.habitat, place.flock.birds))}</svg>
     """
 }
 
@@ -109,12 +109,12 @@ fn specimen(bird: Bird, birds: [Bird], lines: [Text]) -> Html {
 }
 
 // Each of these adds a line to the caption.
-fn notes(bird: Bird, atlas: World, shown: Int) -> List<Text> {
-  page = atlas.places[shown]
+fn notes(bird: Bird, world: World, position: Int) -> List<Text> {
+  place = world.places[position]
   var lines = List<Text>()
-  if comparison(bird, page.flock.birds) is some(note) { lines.push(note) }
-  if bird.is_vagrant_in(page.run.habitat) { lines.push(wording.vagrant_note) }
-  if wording.also_note(atlas.other_plates(bird, shown)) is some(note) { lines.push(note) }
+  if comparison(bird, place.flock.birds) is some(note) { lines.push(note) }
+  if bird.is_vagrant_in(place.run.habitat) { lines.push(wording.vagrant_note) }
+  if wording.also_note(world.other_plates(bird, position)) is some(note) { lines.push(note) }
   lines
 }
 

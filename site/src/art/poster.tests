@@ -17,7 +17,7 @@ data Piece {
   words: Text = "",
   top: F64 = 0.0,
   size: F64 = 0.0,
-  place: Point = Point(0.0, 0.0),
+  point: Point = Point(0.0, 0.0),
   layers: List<Layer> = [],
 }
 
@@ -29,8 +29,8 @@ fn groups_in(svg: Str) -> List<List<Piece>> {
       :start(tag) if tag.name == "g" => {
         if depth == 0 {
           groups.push([])
-          place = tag.get("transform") else panic("a group has no place")
-          top = place.cut(' ').1?.strip_suffix(")")?.to_float() else panic("{place}")
+          offset = tag.get("transform") else panic("a group has no offset")
+          top = offset.cut(' ').1?.strip_suffix(")")?.to_float() else panic("{offset}")
         }
 
         depth += 1
@@ -41,7 +41,7 @@ fn groups_in(svg: Str) -> List<List<Piece>> {
         piece.words.clear()
         piece.top = top
         piece.size = number_in(tag, "font-size")
-        piece.place = Point(number_in(tag, "x"), number_in(tag, "y"))
+        piece.point = Point(number_in(tag, "x"), number_in(tag, "y"))
       }
       :text(words) => piece.words.add(words)
       :end("text") => groups[groups.size - 1].push(replace(edit piece, Piece {}))
@@ -78,7 +78,7 @@ fn read_bird(pieces: [Piece]) -> Printed {
     [.., shaft, tip] = pointer.layers else panic("{pointer.words} has no arrow")
     expect part_at(drawing, tip.lines[0][0]) == part
     start = shaft.lines[0][0]
-    expect (start.x - pointer.place.x).abs() < 70.0 and (start.y - pointer.place.y).abs() < 20.0
+    expect (start.x - pointer.point.x).abs() < 70.0 and (start.y - pointer.point.y).abs() < 20.0
   }
 
   caption = pieces[pointers.size..].map(piece => piece.words)
@@ -106,12 +106,12 @@ fn Printed.answer_to(self, question: Str) -> Text {
   if @seen.any(it => question == "Does it have {it.phrase}?") { "Yes" } else { "No" }
 }
 
-fn poster_of(page: Guide) -> Text {
-  poster(from_storage(json.encode(page)) else panic("it isn't a world"), 0)
+fn poster_of(place: Place) -> Text {
+  poster(from_storage(json.encode(place)) else panic("it isn't a world"), 0)
 }
 
-fn expect_true_poster(page: Guide) {
-  groups = groups_in(poster_of(page))
+fn expect_true_poster(place: Place) {
+  groups = groups_in(poster_of(place))
   expect groups.size == 12 + 11
   birds = groups[..12].map(pieces => read_bird(pieces))
   follow_key(groups[12..], "go to A", birds)
@@ -124,7 +124,7 @@ fn expect_true_poster(page: Guide) {
   })
 
   expect_true_pointers(entries)
-  for i, bird in page.flock.birds {
+  for i, bird in place.flock.birds {
     expect entries[i].features.join(", ") == wording.description(bird.look)
     expect birds[i].caption[..3] == [
       "{i + 1} {bird.name.english()}",
@@ -132,7 +132,7 @@ fn expect_true_poster(page: Guide) {
       "{bird.niche.habit}. Most like no. {entries[i].lookalike}.",
     ]
 
-    is_vagrant = bird.niche.living(page.run.habitat) == 0
+    is_vagrant = bird.niche.living(place.run.habitat) == 0
     notes = birds[i].caption[if entries[i].compared.is_empty() { 3 } else { 4 }..]
     expect notes.join("") == if is_vagrant { "A vagrant, with no living here." } else { "" }
   }
@@ -141,48 +141,48 @@ fn expect_true_poster(page: Guide) {
 test "the saved picture's key, pointers and captions are true of the birds that it draws" {
   set_time_limit(2m)
   (first, seed) = (each(0..4), u32(each(1..=3)))
-  var page = Guide(Preset.all[first].habitat(), seed)
-  expect_true_poster(page)
+  var place = Place(Preset.all[first].habitat(), seed)
+  expect_true_poster(place)
 
-  for number in [1, 6, 12] { page.flock.set_locked(number, true) }
-  page.move_to(Preset.all[(first + 1) % 4].habitat(), [])
-  expect_true_poster(page)
+  for number in [1, 6, 12] { place.flock.set_locked(number, true) }
+  place.move_to(Preset.all[(first + 1) % 4].habitat(), [])
+  expect_true_poster(place)
 }
 
 test "that holds too when all twelve are of one genus, and ties are common" {
-  expect_true_poster(Guide(Habitat {}, u32(each(1..=3))))
+  expect_true_poster(Place(Habitat {}, u32(each(1..=3))))
 }
 
-test "and when a bird is caught" { expect_true_poster(json.decode<Guide>(old_lagoon)) }
+test "and when a bird is caught" { expect_true_poster(json.decode<Place>(old_lagoon)) }
 
 test "a caught vagrant's two notes are clear of each other, and of the row below" {
-  var page = json.decode<Guide>(old_lagoon)
-  for number in [5, 6, 8] { page.flock.set_locked(number, true) }
-  page.move_to(Preset.orchard.habitat(), [])
-  expect_true_poster(page)
+  var place = json.decode<Place>(old_lagoon)
+  for number in [5, 6, 8] { place.flock.set_locked(number, true) }
+  place.move_to(Preset.orchard.habitat(), [])
+  expect_true_poster(place)
 
-  groups = groups_in(poster_of(page))
+  groups = groups_in(poster_of(place))
   [.., habit, compare, vagrant] = groups[7] else panic("the caption is too short")
   expect [habit, compare, vagrant].map(line => line.words)
     == ["Dives for fish. Most like no. 5.", "Compare no. 6.", "A vagrant, with no living here."]
-  expect compare.place.y - habit.place.y >= 20.0 and vagrant.place.y - compare.place.y >= 20.0
+  expect compare.point.y - habit.point.y >= 20.0 and vagrant.point.y - compare.point.y >= 20.0
   for i in 8..12 {
-    figure_top = groups[i][0].top + figure_bounds(page.flock.birds[i].look).top
-    expect figure_top - (vagrant.top + vagrant.place.y) >= 20.0
+    figure_top = groups[i][0].top + figure_bounds(place.flock.birds[i].look).top
+    expect figure_top - (vagrant.top + vagrant.point.y) >= 20.0
   }
 }
 
 test "a vagrant that's on every plate has a line for that, which is clear of the row below" {
-  var atlas = six_places_of(Habitat { seeds: 3 }, 1)
-  for to in 1..6 { atlas.send(0, 1, to) }
-  atlas.move_to(0, Habitat { fruit: 1 })
-  groups = groups_in(poster(atlas, 0))
+  var world = six_places_of(Habitat { seeds: 3 }, 1)
+  for to in 1..6 { world.send(0, 1, to) }
+  world.move_to(0, Habitat { fruit: 1 })
+  groups = groups_in(poster(world, 0))
   [.., vagrant, also] = groups[0] else panic("the caption is too short")
   expect vagrant.words == "A vagrant, with no living here."
-  expect also.words == "Also on plates 2, 3, 4, 5 and 6." and also.place.y - vagrant.place.y >= 20.0
+  expect also.words == "Also on plates 2, 3, 4, 5 and 6." and also.point.y - vagrant.point.y >= 20.0
   for i in 4..8 {
-    figure_top = groups[i][0].top + figure_bounds(atlas.places[0].flock.birds[i].look).top
-    expect figure_top - (also.top + also.place.y) >= 20.0
+    figure_top = groups[i][0].top + figure_bounds(world.places[0].flock.birds[i].look).top
+    expect figure_top - (also.top + also.point.y) >= 20.0
   }
 }
 
@@ -200,7 +200,7 @@ test "the plate's number stands clear above the title" {
 
 // With one place, the title is the first text in the file.
 fn title_size_for(name: Str) -> F64 {
-  for token in html.tokens(poster_of(Guide { ..Guide(Habitat {}, 1), given_name: name })) {
+  for token in html.tokens(poster_of(Place { ..Place(Habitat {}, 1), given_name: name })) {
     if token is :start(tag) and tag.name == "text" { return number_in(tag, "font-size") }
   }
 
@@ -228,10 +228,10 @@ test "so does any name that the field allows, and no title is needlessly small" 
 
 // The sizes of no. 12's name in its caption and in the key, if she calls it this.
 fn name_sizes(name: Str) -> (F64, F64) {
-  var atlas = World(Preset.marsh.habitat(), 7)
-  expect atlas.rename(0, 12, name) is none
+  var world = World(Preset.marsh.habitat(), 7)
+  expect world.rename(0, 12, name) is none
   shown = if name.is_empty() { "12 Gold-throated Stemwren" } else { "12 {name}" }
-  [caption, answer] = groups_in(poster(atlas, 0))
+  [caption, answer] = groups_in(poster(world, 0))
       .flat_map(pieces => pieces)
       .filter(piece => piece.words.ends_with(shown))
     else panic("it isn't there twice")
@@ -269,7 +269,7 @@ test "her longest names fit their columns, and aren't needlessly small" {
 }
 
 test "a control character that's pasted into a name doesn't spoil the file" {
-  var atlas = World(Preset.marsh.habitat(), 7)
-  expect atlas.rename(0, 1, "Mud\u{1}Piper") is none
-  expect poster(atlas, 0).contains(">1 Mud\u{fffd}Piper<")
+  var world = World(Preset.marsh.habitat(), 7)
+  expect world.rename(0, 1, "Mud\u{1}Piper") is none
+  expect poster(world, 0).contains(">1 Mud\u{fffd}Piper<")
 }

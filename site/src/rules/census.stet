@@ -6,7 +6,7 @@ import ./niche { Niche, somebody_can_live_in }
 // zero.
 const least_luck = 700
 
-// The niches for `count` new species, in the order of the plate. Places are shared out as seats are
+// The niches for `count` new species, in the order of the plate. Slots are shared out as seats are
 // after an election: each goes to the niche that has the most living left for another species.
 pub fn open_niches(run: Evolution, occupied: [Niche], count: Size) -> List<Niche> {
   proved require occupied.size + count <= least_luck

@@ -66,10 +66,10 @@ pub fn Flock.regrow(edit self, run: Evolution, elsewhere: [Bird]) {
     looks_of(elsewhere),
   )
 
-  places = @birds.map(bird => if bird.is_locked { some(bird) } else { none })
-  prove identical(places.filter_map(place => place), @birds.filter(it => it.is_locked))
+  slots = @birds.map(bird => if bird.is_locked { some(bird) } else { none })
+  prove identical(slots.filter_map(slot => slot), @birds.filter(it => it.is_locked))
   proof holds_for_fewer(@birds, @birds.filter(it => it.is_locked), elsewhere)
-  filled = fill(places, run, elsewhere)
+  filled = fill(slots, run, elsewhere)
   proof have_the_same_locks(@birds, filled.birds)
   self = filled.named(run, elsewhere)
   proof have_the_same_locks(old @birds, @birds)
@@ -193,58 +193,57 @@ spec fn gives_way(leaving: Bird, visitor: Bird, birds: [Bird]) -> Bool {
   }
 }
 
-// Evolves a new species for each empty place, and leaves it unnamed.
-fn fill(places: [Bird?], run: Evolution, elsewhere: [Bird]) -> Flock {
-  proved require places.size == flock_size and elsewhere.size <= max_elsewhere
-  proved require every i, place in places {
-    if place is some(bird) { bird.number == i + 1 and bird.is_locked }
+// Each of a plate's twelve slots has a locked bird or is empty. This evolves a new species for each
+// empty one, and leaves it unnamed.
+fn fill(slots: [Bird?], run: Evolution, elsewhere: [Bird]) -> Flock {
+  proved require slots.size == flock_size and elsewhere.size <= max_elsewhere
+  proved require every i, slot in slots {
+    if slot is some(bird) { bird.number == i + 1 and bird.is_locked }
   }
 
-  proved require every i, a in places {
-    every j, b in places {
+  proved require every i, a in slots {
+    every j, b in slots {
       if i != j and a is some(one) and b is some(other) { one.look != other.look }
     }
   }
 
-  claim every i, place in places {
-    if place is some(bird) { result.birds[i] == bird } else { not result.birds[i].is_locked }
+  claim every i, slot in slots {
+    if slot is some(bird) { result.birds[i] == bird } else { not result.birds[i].is_locked }
   }
 
-  claim every i, place in places {
-    place is not none or is_at_home(result.birds[i], run.habitat)
-  }
+  claim every i, slot in slots { slot is not none or is_at_home(result.birds[i], run.habitat) }
 
-  spec began_as_kin = are_all_kin(places.filter_map(place => place), elsewhere)
+  spec began_as_kin = are_all_kin(slots.filter_map(slot => slot), elsewhere)
   claim if began_as_kin { are_all_kin(result.birds, elsewhere) }
-  spec locked = looks_of(places.filter_map(place => place))
+  spec locked = looks_of(slots.filter_map(slot => slot))
   claim avoids_catches(looks_of(result.birds), locked, run.habitat, looks_of(elsewhere))
   claim have_new_looks(result.birds, elsewhere)
-  claim if elsewhere.is_empty() and every place in places { place is none } {
+  claim if elsewhere.is_empty() and every slot in slots { slot is none } {
     none_caught(looks_of(result.birds))
   }
 
-  var living = places.filter_map(place => place), birds = List<Bird>()
+  var living = slots.filter_map(slot => slot), birds = List<Bird>()
   var niches = open_niches(run, living.map(bird => bird.niche), flock_size - living.size)
-  for i, place in places {
+  for i, slot in slots {
     invariant birds.size == i and all_look_different(birds)
     invariant every bird in birds { living.has(bird) }
-    invariant living.size == i + places[i..].count(it => it is not none)
+    invariant living.size == i + slots[i..].count(it => it is not none)
     invariant niches.size == flock_size - living.size
 
     // These two are why each new bird ends up at home.
     invariant every niche in niches { niche.living(run.habitat) > 0 }
-    invariant every j, bird in birds { places[j] is not none or is_at_home(bird, run.habitat) }
+    invariant every j, bird in birds { slots[j] is not none or is_at_home(bird, run.habitat) }
     invariant have_new_looks(living, elsewhere)
     invariant if began_as_kin { are_all_kin(living, elsewhere) }
     invariant avoids_catches(looks_of(living), locked, run.habitat, looks_of(elsewhere))
-    invariant every bird in living { birds.has(bird) or places[i..].has(some(bird)) }
-    invariant every j, other in places {
+    invariant every bird in living { birds.has(bird) or slots[i..].has(some(bird)) }
+    invariant every j, other in slots {
       if other is some(kept) {
         living.has(kept) and every k, bird in birds { k == j or bird.look != kept.look }
       }
     }
 
-    if place is some(kept) {
+    if slot is some(kept) {
       birds.push(kept)
     } else {
       newcomer = hatch(i + 1, niches.remove(0), living, run, elsewhere)
@@ -266,7 +265,7 @@ fn fill(places: [Bird?], run: Evolution, elsewhere: [Bird]) -> Flock {
 
   // Only an overcrowded plate needs badges.
   looks = birds.map(bird => bird.look)
-  if places.all(place => place is none) and not looks.all(look => stands_out(look, looks)) {
+  if slots.all(slot => slot is none) and not looks.all(look => stands_out(look, looks)) {
     if badged_apart(birds, elsewhere) is some(badged) { return Flock { birds: badged } }
   }
 

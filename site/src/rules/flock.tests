@@ -30,7 +30,7 @@ test "newcomers can feed, and have bodies to suit, whichever birds are locked" (
   }
 }
 
-test "the poorest living still gets the last place, when eleven locked birds share it" (seed: u32) {
+test "the poorest living still gets the last slot, when eleven locked birds share it" (seed: u32) {
   desert = Evolution { ..marsh, habitat: Habitat {}, seed }
   var flock = Flock(desert, [])
   for number in 1..=11 { flock.set_locked(number, true) }
@@ -47,7 +47,7 @@ test "the more there is of a food, the more species live on it" (seed: u32) {
   expect sippers[0] < 6 < sippers[1]
 }
 
-test "regrowing puts a new bird in every place but the locked one" {
+test "regrowing puts a new bird in every slot but the locked one" {
   var flock = Flock(marsh, [])
   flock.set_locked(5, true)
   before = copy flock.birds

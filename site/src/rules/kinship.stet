@@ -5,16 +5,16 @@ import ./bird {
 }
 import ./elbow_room { differ_twice, differences_are_mutual }
 import ./flock { flock_size }
-import ./guide { Guide }
 import ./look { Look }
+import ./place { Place }
 
-pub spec fn all_names_agree(places: [Guide]) -> Bool {
+pub spec fn all_names_agree(places: [Place]) -> Bool {
   every here in places {
     every there in places { names_agree(here.flock.birds, there.flock.birds) }
   }
 }
 
-pub spec fn is_a_family(places: [Guide]) -> Bool {
+pub spec fn is_a_family(places: [Place]) -> Bool {
   every here in places {
     have_own_epithets(here.flock.birds) and every there in places {
       are_related(here.flock.birds, there.flock.birds)
@@ -23,7 +23,7 @@ pub spec fn is_a_family(places: [Guide]) -> Bool {
   }
 }
 
-pub spec fn all_birds(places: [Guide]) -> [Bird] {
+pub spec fn all_birds(places: [Place]) -> [Bird] {
   opaque
 
   claim identical(result, places.flat_map(place => place.flock.birds))
@@ -35,7 +35,7 @@ pub spec fn all_birds(places: [Guide]) -> [Bird] {
   if places.is_empty() { [] } else { places[0].flock.birds + all_birds(places[1..]) }
 }
 
-pub spec fn all_besides(places: [Guide], position: Int) -> [Bird] {
+pub spec fn all_besides(places: [Place], position: Int) -> [Bird] {
   opaque
 
   require 0 <= position < places.size
@@ -70,14 +70,14 @@ pub proof fn holds_for_fewer(birds: [Bird], fewer: [Bird], elsewhere: [Bird]) {
   claim every look: Look { not looks_of(fewer).has(look) or looks_of(birds).has(look) }
 }
 
-spec fn all_live_in(birds: [Bird], places: [Guide]) -> Bool {
+spec fn all_live_in(birds: [Bird], places: [Place]) -> Bool {
   every bird in birds {
     any place in places { place.flock.birds.has(bird) }
   }
 }
 
 // From the world to some of its birds.
-pub proof fn holds_among(places: [Guide], elsewhere: [Bird]) {
+pub proof fn holds_among(places: [Place], elsewhere: [Bird]) {
   require all_live_in(elsewhere, places) and all_names_agree(places)
   claim names_agree(elsewhere, elsewhere)
   claim every place in places { names_agree(place.flock.birds, elsewhere) }
@@ -93,7 +93,7 @@ pub proof fn holds_among(places: [Guide], elsewhere: [Bird]) {
 }
 
 // From a plate that has grown around the birds that it `kept`, back to the world.
-pub proof fn holds_after_growth(places: [Guide], position: Int, kept: [Bird], elsewhere: [Bird]) {
+pub proof fn holds_after_growth(places: [Place], position: Int, kept: [Bird], elsewhere: [Bird]) {
   require 0 <= position < places.size
 
   spec birds = places[position].flock.birds
@@ -129,13 +129,13 @@ pub spec fn is_same_bird(a: Bird, b: Bird) -> Bool {
   a == Bird { ..b, number: a.number, is_locked: a.is_locked }
 }
 
-spec fn is_known_in(places: [Guide], bird: Bird) -> Bool {
+spec fn is_known_in(places: [Place], bird: Bird) -> Bool {
   any place in places {
     any other in place.flock.birds { is_same_bird(bird, other) }
   }
 }
 
-pub proof fn holds_without_growth(before: [Guide], after: [Guide]) {
+pub proof fn holds_without_growth(before: [Place], after: [Place]) {
   require all_names_agree(before)
   require every place in after {
     every bird in place.flock.birds { is_known_in(before, bird) }

@@ -6,12 +6,12 @@ import ./bird {
 }
 import ./flock { flock_size }
 import ./given_name { shows }
-import ./guide { Guide }
 import ./kinship { all_birds, all_names_agree }
 import ./names { name_for }
+import ./place { Place }
 import ./world { birds_of, max_places }
 
-pub fn mended(places: [Guide]) -> List<Guide> {
+pub fn mended(places: [Place]) -> List<Place> {
   proved require places.size <= max_places
   proved require spellings_agree(all_birds(places), all_birds(places))
   claim all_names_agree(result) and are_mended_copies(result, places)
@@ -20,7 +20,7 @@ pub fn mended(places: [Guide]) -> List<Guide> {
   kept = saved.map(bird => without_bad_name(bird, saved))
   birds = with_twins_renamed(kept)
   prove every i, was in saved { is_mended_copy(birds[i], was, saved) }
-  var copies = List<Guide>()
+  var copies = List<Place>()
   for i, place in places {
     invariant copies.size == i
     invariant every k, done in copies { is_mended_place(done, places[k], saved) }
@@ -31,13 +31,13 @@ pub fn mended(places: [Guide]) -> List<Guide> {
     start = i * flock_size
     proof are_listed_in_order(places, i)
     flock = place.flock.with_names_of(birds[start..start + flock_size])
-    copies.push(Guide { ..place, flock })
+    copies.push(Place { ..place, flock })
   }
 
   copies
 }
 
-proof fn are_listed_in_order(places: [Guide], position: Int) {
+proof fn are_listed_in_order(places: [Place], position: Int) {
   require 0 <= position < places.size
   claim every j, bird in places[position].flock.birds {
     all_birds(places)[position * flock_size + j] == bird
@@ -113,13 +113,13 @@ spec fn differ_only_in_twins(birds: [Bird], saved: [Bird]) -> Bool {
   }
 }
 
-pub spec fn are_mended_copies(places: [Guide], saved: [Guide]) -> Bool {
+pub spec fn are_mended_copies(places: [Place], saved: [Place]) -> Bool {
   places.size == saved.size
     and every i, place in saved { is_mended_place(places[i], place, all_birds(saved)) }
 }
 
-spec fn is_mended_place(now: Guide, was: Guide, saved: [Bird]) -> Bool {
-  now == Guide { ..was, flock: now.flock }
+spec fn is_mended_place(now: Place, was: Place, saved: [Bird]) -> Bool {
+  now == Place { ..was, flock: now.flock }
     and every i, bird in was.flock.birds { is_mended_copy(now.flock.birds[i], bird, saved) }
 }
 

@@ -157,17 +157,17 @@ spec fn holds_from_afar(bird: Bird, name: Name, niche: Niche) -> Bool {
   if bird.niche == niche { holds(bird, name) } else { reserves(bird, name) }
 }
 
-const place_starts = "Om Vel Harr Quill Sil Thess Mar Eld Orr Fen Tarn Ys Wyth Cal Brann Lor"
-const place_ends = "ery ow ith amere en ock avel ester oon adry ish ane"
+const stem_starts = "Om Vel Harr Quill Sil Thess Mar Eld Orr Fen Tarn Ys Wyth Cal Brann Lor"
+const stem_ends = "ery ow ith amere en ock avel ester oon adry ish ane"
 
-pub fn place_name(seed: u32) -> Text {
+pub fn name_stem_from(seed: u32) -> Text {
   var rng = random.stream(seed, 1)
-  one_of(place_starts, edit rng) + one_of(place_ends, edit rng)
+  one_of(stem_starts, edit rng) + one_of(stem_ends, edit rng)
 }
 
-pub const place_names: List<Text> = place_starts.split(' ')
+pub const name_stems: List<Text> = stem_starts.split(' ')
   .list()
-  .flat_map(start => place_ends.split(' ').list().map(end => start + end))
+  .flat_map(start => stem_ends.split(' ').list().map(end => start + end))
 
 // One of these words, at random.
 pub fn one_of(choices: Str, edit rng: Rng) -> Text {

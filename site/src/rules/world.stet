@@ -4,7 +4,6 @@ import ./bird { Bird, goes_by, has_an_invisible_name, looks_of, shown_name_of }
 import ./evolution { Evolution }
 import ./flock { can_take_in, flock_size, has_taken_in }
 import ./given_name { GivenName, seen, shows, tidy }
-import ./guide { Guide, has_evolved_in, keeps_locked_birds, keeps_names_and_ancestor }
 import ./habitat { Habitat }
 import ./kinship {
   all_besides, all_birds, all_names_agree, holds_after_growth, holds_among, holds_without_growth,
@@ -12,11 +11,12 @@ import ./kinship {
 }
 import ./look { Look }
 import ./mending { are_mended_copies, mended, spellings_agree }
-import ./names { place_name, place_names }
+import ./names { name_stem_from, name_stems }
+import ./place { Place, has_evolved_in, keeps_locked_birds, keeps_names_and_ancestor }
 
 pub const max_places = 6
 
-pub type World { pub readonly places: List<Guide> }
+pub type World { pub readonly places: List<Place> }
   claim 1 <= @places.size <= max_places
   claim have_one_ancestor(@places)
   claim all_names_agree(@places)
@@ -24,7 +24,7 @@ pub type World { pub readonly places: List<Guide> }
 pub fn World.new(habitat: Habitat, seed: u32) -> World {
   claim is_a_family(result.places)
 
-  World { places: [Guide(habitat, seed)] }
+  World { places: [Place(habitat, seed)] }
 }
 
 // What she sees: a name never stands for two birds, a bird never has two names, and none of her
@@ -43,14 +43,14 @@ pub proof fn shows_one_name_for_each_look(world: World) {
   claim every bird in all_birds(world.places) { not has_an_invisible_name(bird) }
 }
 
-// The browser may still hold a single guide, from before there were worlds.
+// The browser may still hold a single place, from before there were worlds.
 pub fn from_storage(text: Str) -> World? {
   if json.try_decode<World>(text) is some(world) { return world }
-  world_of([try json.try_decode<Guide>(text)])
+  world_of([try json.try_decode<Place>(text)])
 }
 
 // Whatever is read from a file or from the browser has to pass this.
-fn world_of(places: [Guide]) -> World? {
+fn world_of(places: [Place]) -> World? {
   claim match result {
     some(world) => is_acceptable(places) and are_mended_copies(world.places, places)
     none => not is_acceptable(places)
@@ -70,7 +70,7 @@ fn world_of(places: [Guide]) -> World? {
   World { places: mended(places) }
 }
 
-spec fn is_acceptable(places: [Guide]) -> Bool {
+spec fn is_acceptable(places: [Place]) -> Bool {
   1 <= places.size <= max_places
     and have_one_ancestor(places)
     and spellings_agree(all_birds(places), all_birds(places))
@@ -208,7 +208,7 @@ fn World.name_everywhere(edit self, look: Look, given_name: GivenName?) {
 
   claim @places.size == old @places.size and stays_a_family(old self, self)
   claim every i, place in old @places {
-    @places[i] == Guide { ..place, flock: @places[i].flock }
+    @places[i] == Place { ..place, flock: @places[i].flock }
       and every j, bird in place.flock.birds {
         @places[i].flock.birds[j]
           == if bird.look == look { Bird { ..bird, given_name } } else { bird }
@@ -216,7 +216,7 @@ fn World.name_everywhere(edit self, look: Look, given_name: GivenName?) {
   }
 
   @places =
-    @places.map(place => Guide { ..place, flock: place.flock.with_given_name(look, given_name) })
+    @places.map(place => Place { ..place, flock: place.flock.with_given_name(look, given_name) })
 }
 
 pub fn World.add_place(edit self, habitat: Habitat, seed: u32, given_name: Str = "") {
@@ -229,7 +229,7 @@ pub fn World.add_place(edit self, habitat: Habitat, seed: u32, given_name: Str =
       and identical(@places[..count], old @places[..])
       and has_evolved_in(@places[count], habitat, all_birds(old @places))
       and @places[count].given_name == given_name
-      and every other in old @places { other.place != @places[count].place }
+      and every other in old @places { other.name_stem != @places[count].name_stem }
   }
 
   claim terminates
@@ -239,16 +239,18 @@ pub fn World.add_place(edit self, habitat: Habitat, seed: u32, given_name: Str =
   run = Evolution { ancestor: @places[0].run.ancestor, habitat, seed }
   elsewhere = birds_of(@places)
   proof holds_among(@places, elsewhere)
-  @places.push(Guide.among(elsewhere, run, @unused_name(seed), given_name))
+  @places.push(Place.among(elsewhere, run, @unused_stem(seed), given_name))
   proof holds_after_growth(@places, @places.size - 1, [], elsewhere)
 }
 
-// This also passes over a made-up name that she has copied into one of her own.
-fn World.unused_name(self, seed: u32) -> Text {
-  claim every place in @places { place.place != result }
+// This also passes over a stem that she has copied into a name of her own.
+fn World.unused_stem(self, seed: u32) -> Text {
+  claim every place in @places { place.name_stem != result }
 
-  free = ([place_name(seed)] + place_names).filter(name => not @places.any(it => it.place == name))
-  free.first_where(name => not @places.any(it => it.given_name.contains(name))) else free[0]
+  free = ([name_stem_from(seed)] + name_stems).filter(
+    stem => not @places.any(it => it.name_stem == stem)
+  )
+  free.first_where(stem => not @places.any(it => it.given_name.contains(stem))) else free[0]
 }
 
 pub fn World.remove_place(edit self, position: Int) {
@@ -333,20 +335,20 @@ pub fn World.plates_with(self, is_wanted: fn(Bird) -> Bool) -> List<Int> {
     .filter(number => @places[number - 1].flock.birds.any(bird => is_wanted(bird)))
 }
 
-pub fn birds_of(places: [Guide]) -> List<Bird> {
+pub fn birds_of(places: [Place]) -> List<Bird> {
   claim identical(result[..], all_birds(places))
 
   places.flat_map(place => place.flock.birds)
 }
 
-fn birds_besides(places: [Guide], position: Int) -> List<Bird> {
+fn birds_besides(places: [Place], position: Int) -> List<Bird> {
   proved require 0 <= position < places.size
   claim identical(result[..], all_besides(places, position))
 
   birds_of(places[..position]) + birds_of(places[position + 1..])
 }
 
-spec fn have_one_ancestor(places: [Guide]) -> Bool {
+spec fn have_one_ancestor(places: [Place]) -> Bool {
   every place in places { place.run.ancestor == places[0].run.ancestor }
 }
 
@@ -364,7 +366,7 @@ spec fn has_regrown(position: Int, habitat: Habitat, before: World, after: World
     and has_evolved_in(now, habitat, all_besides(before.places, position))
 }
 
-spec fn is_free_for(look: Look, name: Text, places: [Guide]) -> Bool {
+spec fn is_free_for(look: Look, name: Text, places: [Place]) -> Bool {
   every place in places {
     every other in place.flock.birds { other.look == look or not goes_by(other, name) }
   }
@@ -374,7 +376,7 @@ spec fn is_free_for(look: Look, name: Text, places: [Guide]) -> Bool {
 // Nothing else in the world is different.
 spec fn has_renamed(named: Bird, position: Int, name: Text, before: World, after: World) -> Bool {
   after.places.size == before.places.size and every i, place in before.places {
-    after.places[i] == Guide { ..place, flock: after.places[i].flock }
+    after.places[i] == Place { ..place, flock: after.places[i].flock }
       and every j, was in place.flock.birds {
         now = after.places[i].flock.birds[j]
         gains_lock = i == position and was == named and not name.is_empty()
@@ -393,7 +395,7 @@ spec fn has_renamed(named: Bird, position: Int, name: Text, before: World, after
 }
 
 // Each place has grown again with its dials and its given name, among those that come before it.
-spec fn are_fresh_copies(places: [Guide], originals: [Guide]) -> Bool {
+spec fn are_fresh_copies(places: [Place], originals: [Place]) -> Bool {
   is_a_family(places) and places.size <= originals.size and every i, place in places {
     has_evolved_in(place, originals[i].run.habitat, all_birds(places[..i]))
       and place.given_name == originals[i].given_name
@@ -405,7 +407,7 @@ spec fn stays_a_family(before: World, after: World) -> Bool {
   not is_a_family(before.places) or is_a_family(after.places)
 }
 
-pub data SavedWorld { places: List<Guide> }
+pub data SavedWorld { places: List<Place> }
 
 SavedWorld is Json
 

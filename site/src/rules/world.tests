@@ -10,7 +10,7 @@ import ./wording
 // This spells out the rules for a world's names and kin, and uses none of the claims' definitions.
 fn expect_one_family(world: World) {
   expect Set.of(world.places.map(it => it.run.ancestor)).size == 1
-  expect Set.of(world.places.map(it => it.place)).size == world.places.size
+  expect Set.of(world.places.map(it => it.name_stem)).size == world.places.size
   birds = world.places.flat_map(it => it.flock.birds)
   for i, a in birds {
     for b in birds[..i] {
@@ -100,7 +100,7 @@ test "a new ancestor keeps dials and given names, and waits for a lock in any pl
 
 test "a made-up name that she has given to a place counts as used" {
   var world = World(Habitat {}, 7)
-  world.name_place(0, "the {place_name(8)} Desert")
+  world.name_place(0, "the {name_stem_from(8)} Desert")
   world.add_place(Habitat {}, 8)
   expect world.places[0].title() != world.places[1].title()
 }

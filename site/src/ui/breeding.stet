@@ -7,7 +7,7 @@ import ../state
 
 pub view Breeding() {
   live locked = state.birds.count(bird => bird.is_locked)
-  live locked_plates = state.atlas.plates_with(bird => bird.is_locked)
+  live locked_plates = state.world.plates_with(bird => bird.is_locked)
 
   <div class="breeding">
     <button class="primary" disabled={@locked == flock_size} on.click={state.regrow()}>

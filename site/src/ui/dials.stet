@@ -50,9 +50,9 @@ view PlaceName() {
       id="place-name"
       maxlength="36"
       autocomplete="off"
-      dir={direction_of(state.current.given_name).name}
-      placeholder={state.current.made_up_name()}
-      value={state.current.given_name}
+      dir={direction_of(state.place.given_name).name}
+      placeholder={state.place.made_up_name()}
+      value={state.place.given_name}
       on.input={state.name_place(value)}
       on.change={state.end_gesture()}
     />

@@ -41,8 +41,8 @@ fn expect_drawn_as_described(tab: BrowserTab, picture: Str) {
   for i, label in labels_for(look, marks) {
     pointer = "{picture} > .pointer:nth-of-type({i + 2})"
     expect ends_with(tab, "{pointer} > g", label.arrow())
-    place = ["x", "y"].map(name => tab.attribute(css("{pointer} text"), name)?.to_float())
-    expect place.map(it => it?.round()) == [label.center.x.round(), label.center.y.round()]
+    point = ["x", "y"].map(name => tab.attribute(css("{pointer} text"), name)?.to_float())
+    expect point.map(it => it?.round()) == [label.center.x.round(), label.center.y.round()]
   }
 }
 

@@ -10,7 +10,7 @@ pub view FamilyTree() {
     <h2 id="family-title">"How they came to be"</h2>
     <p class="intro">"One bird blew in on a storm. Each step from it lists what changed."</p>
     <ul class="tree">
-      <Lineage branch={family_tree(state.current.run.ancestor, state.birds)}/>
+      <Lineage branch={family_tree(state.place.run.ancestor, state.birds)}/>
     </ul>
   </section>
 }

@@ -1,7 +1,7 @@
-// The top of the guide's page: its title, and a view of the country.
+// The top of a place's page: its title, and a view of the country.
 import ../art/scene { scene }
 import ../art/terrain { scene_bounds }
-import ../rules/guide { title_opening }
+import ../rules/place { title_opening }
 import ../state
 import ./drawing { Drawing }
 import ./figure { ProperName }
@@ -9,11 +9,11 @@ import ./figure { ProperName }
 pub view Heading() {
   <header>
     <h2 class="sheet-title">
-      if state.atlas.plate_heading(state.position) is some(plate) {
+      if state.world.plate_heading(state.position) is some(plate) {
         <span class="plate-number">"{plate} "</span>
       }
       {title_opening}
-      <ProperName name={state.current.name()}/>
+      <ProperName name={state.place.name()}/>
     </h2>
     <p class="intro">{state.habitat.summary()}</p>
     <svg

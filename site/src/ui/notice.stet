@@ -1,4 +1,4 @@
-// Says so when the guide on show isn't the one that she saved. Other toasts show here too.
+// Says so when the world on show isn't the one that she saved. Other toasts show here too.
 import widgets/toasts
 import ../state
 

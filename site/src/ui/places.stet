@@ -6,7 +6,7 @@ import ../state
 import ./figure { ProperName }
 
 pub view Places() {
-  live names = state.atlas.places.map(place => place.name())
+  live names = state.world.places.map(place => place.name())
   live items = List.filled_by(@names.size, position => (position, @names[position]))
 
   <div class="places">

@@ -36,7 +36,7 @@ view Specimen(bird: Bird) {
       if bird.is_vagrant_in(state.habitat) {
         <p class="vagrant">{vagrant_note}</p>
       }
-      if also_note(state.atlas.other_plates(bird, state.position)) is some(note) {
+      if also_note(state.world.other_plates(bird, state.position)) is some(note) {
         <p class="also">{note}</p>
       }
       <div class="last-line">

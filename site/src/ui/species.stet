@@ -3,7 +3,7 @@ import icons { Icon }
 import widgets/dialog
 import ../rules/account
 import ../rules/bird { Bird }
-import ../rules/guide { Guide }
+import ../rules/place { Place }
 import ../rules/pointers { field_marks, nearest_lookalike }
 import ../rules/wording { also_note }
 import ../state
@@ -29,7 +29,7 @@ view Account(bird: Bird) {
     <div>
       <h2 id="species-name"><NumberedName bird={bird}/></h2>
       <p class="latin">{bird.name.latin()}</p>
-      if also_note(state.atlas.other_plates(bird, state.position)) is some(note) { <p>{note}</p> }
+      if also_note(state.world.other_plates(bird, state.position)) is some(note) { <p>{note}</p> }
     </div>
     <button class="ghost icon" aria-label="Close" on.click={@open_number = none}>
       <Icon name={icons.x}/>
@@ -61,10 +61,10 @@ view Account(bird: Bird) {
       </div>
     </div>
   </div>
-  if state.atlas.places.size > 1 {
+  if state.world.places.size > 1 {
     <section class="sending" aria-labelledby="sending-title">
       <h3 id="sending-title">"Send it to live in another place too"</h3>
-      for position, place in state.atlas.places key position {
+      for position, place in state.world.places key position {
         if position != state.position {
           <Destination bird={bird} position={position} place={place}/>
         }
@@ -73,7 +73,7 @@ view Account(bird: Bird) {
   }
 }
 
-view Destination(bird: Bird, position: Int, place: Guide) {
+view Destination(bird: Bird, position: Int, place: Place) {
   live obstacle = place.flock.obstacle_to(bird)
 
   <div class="destination">
@@ -101,7 +101,7 @@ view Destination(bird: Bird, position: Int, place: Guide) {
 }
 
 // The epithet that's in the way may be hidden by her name for either bird.
-fn epithet_note(bird: Bird, place: Guide) -> Text {
+fn epithet_note(bird: Bird, place: Place) -> Text {
   epithet = bird.name.epithet
   if ([bird] + place.flock.birds).any(
     it => it.name.epithet == epithet and it.given_name is not none

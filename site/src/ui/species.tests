@@ -119,17 +119,17 @@ test "if her name for either bird hides the epithet that's in the way, the page 
     == "Its made-up name begins with {here[i]}, and so does a locked bird's there."
 }
 
-fn leaves_a_bird_caught(take atlas: World, number: Int) -> Bool {
-  atlas.send(0, number, 1)
-  birds = atlas.places[1].flock.birds
+fn leaves_a_bird_caught(take world: World, number: Int) -> Bool {
+  world.send(0, number, 1)
+  birds = world.places[1].flock.birds
   birds.any(bird => account.comparison(bird, birds) is not none)
 }
 
 test "a bird that's left caught says which to compare, until its cousins regrow" {
-  atlas = six_places_of(Habitat { seeds: 3 }, 1)
-  sent = atlas.places[0].flock.birds.first_where(bird => leaves_a_bird_caught(atlas, bird.number))
+  world = six_places_of(Habitat { seeds: 3 }, 1)
+  sent = world.places[0].flock.birds.first_where(bird => leaves_a_bird_caught(world, bird.number))
     else panic("nobody would be caught")
-  tab = open_saved(json.encode(atlas))
+  tab = open_saved(json.encode(world))
   send_bird(tab, from: 1, number: sent.number, to: 2)
   expect tab.count(css(".compare")) > 0
   expect_true_pointers(plate_entries(tab))

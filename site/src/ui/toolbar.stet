@@ -21,5 +21,5 @@ pub view Toolbar() {
 }
 
 fn save_picture() {
-  Files.download(File([poster(state.atlas, state.position)], "{state.current.title()}.svg"))
+  Files.download(File([poster(state.world, state.position)], "{state.place.title()}.svg"))
 }

@@ -24,7 +24,7 @@ pub view WorldFile() {
 }
 
 fn save_world() {
-  Files.download(File([json.encode(state.atlas)], "Birds of Nowhere.json"))
+  Files.download(File([json.encode(state.world)], "Birds of Nowhere.json"))
 }
 
 action open_world(file: File) {

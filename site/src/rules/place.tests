@@ -13,12 +13,12 @@ test "every forebear is within an ornament of its parent, back to the one ancest
   seeds: [u32; 2],
   locks: [Bool; 12],
 ) {
-  var page = Guide(habitats[0], seeds[0])
-  for i, is_locked in locks { page.flock.set_locked(i + 1, is_locked) }
-  page.move_to(habitats[1], [])
-  page.regrow(seeds[1], [])
-  for bird in page.flock.birds {
-    expect changes_besides([:plumage, :legs], page.run.ancestor, bird.guild_forebear) == 1
+  var place = Place(habitats[0], seeds[0])
+  for i, is_locked in locks { place.flock.set_locked(i + 1, is_locked) }
+  place.move_to(habitats[1], [])
+  place.regrow(seeds[1], [])
+  for bird in place.flock.birds {
+    expect changes_besides([:plumage, :legs], place.run.ancestor, bird.guild_forebear) == 1
 
     adapted = bird.niche.adaptations(habitats[1]).map(feature => feature.part())
     expect changes_besides(adapted + [Part.plumage], bird.guild_forebear, bird.genus_forebear) == 1
@@ -29,12 +29,12 @@ test "every forebear is within an ornament of its parent, back to the one ancest
 test "a place by itself grows the birds that it always has" {
   var grown = ""
   for i, habitat in Preset.all.map(preset => preset.habitat()) + [Habitat { seeds: 3 }] {
-    var page = Guide(habitat, 7)
-    grown.add(json.encode(page))
+    var place = Place(habitat, 7)
+    grown.add(json.encode(place))
     for number in 1..=6 {
-      page.regrow(u32(10 * i + number), [])
-      grown.add(json.encode(page))
-      page.flock.set_locked(2 * number, true)
+      place.regrow(u32(10 * i + number), [])
+      grown.add(json.encode(place))
+      place.flock.set_locked(2 * number, true)
     }
   }
 

@@ -1,4 +1,4 @@
-// One place, and its page of the field guide.
+// One of a world's places: its name, its habitat and the birds on its plate.
 import json { Json }
 import unicode
 import ./bird {
@@ -9,13 +9,14 @@ import ./evolution { Evolution, ancestor_from }
 import ./flock { Flock, flock_size, max_elsewhere }
 import ./given_name { shows }
 import ./habitat { Habitat }
-import ./names { are_well_named, place_name }
+import ./names { are_well_named, name_stem_from }
 import ./ties { none_caught }
 
-// `place` is made up. If someone gives the place a name of their own, that is used instead.
-pub data Guide { place: Text, given_name: Text = "", run: Evolution, flock: Flock }
+// `name_stem` is the "Ysavel" of the made-up name "the Ysavel Marshes". If someone gives the place
+// a name of their own, that is used instead.
+pub data Place { name_stem: Text, given_name: Text = "", run: Evolution, flock: Flock }
 
-pub fn Guide.new(habitat: Habitat, seed: u32) -> Guide {
+pub fn Place.new(habitat: Habitat, seed: u32) -> Place {
   claim has_evolved_in(result, habitat, []) and is_one_family(result.flock.birds, [])
   claim all_share_nouns(result.flock.birds, [])
   claim every bird in result.flock.birds { not bird.is_locked }
@@ -23,34 +24,34 @@ pub fn Guide.new(habitat: Habitat, seed: u32) -> Guide {
   claim never panics except [evolution.pick]
 
   run = Evolution { ancestor: ancestor_from(seed), habitat, seed }
-  Guide.among([], run, place_name(seed), given_name: "")
+  Place.among([], run, name_stem_from(seed), given_name: "")
 }
 
-pub fn Guide.among(elsewhere: [Bird], run: Evolution, place: Str, given_name: Str) -> Guide {
+pub fn Place.among(elsewhere: [Bird], run: Evolution, name_stem: Str, given_name: Str) -> Place {
   proved require elsewhere.size <= max_elsewhere
-  claim result.run == run and result.place == place and result.given_name == given_name
+  claim result.run == run and result.name_stem == name_stem and result.given_name == given_name
   claim has_evolved_in(result, run.habitat, elsewhere)
   claim every bird in result.flock.birds { not bird.is_locked }
   claim if is_one_family([], elsewhere) { is_one_family(result.flock.birds, elsewhere) }
   claim if all_share_nouns([], elsewhere) { all_share_nouns(result.flock.birds, elsewhere) }
 
-  Guide { place, given_name, run, flock: Flock(run, elsewhere) }
+  Place { name_stem, given_name, run, flock: Flock(run, elsewhere) }
 }
 
-pub fn Guide.made_up_name(self) -> Text { "the {@place} {@run.habitat.landscape()}" }
+pub fn Place.made_up_name(self) -> Text { "the {@name_stem} {@run.habitat.landscape()}" }
 
-pub fn Guide.name(self) -> Text {
+pub fn Place.name(self) -> Text {
   given = unicode.trim(@given_name)
   if shows(given) { given } else { @made_up_name() }
 }
 
 pub const title_opening = "Birds of "
 
-pub fn Guide.title(self) -> Text { title_opening + @name() }
+pub fn Place.title(self) -> Text { title_opening + @name() }
 
 // The dice stay as they were, so with no locks, the same habitat gives the same birds for as long
 // as those elsewhere are the same.
-pub fn Guide.move_to(edit self, habitat: Habitat, elsewhere: [Bird]) {
+pub fn Place.move_to(edit self, habitat: Habitat, elsewhere: [Bird]) {
   proved require elsewhere.size <= max_elsewhere
   claim keeps_locked_birds(old self, self) and stays_one_family(old self, self, elsewhere)
   claim keeps_names_and_ancestor(old self, self)
@@ -68,7 +69,7 @@ pub fn Guide.move_to(edit self, habitat: Habitat, elsewhere: [Bird]) {
   @flock.regrow(@run, elsewhere)
 }
 
-pub fn Guide.regrow(edit self, seed: u32, elsewhere: [Bird]) {
+pub fn Place.regrow(edit self, seed: u32, elsewhere: [Bird]) {
   proved require elsewhere.size <= max_elsewhere
   claim keeps_locked_birds(old self, self) and stays_one_family(old self, self, elsewhere)
   claim keeps_names_and_ancestor(old self, self)
@@ -80,36 +81,36 @@ pub fn Guide.regrow(edit self, seed: u32, elsewhere: [Bird]) {
   @flock.regrow(@run, elsewhere)
 }
 
-pub fn Guide.unlock_all(edit self) {
+pub fn Place.unlock_all(edit self) {
   claim @run == old @run and keeps_names_and_ancestor(old self, self)
   claim every i, bird in old @flock.birds { @flock.birds[i] == Bird { ..bird, is_locked: false } }
 
   for number in 1..=flock_size { @flock.set_locked(number, false) }
 }
 
-pub spec fn keeps_locked_birds(before: Guide, after: Guide) -> Bool {
+pub spec fn keeps_locked_birds(before: Place, after: Place) -> Bool {
   every i, bird in before.flock.birds {
     if bird.is_locked { after.flock.birds[i] == bird } else { not after.flock.birds[i].is_locked }
   }
 }
 
-pub spec fn keeps_names_and_ancestor(before: Guide, after: Guide) -> Bool {
-  after.place == before.place
+pub spec fn keeps_names_and_ancestor(before: Place, after: Place) -> Bool {
+  after.name_stem == before.name_stem
     and after.given_name == before.given_name
     and after.run.ancestor == before.run.ancestor
 }
 
-// This isn't a claim on Flock, which would have a saved guide thrown away for failing it.
-pub spec fn stays_one_family(before: Guide, after: Guide, elsewhere: [Bird]) -> Bool {
+// This isn't a claim on Flock, which would have a saved place thrown away for failing it.
+pub spec fn stays_one_family(before: Place, after: Place, elsewhere: [Bird]) -> Bool {
   (were, are) = (before.flock.birds, after.flock.birds)
   (not is_one_family(were, elsewhere) or is_one_family(are, elsewhere))
     and (not all_share_nouns(were, elsewhere) or all_share_nouns(are, elsewhere))
 }
 
-pub spec fn has_evolved_in(page: Guide, habitat: Habitat, elsewhere: [Bird]) -> Bool {
-  birds = page.flock.birds
+pub spec fn has_evolved_in(place: Place, habitat: Habitat, elsewhere: [Bird]) -> Bool {
+  birds = place.flock.birds
   is_alone = elsewhere.is_empty() and every bird in birds { not bird.is_locked }
-  page.run.habitat == habitat
+  place.run.habitat == habitat
     and (every bird in birds { bird.is_locked or is_at_home(bird, habitat) })
     and are_well_named(birds, elsewhere)
     and have_new_looks(birds, elsewhere)
@@ -123,4 +124,8 @@ pub spec fn has_evolved_in(page: Guide, habitat: Habitat, elsewhere: [Bird]) -> 
     )
 }
 
-Guide is Json
+// A place was once saved by itself, and such saves still open. The stem keeps its key from then.
+Place is Json {
+  is_saved = true
+  name_stem as "place"
+}
