@@ -2,10 +2,9 @@
 import json { Json }
 import random { Rng }
 import ./crowding { Nest, has_room }
-import ./elbow_room {
-  differ_twice, fits_in, is_crowded, max_rivals, search_for_room, set_apart, varies_only_in,
-}
+import ./elbow_room { differ_twice, fits_in, is_crowded, max_rivals, varies_only_in }
 import ./habitat { Habitat }
+import ./last_resorts { last_resort_for_species }
 import ./look { Feature, Look, Part }
 import ./niche { Guild, Niche, suits }
 import ./ties { would_catch }
@@ -91,8 +90,7 @@ pub fn Evolution.species(
     @drift(edit look, niche, edit rng)
   }
 
-  search_for_room(look, @variable_parts(niche), parent, neighbors, elsewhere)
-    else set_apart(look, rivals + elsewhere)
+  last_resort_for_species(look, @variable_parts(niche), parent, neighbors, elsewhere)
 }
 
 fn Evolution.offshoot(self, parent: Look, niche: Niche, edit rng: Rng) -> Look {

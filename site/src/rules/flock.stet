@@ -1,6 +1,5 @@
 // The twelve species on a plate, and their locks. Its parts grow, name and take in birds.
 import json { Json }
-import ./badges { badged_apart }
 import ./bird {
   Bird, Name, all_look_different, all_share_nouns, are_all_kin, have_new_looks, have_new_names,
   have_own_epithets, is_at_home, is_one_family, looks_of, share_forebears,
@@ -11,11 +10,12 @@ import ./elbow_room { differ_twice, max_rivals }
 import ./evolution { Evolution }
 import ./given_name { GivenName }
 import ./kinship { holds_for_fewer, is_same_bird, welcomes }
+import ./last_resorts { last_resort_for_plate }
 import ./look { Look, parts_unlike }
 import ./names { are_well_named, is_well_named, name_for, stay_well_named }
 import ./niche { Niche }
 import ./pointers { goes_by_looks_alone, telling_features }
-import ./ties { none_caught, stands_out }
+import ./ties { none_caught }
 
 part flock/growing, flock/naming, flock/sending
 

@@ -132,12 +132,7 @@ fn fill(slots: [Bird?], run: Evolution, elsewhere: [Bird]) -> Flock {
     looks_of(elsewhere),
   )
 
-  // Only an overcrowded plate needs badges.
-  looks = birds.map(bird => bird.look)
-  if slots.all(slot => slot is none) and not looks.all(look => stands_out(look, looks)) {
-    if badged_apart(birds, elsewhere) is some(badged) { return Flock { birds: badged } }
-  }
-
+  if last_resort_for_plate(birds, elsewhere) is some(badged) { return Flock { birds: badged } }
   Flock { birds }
 }
 
