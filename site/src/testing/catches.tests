@@ -7,9 +7,9 @@ pub fn expect_only_locks_catch(birds: [Bird]) {
     others = birds.filter(other => other != bird)
     fewest = others.map(other => bird.look.differences(other.look).size).min()
     nearest = others.filter(other => bird.look.differences(other.look).size == fewest)
-    if have_every_feature(nearest, bird) {
-      expect bird.is_locked and have_every_feature(nearest.filter(other => other.is_locked), bird)
-    }
+    locked = nearest.filter(other => other.is_locked)
+    expect not have_every_feature(nearest, bird)
+      or (bird.is_locked and have_every_feature(locked, bird))
   }
 }
 
