@@ -11,7 +11,7 @@
 import ./bird {
   Bird, all_look_different, are_all_kin, are_kin, have_new_looks, is_at_home, looks_of,
 }
-import ./counting { some_look_is_free }
+import ./counting_looks { some_look_is_free }
 import ./elbow_room { differ_twice, fits_in, is_crowded, max_rivals, unsettled, varies_only_in }
 import ./habitat { Habitat }
 import ./look { Breast, Feature, LegColor, Look, Part }
@@ -113,8 +113,7 @@ fn having(take look: Look, feature: Feature) -> Look {
   look
 }
 
-// The unsettled parts make 1,440 looks, and a rival crowds only 18 of them, so some are always
-// free.
+// This changes only the unsettled parts. counting_looks.stet shows that those always leave room.
 fn set_apart(look: Look, rivals: [Look]) -> Look {
   proved require rivals.size <= max_rivals
   claim every rival in rivals { differ_twice(result, rival) }

@@ -1,7 +1,7 @@
 // Names for the birds and their country.
 import random { Rng }
 import ./bird { Bird, Name, all_share_nouns, reserves }
-import ./counting { some_spare_is_free }
+import ./counting_epithets { some_spare_is_free }
 import ./look { Feature }
 import ./niche { Niche }
 import ./pointers { telling_features }
