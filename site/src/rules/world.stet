@@ -1,6 +1,11 @@
-// All of a person's places. A `position` counts them from 0, and a plate's number from 1.
+// All of a person's places, and the changes that she can make to them. Its parts rename a bird and
+// open a save. A `position` counts them from 0, and a plate's number from 1.
 import json { Json }
-import ./bird { Bird, goes_by, has_an_invisible_name, looks_of, shown_name_of }
+import random
+import ./bird {
+  Bird, are_named_by_looks, are_spelled_by_looks, clash, goes_by, has_a_name_of,
+  has_an_invisible_name, looks_of, names_agree, shown_name_of,
+}
 import ./evolution { Evolution }
 import ./flock { can_take_in, flock_size, has_taken_in }
 import ./given_name { GivenName, seen, shows, tidy }
@@ -10,9 +15,10 @@ import ./kinship {
   is_a_family,
 }
 import ./look { Look }
-import ./mending { are_mended_copies, mended, spellings_agree }
-import ./names { name_stem_from, name_stems }
+import ./names { name_for, name_stem_from, name_stems }
 import ./place { Place, has_evolved_in, keeps_locked_birds, keeps_names_and_ancestor }
+
+part world/opening, world/renaming
 
 pub const max_places = 6
 
@@ -41,39 +47,6 @@ pub proof fn shows_one_name_for_each_look(world: World) {
   }
 
   claim every bird in all_birds(world.places) { not has_an_invisible_name(bird) }
-}
-
-// The browser may still hold a single place, from before there were worlds.
-pub fn from_storage(text: Str) -> World? {
-  if json.try_decode<World>(text) is some(world) { return world }
-  world_of([try json.try_decode<Place>(text)])
-}
-
-// Whatever is read from a file or from the browser has to pass this.
-fn world_of(places: [Place]) -> World? {
-  claim match result {
-    some(world) => is_acceptable(places) and are_mended_copies(world.places, places)
-    none => not is_acceptable(places)
-  }
-
-  if not 1 <= places.size <= max_places { return none }
-  if places.any(place => place.run.ancestor != places[0].run.ancestor) { return none }
-  birds = birds_of(places)
-  for i, a in birds {
-    invariant spellings_agree(birds[..i], birds)
-
-    for b in birds {
-      if not a.agrees_with(b) { return none }
-    }
-  }
-
-  World { places: mended(places) }
-}
-
-spec fn is_acceptable(places: [Place]) -> Bool {
-  1 <= places.size <= max_places
-    and have_one_ancestor(places)
-    and spellings_agree(all_birds(places), all_birds(places))
 }
 
 pub fn World.move_to(edit self, position: Int, habitat: Habitat) {
@@ -135,88 +108,6 @@ pub fn World.name_place(edit self, position: Int, name: Str) {
   claim changes_only(position, old self, self) and stays_a_family(old self, self)
 
   @places[position].given_name = name
-}
-
-// Why a bird can't have a name. `taken` has the bird that answers to it, and that one's position.
-pub type Refusal = too_long | taken(holder: Bird, position: Int)
-
-pub fn World.rename(edit self, position: Int, number: Int, typed: Str) -> Refusal? {
-  require 0 <= position < @places.size and 1 <= number <= flock_size
-  spec was = old @places[position].flock.birds[number - 1]
-  spec wanted = if seen(tidy(typed)).is_empty() { "" } else { tidy(typed) }
-  claim if result is not none or wanted == shown_name_of(was) {
-    self == old self
-  } else {
-    has_renamed(was, position, wanted, old self, self)
-  }
-
-  // A name is refused only for its length, or for a different bird that really answers to it.
-  claim match result {
-    some(:too_long) => not wanted.is_empty() and GivenName.of(wanted) is none
-    some(:taken(holder, at)) => 0 <= at < @places.size
-      and @places[at].flock.birds.has(holder)
-      and holder.look != was.look
-      and holder.answers_to(wanted)
-    none => true
-  }
-
-  // The key and the pointers are worked out from the looks.
-  claim @places.size == old @places.size and every i, place in old @places {
-    identical(looks_of(@places[i].flock.birds), looks_of(place.flock.birds))
-  }
-
-  claim stays_a_family(old self, self)
-
-  bird = copy @places[position].flock.birds[number - 1]
-  name = if shows(tidy(typed)) { tidy(typed) } else { "" }
-  if name == bird.shown_name() { return none }
-  if name.is_empty() {
-    @name_everywhere(bird.look, none)
-    return none
-  }
-
-  given = GivenName.of(name) else return :too_long
-  if @namesake(bird.look, given) is some((holder, at)) { return :taken(holder, at) }
-  @name_everywhere(bird.look, given)
-  @set_locked(position, number, true)
-  none
-}
-
-// A bird with another look that answers to this name, and its position.
-fn World.namesake(self, look: Look, name: Str) -> (Bird, Int)? {
-  claim match result {
-    some((holder, at)) => 0 <= at < @places.size
-      and @places[at].flock.birds.has(holder)
-      and holder.look != look
-      and holder.answers_to(name)
-    none => is_free_for(look, name, @places)
-  }
-
-  for at, place in @places {
-    holder = place.flock.birds.first_where(it => it.look != look and it.answers_to(name))
-    if holder is some(found) { return (found, at) }
-  }
-
-  none
-}
-
-// A bird that lives in several places has the same name in them all.
-fn World.name_everywhere(edit self, look: Look, given_name: GivenName?) {
-  proved require if given_name is some(name) {
-    not seen(name).is_empty() and is_free_for(look, name, @places)
-  }
-
-  claim @places.size == old @places.size and stays_a_family(old self, self)
-  claim every i, place in old @places {
-    @places[i] == Place { ..place, flock: @places[i].flock }
-      and every j, bird in place.flock.birds {
-        @places[i].flock.birds[j]
-          == if bird.look == look { Bird { ..bird, given_name } } else { bird }
-      }
-  }
-
-  @places =
-    @places.map(place => Place { ..place, flock: place.flock.with_given_name(look, given_name) })
 }
 
 pub fn World.add_place(edit self, habitat: Habitat, seed: u32, given_name: Str = "") {
@@ -335,7 +226,7 @@ pub fn World.plates_with(self, is_wanted: fn(Bird) -> Bool) -> List<Int> {
     .filter(number => @places[number - 1].flock.birds.any(bird => is_wanted(bird)))
 }
 
-pub fn birds_of(places: [Place]) -> List<Bird> {
+fn birds_of(places: [Place]) -> List<Bird> {
   claim identical(result[..], all_birds(places))
 
   places.flat_map(place => place.flock.birds)
@@ -366,34 +257,6 @@ spec fn has_regrown(position: Int, habitat: Habitat, before: World, after: World
     and has_evolved_in(now, habitat, all_besides(before.places, position))
 }
 
-spec fn is_free_for(look: Look, name: Text, places: [Place]) -> Bool {
-  every place in places {
-    every other in place.flock.birds { other.look == look or not goes_by(other, name) }
-  }
-}
-
-// Every bird with this one's look has the name, and this one is locked unless the name is nothing.
-// Nothing else in the world is different.
-spec fn has_renamed(named: Bird, position: Int, name: Text, before: World, after: World) -> Bool {
-  after.places.size == before.places.size and every i, place in before.places {
-    after.places[i] == Place { ..place, flock: after.places[i].flock }
-      and every j, was in place.flock.birds {
-        now = after.places[i].flock.birds[j]
-        gains_lock = i == position and was == named and not name.is_empty()
-        if was.look != named.look {
-          now == was
-        } else {
-          now == Bird { ..was, given_name: now.given_name, is_locked: was.is_locked or gains_lock }
-            and if name.is_empty() {
-              now.given_name is none
-            } else {
-              now.given_name is some(given) and given == name
-            }
-        }
-      }
-  }
-}
-
 // Each place has grown again with its dials and its given name, among those that come before it.
 spec fn are_fresh_copies(places: [Place], originals: [Place]) -> Bool {
   is_a_family(places) and places.size <= originals.size and every i, place in places {
@@ -405,13 +268,4 @@ spec fn are_fresh_copies(places: [Place], originals: [Place]) -> Bool {
 // This isn't a claim on World, which would have a file refused for failing it.
 spec fn stays_a_family(before: World, after: World) -> Bool {
   not is_a_family(before.places) or is_a_family(after.places)
-}
-
-pub data SavedWorld { places: List<Place> }
-
-SavedWorld is Json
-
-pub World is StandIn {
-  fn stand_in(self) -> SavedWorld { SavedWorld { places: @places } }
-  fn from_stand_in(take saved: SavedWorld) -> World? { world_of(saved.places) }
 }

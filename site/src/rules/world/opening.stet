@@ -1,17 +1,50 @@
-// A saved world may have names that are spelled differently but read alike, or that don't show.
-import random
-import ./bird {
-  Bird, are_named_by_looks, are_spelled_by_looks, clash, has_a_name_of, has_an_invisible_name,
-  names_agree,
-}
-import ./flock { flock_size }
-import ./given_name { shows }
-import ./kinship { all_birds, all_names_agree }
-import ./names { name_for }
-import ./place { Place }
-import ./world { birds_of, max_places }
+// How a world is saved, and how one that's read back is first checked and then mended.
+part of world
 
-pub fn mended(places: [Place]) -> List<Place> {
+pub data SavedWorld { places: List<Place> }
+
+SavedWorld is Json
+
+pub World is StandIn {
+  fn stand_in(self) -> SavedWorld { SavedWorld { places: @places } }
+  fn from_stand_in(take saved: SavedWorld) -> World? { world_of(saved.places) }
+}
+
+// The browser may still hold a single place, from before there were worlds.
+pub fn from_storage(text: Str) -> World? {
+  if json.try_decode<World>(text) is some(world) { return world }
+  world_of([try json.try_decode<Place>(text)])
+}
+
+// Whatever is read from a file or from the browser has to pass this.
+fn world_of(places: [Place]) -> World? {
+  claim match result {
+    some(world) => is_acceptable(places) and are_mended_copies(world.places, places)
+    none => not is_acceptable(places)
+  }
+
+  if not 1 <= places.size <= max_places { return none }
+  if places.any(place => place.run.ancestor != places[0].run.ancestor) { return none }
+  birds = birds_of(places)
+  for i, a in birds {
+    invariant spellings_agree(birds[..i], birds)
+
+    for b in birds {
+      if not a.agrees_with(b) { return none }
+    }
+  }
+
+  World { places: mended(places) }
+}
+
+spec fn is_acceptable(places: [Place]) -> Bool {
+  1 <= places.size <= max_places
+    and have_one_ancestor(places)
+    and spellings_agree(all_birds(places), all_birds(places))
+}
+
+// A saved world may have names that are spelled differently but read alike, or that don't show.
+fn mended(places: [Place]) -> List<Place> {
   proved require places.size <= max_places
   proved require spellings_agree(all_birds(places), all_birds(places))
   claim all_names_agree(result) and are_mended_copies(result, places)
@@ -82,7 +115,7 @@ fn with_twins_renamed(saved: [Bird]) -> List<Bird> {
   birds
 }
 
-pub spec fn spellings_agree(here: [Bird], there: [Bird]) -> Bool {
+spec fn spellings_agree(here: [Bird], there: [Bird]) -> Bool {
   every a in here {
     every b in there { are_spelled_by_looks(a, b) }
   }
@@ -113,7 +146,7 @@ spec fn differ_only_in_twins(birds: [Bird], saved: [Bird]) -> Bool {
   }
 }
 
-pub spec fn are_mended_copies(places: [Place], saved: [Place]) -> Bool {
+spec fn are_mended_copies(places: [Place], saved: [Place]) -> Bool {
   places.size == saved.size
     and every i, place in saved { is_mended_place(places[i], place, all_birds(saved)) }
 }
