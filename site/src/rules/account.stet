@@ -2,7 +2,7 @@
 import random
 import ./bird { Bird }
 import ./look { Look }
-import ./names { one_of }
+import ./made_up_names { one_of }
 import ./niche { Niche }
 import ./pointers { birds_to_compare }
 import ./wording { compare_note, words }

@@ -12,7 +12,7 @@ import ./given_name { GivenName }
 import ./kinship { holds_for_fewer, is_same_bird, welcomes }
 import ./last_resorts { last_resort_for_plate }
 import ./look { Look, parts_unlike }
-import ./names { are_well_named, is_well_named, name_for, stay_well_named }
+import ./made_up_names { are_well_named, is_well_named, name_for, stay_well_named }
 import ./niche { Niche }
 import ./pointers { goes_by_looks_alone, telling_features }
 import ./ties { none_caught }

@@ -9,7 +9,7 @@ import ./evolution { Evolution, ancestor_from }
 import ./flock { Flock, flock_size, max_elsewhere }
 import ./given_name { shows }
 import ./habitat { Habitat }
-import ./names { are_well_named, name_stem_from }
+import ./made_up_names { are_well_named, name_stem_from }
 import ./ties { none_caught }
 
 // `name_stem` is the "Ysavel" of the made-up name "the Ysavel Marshes". If someone gives the place

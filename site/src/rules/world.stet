@@ -1,31 +1,31 @@
 // All of a person's places, and the changes that she can make to them. Its parts rename a bird and
-// open a save. A `position` counts them from 0, and a plate's number from 1.
+// open a save. A `position` counts the places from 0, and a plate's number from 1.
 import json { Json }
 import random
 import ./bird {
-  Bird, are_named_by_looks, are_spelled_by_looks, clash, goes_by, has_a_name_of,
-  has_an_invisible_name, looks_of, names_agree, shown_name_of,
+  Bird, all_share_nouns, are_reading_twins, are_related, given_name_reads_badly, has_a_reading_twin,
+  has_an_invisible_name, have_new_looks, have_new_names, have_own_epithets, is_one_family, looks_of,
+  reading_follows_looks_between, reading_follows_looks_but_for_twins, reads_like_no_other_bird,
+  share_nouns, shown_name_of, spelling_follows_looks_between,
 }
+import ./elbow_room { differences_are_mutual }
 import ./evolution { Evolution }
 import ./flock { can_take_in, flock_size, has_taken_in }
 import ./given_name { GivenName, seen, shows, tidy }
 import ./habitat { Habitat }
-import ./kinship {
-  all_besides, all_birds, all_names_agree, holds_after_growth, holds_among, holds_without_growth,
-  is_a_family,
-}
+import ./kinship { is_same_bird }
 import ./look { Look }
-import ./names { name_for, name_stem_from, name_stems }
+import ./made_up_names { name_for, name_stem_from, name_stems }
 import ./place { Place, has_evolved_in, keeps_locked_birds, keeps_names_and_ancestor }
 
-part world/opening, world/renaming
+part world/lemmas, world/opening, world/renaming
 
 pub const max_places = 6
 
 pub type World { pub readonly places: List<Place> }
   claim 1 <= @places.size <= max_places
   claim have_one_ancestor(@places)
-  claim all_names_agree(@places)
+  claim reading_follows_looks_throughout(@places)
 
 pub fn World.new(habitat: Habitat, seed: u32) -> World {
   claim is_a_family(result.places)
@@ -237,6 +237,23 @@ fn birds_besides(places: [Place], position: Int) -> List<Bird> {
   claim identical(result[..], all_besides(places, position))
 
   birds_of(places[..position]) + birds_of(places[position + 1..])
+}
+
+spec fn reading_follows_looks_throughout(places: [Place]) -> Bool {
+  every here in places {
+    every there in places {
+      reading_follows_looks_between(here.flock.birds, there.flock.birds)
+    }
+  }
+}
+
+spec fn is_a_family(places: [Place]) -> Bool {
+  every here in places {
+    have_own_epithets(here.flock.birds) and every there in places {
+      are_related(here.flock.birds, there.flock.birds)
+        and share_nouns(here.flock.birds, there.flock.birds)
+    }
+  }
 }
 
 spec fn have_one_ancestor(places: [Place]) -> Bool {

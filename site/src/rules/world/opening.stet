@@ -27,10 +27,10 @@ fn world_of(places: [Place]) -> World? {
   if places.any(place => place.run.ancestor != places[0].run.ancestor) { return none }
   birds = birds_of(places)
   for i, a in birds {
-    invariant spellings_agree(birds[..i], birds)
+    invariant spelling_follows_looks_between(birds[..i], birds)
 
     for b in birds {
-      if not a.agrees_with(b) { return none }
+      if not a.spelling_follows_looks(b) { return none }
     }
   }
 
@@ -40,14 +40,14 @@ fn world_of(places: [Place]) -> World? {
 spec fn is_acceptable(places: [Place]) -> Bool {
   1 <= places.size <= max_places
     and have_one_ancestor(places)
-    and spellings_agree(all_birds(places), all_birds(places))
+    and spelling_follows_looks_between(all_birds(places), all_birds(places))
 }
 
-// A saved world may have names that are spelled differently but read alike, or that don't show.
+// A save is held only to how its names are spelled, so some may read alike, or not show.
 fn mended(places: [Place]) -> List<Place> {
   proved require places.size <= max_places
-  proved require spellings_agree(all_birds(places), all_birds(places))
-  claim all_names_agree(result) and are_mended_copies(result, places)
+  proved require spelling_follows_looks_between(all_birds(places), all_birds(places))
+  claim reading_follows_looks_throughout(result) and are_mended_copies(result, places)
 
   saved = birds_of(places)
   kept = saved.map(bird => without_bad_name(bird, saved))
@@ -80,33 +80,38 @@ proof fn are_listed_in_order(places: [Place], position: Int) {
 }
 
 fn without_bad_name(bird: Bird, birds: [Bird]) -> Bird {
-  claim result == if has_a_bad_name(bird, birds) { Bird { ..bird, given_name: none } } else { bird }
+  claim result
+    == if given_name_reads_badly(bird, birds) { Bird { ..bird, given_name: none } } else { bird }
 
   given = bird.given_name else return bird
-  is_taken = birds.any(other => other.look != bird.look and other.answers_to(given))
+  is_taken =
+    birds.any(other => other.look != bird.look and other.given_or_english_reads_like(given))
   if shows(given) and not is_taken { bird } else { Bird { ..bird, given_name: none } }
 }
 
 // Made-up names read alike only in a file that was edited by hand. The later bird gets a spare one.
 fn with_twins_renamed(saved: [Bird]) -> List<Bird> {
-  proved require saved.size <= max_places * flock_size and agree_but_for_twins(saved)
-  claim names_agree(result, result) and differ_only_in_twins(result, saved)
+  proved require saved.size <= max_places * flock_size
+    and reading_follows_looks_but_for_twins(saved)
+  claim reading_follows_looks_between(result, result) and differ_only_in_twins(result, saved)
 
   var birds: List<Bird> = saved, rng = random.new(0)
   for i in 0..saved.size {
-    invariant agree_but_for_twins(birds) and differ_only_in_twins(birds, saved)
+    invariant reading_follows_looks_but_for_twins(birds) and differ_only_in_twins(birds, saved)
     invariant every j in 0..i {
-      every k in 0..j { not are_twins(birds[k], birds[j]) }
+      every k in 0..j { not are_reading_twins(birds[k], birds[j]) }
     }
 
     invariant every j, now in birds {
-      now.name == saved[j].name or every other in birds { not are_twins(other, now) }
+      now.name == saved[j].name or every other in birds { not are_reading_twins(other, now) }
     }
 
     bird = copy birds[i]
-    if birds[..i].any(other => other.look != bird.look and other.name.clashes_with(bird.name)) {
-      prove has_a_twin(saved[i], saved)
-      prove every was in saved { was.look != bird.look or has_a_twin(was, saved) }
+    if birds[..i].any(
+      other => other.look != bird.look and other.name.english_or_latin_reads_like(bird.name)
+    ) {
+      prove has_a_reading_twin(saved[i], saved)
+      prove every was in saved { was.look != bird.look or has_a_reading_twin(was, saved) }
       name = name_for(bird, [], birds, [], edit rng)
       birds = birds.map(it => if it.look == bird.look { Bird { ..it, name } } else { it })
     }
@@ -115,34 +120,10 @@ fn with_twins_renamed(saved: [Bird]) -> List<Bird> {
   birds
 }
 
-spec fn spellings_agree(here: [Bird], there: [Bird]) -> Bool {
-  every a in here {
-    every b in there { are_spelled_by_looks(a, b) }
-  }
-}
-
-spec fn has_a_bad_name(bird: Bird, birds: [Bird]) -> Bool {
-  has_an_invisible_name(bird)
-    or any other in birds { other.look != bird.look and has_a_name_of(bird, other) }
-}
-
-spec fn are_twins(a: Bird, b: Bird) -> Bool { a.look != b.look and clash(a.name, b.name) }
-
-spec fn has_a_twin(bird: Bird, birds: [Bird]) -> Bool {
-  any other in birds { are_twins(other, bird) }
-}
-
-spec fn agree_but_for_twins(birds: [Bird]) -> Bool {
-  every a in birds {
-    every b in birds {
-      if a.look == b.look { are_named_by_looks(a, b) } else { not has_a_name_of(a, b) }
-    }
-  }
-}
-
 spec fn differ_only_in_twins(birds: [Bird], saved: [Bird]) -> Bool {
   birds.size == saved.size and every i, was in saved {
-    birds[i] == Bird { ..was, name: if has_a_twin(was, saved) { birds[i].name } else { was.name } }
+    birds[i]
+      == Bird { ..was, name: if has_a_reading_twin(was, saved) { birds[i].name } else { was.name } }
   }
 }
 
@@ -161,7 +142,7 @@ spec fn is_mended_place(now: Place, was: Place, saved: [Bird]) -> Bool {
 spec fn is_mended_copy(now: Bird, was: Bird, saved: [Bird]) -> Bool {
   now == Bird {
     ..was,
-    name: if has_a_twin(was, saved) { now.name } else { was.name },
-    given_name: if has_a_bad_name(was, saved) { none } else { was.given_name },
+    name: if has_a_reading_twin(was, saved) { now.name } else { was.name },
+    given_name: if given_name_reads_badly(was, saved) { none } else { was.given_name },
   }
 }

@@ -1,7 +1,8 @@
 // How she gives a bird a name of her own.
 part of world
 
-// Why a bird can't have a name. `taken` has the bird that answers to it, and that one's position.
+// Why a bird can't have a name. `taken` has the bird whose name it reads like, and that one's
+// position.
 pub type Refusal = too_long | taken(holder: Bird, position: Int)
 
 pub fn World.rename(edit self, position: Int, number: Int, typed: Str) -> Refusal? {
@@ -14,13 +15,13 @@ pub fn World.rename(edit self, position: Int, number: Int, typed: Str) -> Refusa
     has_renamed(was, position, wanted, old self, self)
   }
 
-  // A name is refused only for its length, or for a different bird that really answers to it.
+  // A name is refused only for its length, or because it reads like a different bird's.
   claim match result {
     some(:too_long) => not wanted.is_empty() and GivenName.of(wanted) is none
     some(:taken(holder, at)) => 0 <= at < @places.size
       and @places[at].flock.birds.has(holder)
       and holder.look != was.look
-      and holder.answers_to(wanted)
+      and holder.given_or_english_reads_like(wanted)
     none => true
   }
 
@@ -46,18 +47,19 @@ pub fn World.rename(edit self, position: Int, number: Int, typed: Str) -> Refusa
   none
 }
 
-// A bird with another look that answers to this name, and its position.
+// A bird with another look whose given or English name reads like this one, and its position.
 fn World.namesake(self, look: Look, name: Str) -> (Bird, Int)? {
   claim match result {
     some((holder, at)) => 0 <= at < @places.size
       and @places[at].flock.birds.has(holder)
       and holder.look != look
-      and holder.answers_to(name)
-    none => is_free_for(look, name, @places)
+      and holder.given_or_english_reads_like(name)
+    none => reads_like_no_other_bird(name, look, all_birds(@places))
   }
 
   for at, place in @places {
-    holder = place.flock.birds.first_where(it => it.look != look and it.answers_to(name))
+    holder =
+      place.flock.birds.first_where(it => it.look != look and it.given_or_english_reads_like(name))
     if holder is some(found) { return (found, at) }
   }
 
@@ -67,7 +69,7 @@ fn World.namesake(self, look: Look, name: Str) -> (Bird, Int)? {
 // A bird that lives in several places has the same name in them all.
 fn World.name_everywhere(edit self, look: Look, given_name: GivenName?) {
   proved require if given_name is some(name) {
-    not seen(name).is_empty() and is_free_for(look, name, @places)
+    not seen(name).is_empty() and reads_like_no_other_bird(name, look, all_birds(@places))
   }
 
   claim @places.size == old @places.size and stays_a_family(old self, self)
@@ -81,12 +83,6 @@ fn World.name_everywhere(edit self, look: Look, given_name: GivenName?) {
 
   @places =
     @places.map(place => Place { ..place, flock: place.flock.with_given_name(look, given_name) })
-}
-
-spec fn is_free_for(look: Look, name: Text, places: [Place]) -> Bool {
-  every place in places {
-    every other in place.flock.birds { other.look == look or not goes_by(other, name) }
-  }
 }
 
 // Every bird with this one's look has the name, and this one is locked unless the name is nothing.

@@ -24,7 +24,7 @@ expect epithets_when([]) == "White-cheeked leucotis"
 expect epithets_when(["White-cheeked"]) == "Plain-throated simplex"
 expect epithets_when(["White-cheeked", "Plain-throated"]) == "Common vulgaris"
 
-test "any bird on the plate holds its epithet, but elsewhere only one of the genus does" {
+test "any bird on the plate blocks its epithet, but elsewhere only one of the genus does" {
   expect name_among([called("White-cheeked", niche: :diver)], []).epithet == "Plain-throated"
   expect name_among([], [called("White-cheeked")]).epithet == "Plain-throated"
   expect name_among([], [called("White-cheeked", niche: :diver)]).epithet == "White-cheeked"

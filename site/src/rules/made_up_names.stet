@@ -1,6 +1,9 @@
-// Names for the birds and their country.
+// Makes up names for the birds and their country.
 import random { Rng }
-import ./bird { Bird, Name, all_share_nouns, reserves }
+import ./bird {
+  Bird, Name, all_share_nouns, any_name_reads_like, blocks_from_afar, blocks_on_its_plate,
+  is_unblocked,
+}
 import ./counting_epithets { some_spare_is_free }
 import ./look { Feature }
 import ./niche { Niche }
@@ -32,7 +35,7 @@ const plain_epithets: List<(Text, Text)> = [
   ("Forgotten", "oblita"), ("Evening", "vespertina"),
 ]
 
-// A bird holds four of these at most: by its epithet, and its English, Latin and given names.
+// A bird blocks four of these at most, as counting_epithets.stet shows.
 const spare_epithets: List<(Text, Text)> = plain_epithets
   + eponyms("ley ton wick by ford mont ham worth field well bury dale combe stead")
   + eponyms("wood more den shaw thorpe gate low")
@@ -54,8 +57,8 @@ pub spec fn are_well_named(birds: [Bird], elsewhere: [Bird]) -> Bool {
   }
 }
 
-// Take any of the telling features. Either another bird holds its epithet, or this one is named for
-// a telling feature that's no plainer.
+// Take any of the telling features. Either another bird blocks its epithet, or this one is named
+// for a telling feature that's no plainer.
 pub spec fn is_well_named(
   bird: Bird,
   telling: [Feature],
@@ -65,8 +68,8 @@ pub spec fn is_well_named(
   opaque
   every feature in telling {
     name = Name { ..bird.name, epithet: words(feature).epithet, species: words(feature).latin }
-    (any other in birds { other.look != bird.look and holds(other, name) })
-      or (any other in elsewhere { holds_from_afar(other, name, bird.niche) })
+    (any other in birds { other.look != bird.look and blocks_on_its_plate(other, name) })
+      or (any other in elsewhere { blocks_from_afar(other, name, bird.niche) })
       or any chosen in telling {
         bird.name.epithet == words(chosen).epithet
           and bird.name.species == words(chosen).latin
@@ -102,7 +105,7 @@ pub fn name_for(
     bird.niche != newcomer.niche or bird.name.epithet != result.epithet
   }
 
-  claim every bird in neighbors + elsewhere { not reserves(bird, result) }
+  claim every bird in neighbors + elsewhere { not any_name_reads_like(bird, result) }
   claim if all_share_nouns(neighbors, elsewhere) {
     every bird in neighbors + elsewhere {
       bird.niche != newcomer.niche or bird.name.noun == result.noun
@@ -125,7 +128,7 @@ pub fn name_for(
   fitting = features.map(feature => ("{words(feature).epithet}", "{words(feature).latin}"))
   proof some_spare_is_free(spare_epithets, noun, genus, relatives)
   (epithet, species) = (fitting + spare_epithets).first_where(
-    it => is_free(
+    it => is_unblocked(
       Name { epithet: it.0, noun, genus, species: it.1 },
       newcomer.niche,
       neighbors,
@@ -134,27 +137,6 @@ pub fn name_for(
   ) else panic("every epithet is taken")
 
   Name { epithet, noun, genus, species }
-}
-
-// Whole names are compared too, since a person or a file may give a bird any names at all.
-fn is_free(name: Name, niche: Niche, neighbors: [Bird], elsewhere: [Bird]) -> Bool {
-  claim result
-    == ((every bird in neighbors { not holds(bird, name) })
-      and every bird in elsewhere { not holds_from_afar(bird, name, niche) })
-
-  not neighbors.any(bird => bird.name.epithet == name.epithet)
-    and not elsewhere.any(bird => bird.niche == niche and bird.name.epithet == name.epithet)
-    and not (neighbors + elsewhere).any(
-      bird => bird.name.clashes_with(name) or bird.was_given(name.english())
-    )
-}
-
-pub spec fn holds(bird: Bird, name: Name) -> Bool {
-  bird.name.epithet == name.epithet or reserves(bird, name)
-}
-
-spec fn holds_from_afar(bird: Bird, name: Name, niche: Niche) -> Bool {
-  if bird.niche == niche { holds(bird, name) } else { reserves(bird, name) }
 }
 
 const stem_starts = "Om Vel Harr Quill Sil Thess Mar Eld Orr Fen Tarn Ys Wyth Cal Brann Lor"
