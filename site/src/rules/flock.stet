@@ -1,15 +1,14 @@
 // The twelve species on a plate, and their locks. Its parts grow, name and take in birds.
 import json { Json }
-import ./bird {
-  Bird, Name, all_look_different, all_share_nouns, are_all_kin, have_new_looks, have_new_names,
-  have_own_epithets, is_at_home, is_one_family, looks_of, share_forebears,
-}
+import ./bird { Bird, Name, all_look_different, have_new_names, is_at_home, is_same_bird, looks_of }
 import ./census { open_niches }
 import ./crowding { Nest, admits_newcomer, avoids_catches, order_is_no_matter }
 import ./elbow_room { differ_twice, max_rivals }
 import ./evolution { Evolution }
 import ./given_name { GivenName }
-import ./kinship { holds_for_fewer, is_same_bird, welcomes }
+import ./kinship {
+  have_new_looks, holds_for_fewer, keeps_family_rules, obeys, share_forebears, welcomes,
+}
 import ./last_resorts { last_resort_for_plate }
 import ./look { Look, parts_unlike }
 import ./made_up_names { are_well_named, is_well_named, name_for, stay_well_named }
@@ -33,7 +32,7 @@ pub fn Flock.set_locked(edit self, number: Int, is_locked: Bool) {
     @birds[i] == if bird.number == number { Bird { ..bird, is_locked } } else { bird }
   }
 
-  claim if is_one_family(old @birds, []) { is_one_family(@birds, []) }
+  claim keeps_family_rules(old @birds, @birds, [])
 
   @birds[number - 1].is_locked = is_locked
 }

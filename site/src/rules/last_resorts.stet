@@ -8,12 +8,11 @@
 //    It gives all twelve a marking of their own, unless that would crowd a bird elsewhere.
 //
 // A bird that's still caught has its "Compare". No plate is known that needs the last two.
-import ./bird {
-  Bird, all_look_different, are_all_kin, are_kin, have_new_looks, is_at_home, looks_of,
-}
+import ./bird { Bird, all_look_different, is_at_home, looks_of }
 import ./counting_looks { some_look_is_free }
 import ./elbow_room { differ_twice, fits_in, is_crowded, max_rivals, unsettled, varies_only_in }
 import ./habitat { Habitat }
+import ./kinship { have_new_looks, keeps_family_rules }
 import ./look { Breast, Feature, LegColor, Look, Part }
 import ./ties { none_caught, stands_out, would_catch }
 
@@ -133,7 +132,7 @@ fn badged_apart(birds: [Bird], elsewhere: [Bird]) -> List<Bird>? {
   claim if result is some(marked) {
     identical(marked, with_badges(birds))
       and have_new_looks(marked, elsewhere)
-      and (not are_all_kin(birds, elsewhere) or are_all_kin(marked, elsewhere))
+      and keeps_family_rules(birds, marked, elsewhere)
   }
 
   (marked, rivals) = (with_badges(birds), elsewhere.map(bird => bird.look))
@@ -152,7 +151,7 @@ fn with_badges(birds: [Bird]) -> List<Bird> {
   }
 
   claim all_look_different(result)
-  claim if are_kin(birds) { are_kin(result) }
+  claim keeps_family_rules(birds, result, [])
   claim every a in result {
     every b in result { a.number == b.number or differ_twice(a.look, b.look) }
   }

@@ -1,10 +1,10 @@
 // Makes up names for the birds and their country.
 import random { Rng }
 import ./bird {
-  Bird, Name, all_share_nouns, any_name_reads_like, blocks_from_afar, blocks_on_its_plate,
-  is_unblocked,
+  Bird, Name, any_name_reads_like, blocks_from_afar, blocks_on_its_plate, is_unblocked,
 }
 import ./counting_epithets { some_spare_is_free }
+import ./kinship { obeys }
 import ./look { Feature }
 import ./niche { Niche }
 import ./pointers { telling_features }
@@ -106,7 +106,7 @@ pub fn name_for(
   }
 
   claim every bird in neighbors + elsewhere { not any_name_reads_like(bird, result) }
-  claim if all_share_nouns(neighbors, elsewhere) {
+  claim if obeys(:nouns, neighbors, elsewhere) {
     every bird in neighbors + elsewhere {
       bird.niche != newcomer.niche or bird.name.noun == result.noun
     }

@@ -1,14 +1,13 @@
 // One of a world's places: its name, its habitat and the birds on its plate.
 import json { Json }
 import unicode
-import ./bird {
-  Bird, all_share_nouns, have_new_looks, have_new_names, is_at_home, is_one_family, looks_of,
-}
+import ./bird { Bird, have_new_names, is_at_home, looks_of }
 import ./crowding { avoids_catches }
 import ./evolution { Evolution, ancestor_from }
 import ./flock { Flock, flock_size, max_elsewhere }
 import ./given_name { shows }
 import ./habitat { Habitat }
+import ./kinship { FamilyRule, have_new_looks, keeps_family_rules, obeys }
 import ./made_up_names { are_well_named, name_stem_from }
 import ./ties { none_caught }
 
@@ -17,8 +16,8 @@ import ./ties { none_caught }
 pub data Place { name_stem: Text, given_name: Text = "", run: Evolution, flock: Flock }
 
 pub fn Place.new(habitat: Habitat, seed: u32) -> Place {
-  claim has_evolved_in(result, habitat, []) and is_one_family(result.flock.birds, [])
-  claim all_share_nouns(result.flock.birds, [])
+  claim has_evolved_in(result, habitat, [])
+  claim every rule: FamilyRule { obeys(rule, result.flock.birds, []) }
   claim every bird in result.flock.birds { not bird.is_locked }
   claim terminates
   claim never panics except [evolution.pick]
@@ -32,8 +31,7 @@ pub fn Place.among(elsewhere: [Bird], run: Evolution, name_stem: Str, given_name
   claim result.run == run and result.name_stem == name_stem and result.given_name == given_name
   claim has_evolved_in(result, run.habitat, elsewhere)
   claim every bird in result.flock.birds { not bird.is_locked }
-  claim if is_one_family([], elsewhere) { is_one_family(result.flock.birds, elsewhere) }
-  claim if all_share_nouns([], elsewhere) { all_share_nouns(result.flock.birds, elsewhere) }
+  claim keeps_family_rules([], result.flock.birds, elsewhere)
 
   Place { name_stem, given_name, run, flock: Flock(run, elsewhere) }
 }
@@ -53,7 +51,8 @@ pub fn Place.title(self) -> Text { title_opening + @name() }
 // as those elsewhere are the same.
 pub fn Place.move_to(edit self, habitat: Habitat, elsewhere: [Bird]) {
   proved require elsewhere.size <= max_elsewhere
-  claim keeps_locked_birds(old self, self) and stays_one_family(old self, self, elsewhere)
+  claim keeps_locked_birds(old self, self)
+  claim keeps_family_rules(old @flock.birds, @flock.birds, elsewhere)
   claim keeps_names_and_ancestor(old self, self)
   claim if habitat == old @run.habitat {
     self == old self
@@ -71,7 +70,8 @@ pub fn Place.move_to(edit self, habitat: Habitat, elsewhere: [Bird]) {
 
 pub fn Place.regrow(edit self, seed: u32, elsewhere: [Bird]) {
   proved require elsewhere.size <= max_elsewhere
-  claim keeps_locked_birds(old self, self) and stays_one_family(old self, self, elsewhere)
+  claim keeps_locked_birds(old self, self)
+  claim keeps_family_rules(old @flock.birds, @flock.birds, elsewhere)
   claim keeps_names_and_ancestor(old self, self)
   claim has_evolved_in(self, old @run.habitat, elsewhere) and @run.seed == seed
   claim terminates
@@ -98,13 +98,6 @@ pub spec fn keeps_names_and_ancestor(before: Place, after: Place) -> Bool {
   after.name_stem == before.name_stem
     and after.given_name == before.given_name
     and after.run.ancestor == before.run.ancestor
-}
-
-// This isn't a claim on Flock, which would have a saved place thrown away for failing it.
-pub spec fn stays_one_family(before: Place, after: Place, elsewhere: [Bird]) -> Bool {
-  (were, are) = (before.flock.birds, after.flock.birds)
-  (not is_one_family(were, elsewhere) or is_one_family(are, elsewhere))
-    and (not all_share_nouns(were, elsewhere) or all_share_nouns(are, elsewhere))
 }
 
 pub spec fn has_evolved_in(place: Place, habitat: Habitat, elsewhere: [Bird]) -> Bool {

@@ -3,17 +3,17 @@
 import json { Json }
 import random
 import ./bird {
-  Bird, all_share_nouns, are_reading_twins, are_related, given_name_reads_badly, has_a_reading_twin,
-  has_an_invisible_name, have_new_looks, have_new_names, have_own_epithets, is_one_family, looks_of,
-  reading_follows_looks_between, reading_follows_looks_but_for_twins, reads_like_no_other_bird,
-  share_nouns, shown_name_of, spelling_follows_looks_between,
+  Bird, are_reading_twins, given_name_reads_badly, has_a_reading_twin, has_an_invisible_name,
+  have_new_names, is_same_bird, looks_of, reading_follows_looks_between,
+  reading_follows_looks_but_for_twins, reads_like_no_other_bird, shown_name_of,
+  spelling_follows_looks_between,
 }
 import ./elbow_room { differences_are_mutual }
 import ./evolution { Evolution }
 import ./flock { can_take_in, flock_size, has_taken_in }
 import ./given_name { GivenName, seen, shows, tidy }
 import ./habitat { Habitat }
-import ./kinship { is_same_bird }
+import ./kinship { FamilyRule, have_new_looks, obeys }
 import ./look { Look }
 import ./made_up_names { name_for, name_stem_from, name_stems }
 import ./place { Place, has_evolved_in, keeps_locked_birds, keeps_names_and_ancestor }
@@ -28,7 +28,7 @@ pub type World { pub readonly places: List<Place> }
   claim reading_follows_looks_throughout(@places)
 
 pub fn World.new(habitat: Habitat, seed: u32) -> World {
-  claim is_a_family(result.places)
+  claim is_one_family(result.places)
 
   World { places: [Place(habitat, seed)] }
 }
@@ -51,7 +51,8 @@ pub proof fn shows_one_name_for_each_look(world: World) {
 
 pub fn World.move_to(edit self, position: Int, habitat: Habitat) {
   require 0 <= position < @places.size
-  claim changes_only(position, old self, self) and stays_a_family(old self, self)
+  claim changes_only(position, old self, self)
+  claim if is_one_family(old @places) { is_one_family(@places) }
   claim if habitat == old @places[position].run.habitat {
     self == old self
   } else {
@@ -71,7 +72,8 @@ pub fn World.move_to(edit self, position: Int, habitat: Habitat) {
 
 pub fn World.regrow(edit self, position: Int, seed: u32) {
   require 0 <= position < @places.size
-  claim changes_only(position, old self, self) and stays_a_family(old self, self)
+  claim changes_only(position, old self, self)
+  claim if is_one_family(old @places) { is_one_family(@places) }
   claim has_regrown(position, old @places[position].run.habitat, old self, self)
   claim terminates
   claim never panics except [evolution.pick]
@@ -89,7 +91,8 @@ pub fn World.set_locked(edit self, position: Int, number: Int, is_locked: Bool) 
       == if bird.number == number { Bird { ..bird, is_locked } } else { bird }
   }
 
-  claim changes_only(position, old self, self) and stays_a_family(old self, self)
+  claim changes_only(position, old self, self)
+  claim if is_one_family(old @places) { is_one_family(@places) }
 
   @places[position].flock.set_locked(number, is_locked)
   proof holds_without_growth(old @places, @places)
@@ -97,7 +100,8 @@ pub fn World.set_locked(edit self, position: Int, number: Int, is_locked: Bool) 
 
 pub fn World.unlock_all(edit self, position: Int) {
   require 0 <= position < @places.size
-  claim changes_only(position, old self, self) and stays_a_family(old self, self)
+  claim changes_only(position, old self, self)
+  claim if is_one_family(old @places) { is_one_family(@places) }
 
   @places[position].unlock_all()
   proof holds_without_growth(old @places, @places)
@@ -105,13 +109,14 @@ pub fn World.unlock_all(edit self, position: Int) {
 
 pub fn World.name_place(edit self, position: Int, name: Str) {
   require 0 <= position < @places.size
-  claim changes_only(position, old self, self) and stays_a_family(old self, self)
+  claim changes_only(position, old self, self)
+  claim if is_one_family(old @places) { is_one_family(@places) }
 
   @places[position].given_name = name
 }
 
 pub fn World.add_place(edit self, habitat: Habitat, seed: u32, given_name: Str = "") {
-  claim stays_a_family(old self, self)
+  claim if is_one_family(old @places) { is_one_family(@places) }
   spec count = old @places.size
   claim if count == max_places {
     self == old self
@@ -146,7 +151,7 @@ fn World.unused_stem(self, seed: u32) -> Text {
 
 pub fn World.remove_place(edit self, position: Int) {
   require 0 <= position < @places.size
-  claim stays_a_family(old self, self)
+  claim if is_one_family(old @places) { is_one_family(@places) }
   spec before = old @places
   claim if before.size == 1 {
     @places == before
@@ -159,7 +164,8 @@ pub fn World.remove_place(edit self, position: Int) {
 
 pub fn World.send(edit self, from: Int, number: Int, to: Int) {
   require 0 <= from < @places.size and 1 <= number <= flock_size and 0 <= to < @places.size
-  claim stays_a_family(old self, self) and @places.size == old @places.size
+  claim if is_one_family(old @places) { is_one_family(@places) }
+  claim @places.size == old @places.size
   claim every i, place in old @places { i == from or i == to or @places[i] == place }
   spec sent = old @places[from].flock.birds[number - 1]
   claim if can_take_in(old @places[to].flock.birds, sent) {
@@ -247,11 +253,12 @@ spec fn reading_follows_looks_throughout(places: [Place]) -> Bool {
   }
 }
 
-spec fn is_a_family(places: [Place]) -> Bool {
-  every here in places {
-    have_own_epithets(here.flock.birds) and every there in places {
-      are_related(here.flock.birds, there.flock.birds)
-        and share_nouns(here.flock.birds, there.flock.birds)
+// This isn't a claim on World, which would have a save refused for failing it. Each change claims
+// to keep it instead.
+spec fn is_one_family(places: [Place]) -> Bool {
+  every rule: FamilyRule {
+    every here in places {
+      every there in places { obeys(rule, here.flock.birds, there.flock.birds) }
     }
   }
 }
@@ -276,13 +283,8 @@ spec fn has_regrown(position: Int, habitat: Habitat, before: World, after: World
 
 // Each place has grown again with its dials and its given name, among those that come before it.
 spec fn are_fresh_copies(places: [Place], originals: [Place]) -> Bool {
-  is_a_family(places) and places.size <= originals.size and every i, place in places {
+  is_one_family(places) and places.size <= originals.size and every i, place in places {
     has_evolved_in(place, originals[i].run.habitat, all_birds(places[..i]))
       and place.given_name == originals[i].given_name
   }
-}
-
-// This isn't a claim on World, which would have a file refused for failing it.
-spec fn stays_a_family(before: World, after: World) -> Bool {
-  not is_a_family(before.places) or is_a_family(after.places)
 }

@@ -10,8 +10,7 @@ pub fn Flock.new(run: Evolution, elsewhere: [Bird]) -> Flock {
   proved require elsewhere.size <= max_elsewhere
   claim every bird in result.birds { is_at_home(bird, run.habitat) }
   claim every bird in result.birds { not bird.is_locked }
-  claim if is_one_family([], elsewhere) { is_one_family(result.birds, elsewhere) }
-  claim if all_share_nouns([], elsewhere) { all_share_nouns(result.birds, elsewhere) }
+  claim keeps_family_rules([], result.birds, elsewhere)
   claim have_new_looks(result.birds, elsewhere) and have_new_names(result.birds, elsewhere)
   claim if elsewhere.is_empty() { none_caught(looks_of(result.birds)) }
   claim avoids_catches(looks_of(result.birds), [], run.habitat, looks_of(elsewhere))
@@ -27,8 +26,7 @@ pub fn Flock.regrow(edit self, run: Evolution, elsewhere: [Bird]) {
   }
 
   claim every bird in @birds { bird.is_locked or is_at_home(bird, run.habitat) }
-  claim if is_one_family(old @birds, elsewhere) { is_one_family(@birds, elsewhere) }
-  claim if all_share_nouns(old @birds, elsewhere) { all_share_nouns(@birds, elsewhere) }
+  claim keeps_family_rules(old @birds, @birds, elsewhere)
   claim have_new_looks(@birds, elsewhere) and have_new_names(@birds, elsewhere)
   claim are_well_named(@birds, elsewhere)
   claim if elsewhere.is_empty() {
@@ -82,8 +80,8 @@ fn fill(slots: [Bird?], run: Evolution, elsewhere: [Bird]) -> Flock {
 
   claim every i, slot in slots { slot is not none or is_at_home(result.birds[i], run.habitat) }
 
-  spec began_as_kin = are_all_kin(slots.filter_map(slot => slot), elsewhere)
-  claim if began_as_kin { are_all_kin(result.birds, elsewhere) }
+  spec began_as_kin = obeys(:descent, slots.filter_map(slot => slot), elsewhere)
+  claim if began_as_kin { obeys(:descent, result.birds, elsewhere) }
   spec locked = looks_of(slots.filter_map(slot => slot))
   claim avoids_catches(looks_of(result.birds), locked, run.habitat, looks_of(elsewhere))
   claim have_new_looks(result.birds, elsewhere)
@@ -103,7 +101,7 @@ fn fill(slots: [Bird?], run: Evolution, elsewhere: [Bird]) -> Flock {
     invariant every niche in niches { niche.living(run.habitat) > 0 }
     invariant every j, bird in birds { slots[j] is not none or is_at_home(bird, run.habitat) }
     invariant have_new_looks(living, elsewhere)
-    invariant if began_as_kin { are_all_kin(living, elsewhere) }
+    invariant if began_as_kin { obeys(:descent, living, elsewhere) }
     invariant avoids_catches(looks_of(living), locked, run.habitat, looks_of(elsewhere))
     invariant every bird in living { birds.has(bird) or slots[i..].has(some(bird)) }
     invariant every j, other in slots {
@@ -145,7 +143,7 @@ fn hatch(number: Int, niche: Niche, living: [Bird], run: Evolution, elsewhere: [
   claim result.number == number and not result.is_locked
   claim every other in living { other.look != result.look }
   claim every other in living + elsewhere { differ_twice(result.look, other.look) }
-  claim if are_all_kin(living, elsewhere) {
+  claim if obeys(:descent, living, elsewhere) {
     every other in living + elsewhere { share_forebears(result, other) }
   }
 

@@ -6,12 +6,12 @@ fn Flock.named(self, run: Evolution, elsewhere: [Bird]) -> Flock {
   proved require elsewhere.size <= max_elsewhere
   claim every i, bird in @birds { is_named_copy(result.birds[i], bird) }
   claim identical(looks_of(result.birds), looks_of(@birds))
-  claim if are_all_kin(@birds, elsewhere) { are_all_kin(result.birds, elsewhere) }
+  claim if obeys(:descent, @birds, elsewhere) { obeys(:descent, result.birds, elsewhere) }
   claim have_new_names(result.birds, elsewhere)
-  spec began_alike = all_share_nouns(@birds.filter(bird => bird.is_locked), elsewhere)
-  claim if began_alike { all_share_nouns(result.birds, elsewhere) }
-  spec began_distinct = have_own_epithets(@birds.filter(bird => bird.is_locked))
-  claim if began_distinct { have_own_epithets(result.birds) }
+  spec began_alike = obeys(:nouns, @birds.filter(bird => bird.is_locked), elsewhere)
+  claim if began_alike { obeys(:nouns, result.birds, elsewhere) }
+  spec began_distinct = obeys(:epithets, @birds.filter(bird => bird.is_locked), [])
+  claim if began_distinct { obeys(:epithets, result.birds, []) }
   claim are_well_named(result.birds, elsewhere)
 
   var holders = @birds.filter(bird => bird.is_locked), birds = List<Bird>()
@@ -21,8 +21,8 @@ fn Flock.named(self, run: Evolution, elsewhere: [Bird]) -> Flock {
     invariant every done in birds { holders.has(done) }
     invariant every it in holders { birds.has(it) or (it.is_locked and @birds.has(it)) }
     invariant have_new_names(holders, elsewhere)
-    invariant if began_alike { all_share_nouns(holders, elsewhere) }
-    invariant if began_distinct { have_own_epithets(holders) }
+    invariant if began_alike { obeys(:nouns, holders, elsewhere) }
+    invariant if began_distinct { obeys(:epithets, holders, []) }
     invariant every done in birds {
       done.is_locked or is_well_named(done, telling_features(done.look, @birds), holders, elsewhere)
     }

@@ -29,7 +29,7 @@ pub fn Flock.take_in(edit self, visitor: Bird) {
     @birds[i] == bird or (not bird.is_locked and is_same_bird(@birds[i], visitor))
   }
 
-  claim if have_own_epithets(old @birds) { have_own_epithets(@birds) }
+  claim if obeys(:epithets, old @birds, []) { obeys(:epithets, @birds, []) }
 
   leaving = @birds
       .filter(bird => not bird.is_locked)

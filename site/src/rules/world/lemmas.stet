@@ -40,13 +40,10 @@ proof fn holds_among(places: [Place], elsewhere: [Bird]) {
   require all_live_in(elsewhere, places) and reading_follows_looks_throughout(places)
   claim reading_follows_looks_between(elsewhere, elsewhere)
   claim every place in places { reading_follows_looks_between(place.flock.birds, elsewhere) }
-  claim if is_a_family(places) {
-    is_one_family([], elsewhere) and all_share_nouns([], elsewhere)
-  }
-
-  claim if is_a_family(places) {
-    every place in places {
-      is_one_family(place.flock.birds, elsewhere) and all_share_nouns(place.flock.birds, elsewhere)
+  claim if is_one_family(places) {
+    every rule: FamilyRule {
+      obeys(rule, [], elsewhere)
+        and every place in places { obeys(rule, place.flock.birds, elsewhere) }
     }
   }
 }
@@ -68,19 +65,15 @@ proof fn holds_after_growth(places: [Place], position: Int, kept: [Bird], elsewh
   require have_new_looks(birds, elsewhere) and have_new_names(birds, elsewhere)
 
   claim reading_follows_looks_throughout(places)
-  claim if is_one_family(birds, elsewhere)
-      and all_share_nouns(birds, elsewhere)
-      and every i, place in places { i == position or have_own_epithets(place.flock.birds) } {
-    is_a_family(places)
+  claim if (every rule: FamilyRule { obeys(rule, birds, elsewhere) })
+      and every i, place in places { i == position or obeys(:epithets, place.flock.birds, []) } {
+    is_one_family(places)
   }
 
   differences_are_mutual()
   prove reading_follows_looks_between(birds, birds)
   prove reading_follows_looks_between(birds, elsewhere)
   prove reading_follows_looks_between(elsewhere, birds)
-  prove if is_one_family(birds, elsewhere) {
-    are_related(birds, birds) and are_related(elsewhere, birds)
-  }
 }
 
 spec fn is_known_in(places: [Place], bird: Bird) -> Bool {
@@ -96,7 +89,8 @@ proof fn holds_without_growth(before: [Place], after: [Place]) {
   }
 
   claim reading_follows_looks_throughout(after)
-  claim if is_a_family(before) and every place in after { have_own_epithets(place.flock.birds) } {
-    is_a_family(after)
+  claim if is_one_family(before)
+      and every place in after { obeys(:epithets, place.flock.birds, []) } {
+    is_one_family(after)
   }
 }

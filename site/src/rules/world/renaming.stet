@@ -30,7 +30,7 @@ pub fn World.rename(edit self, position: Int, number: Int, typed: Str) -> Refusa
     identical(looks_of(@places[i].flock.birds), looks_of(place.flock.birds))
   }
 
-  claim stays_a_family(old self, self)
+  claim if is_one_family(old @places) { is_one_family(@places) }
 
   bird = copy @places[position].flock.birds[number - 1]
   name = if shows(tidy(typed)) { tidy(typed) } else { "" }
@@ -72,7 +72,8 @@ fn World.name_everywhere(edit self, look: Look, given_name: GivenName?) {
     not seen(name).is_empty() and reads_like_no_other_bird(name, look, all_birds(@places))
   }
 
-  claim @places.size == old @places.size and stays_a_family(old self, self)
+  claim @places.size == old @places.size
+  claim if is_one_family(old @places) { is_one_family(@places) }
   claim every i, place in old @places {
     @places[i] == Place { ..place, flock: @places[i].flock }
       and every j, bird in place.flock.birds {
