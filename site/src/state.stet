@@ -8,11 +8,11 @@ import ./rules/world { Refusal, World, from_storage }
 
 const first_seed: u32 = 7
 
-// A world, open at one of its places.
-data Opening { world: World, position: Int }
+// A world, and which of its places is shown.
+data Snapshot { world: World, position: Int }
 
 // A step has both of its sides, since she may switch places before she undoes or redoes it.
-data Step { before: Opening, after: Opening }
+data Step { before: Snapshot, after: Snapshot }
 
 var last_step: Step? = none
 var history = History<Step?>.new(max_steps: 200)
@@ -22,6 +22,7 @@ type Gesture = turning(Dial) | typing
 
 var unfinished: Gesture? = none
 
+// The key is from when a single place was saved, and browsers still hold worlds under it.
 live saved = storage.slot(
   "guide",
   World(Preset.marsh.habitat(), first_seed),
@@ -46,8 +47,8 @@ pub live printed_key = key_to(@place.flock.birds)
 pub live can_undo = @history.can_undo()
 pub live can_redo = @history.can_redo()
 
-// The opening world is standing in for one that couldn't be read. A tab that was open before the
-// damage still has hers.
+// The first visit's world is standing in for one that couldn't be read. A tab that was open before
+// the damage still has hers.
 pub live is_standing_in = @saved.is_unreadable and @saved.found is none
 
 fn bookmark_at(at: Int) -> Bookmark {
@@ -150,9 +151,9 @@ pub fn redo_step() {
   if @history.redo(edit @last_step) and @last_step is some(step) { restore(step.after) }
 }
 
-fn restore(opening: Opening) {
-  @saved.set(opening.world)
-  show(opening.position)
+fn restore(snapshot: Snapshot) {
+  @saved.set(snapshot.world)
+  show(snapshot.position)
   end_gesture()
 }
 
@@ -177,14 +178,14 @@ fn change(make_change: fn(edit World), gesture: Gesture? = none) {
 fn take_step(take next: World, from: Int, to: Int, gesture: Gesture? = none) {
   if next == @world { return }
 
-  var before = Opening { world: @world, position: from }
+  var before = Snapshot { world: @world, position: from }
   if gesture is not none and gesture == @unfinished and @last_step is some(begun) {
     before = begun.before
   } else {
     @history.record(@last_step)
   }
 
-  after = Opening { world: next, position: to }
+  after = Snapshot { world: next, position: to }
   restore(after)
   @last_step = Step { before, after }
   @unfinished = gesture

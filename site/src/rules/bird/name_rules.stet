@@ -1,5 +1,5 @@
 // Every rule that compares birds' names. A bird has a made-up English name, a made-up Latin one,
-// and perhaps a given one. They're compared in two ways, and each rule's name says which.
+// and perhaps a given one. They're compared in two ways, and a rule that uses one is named for it.
 //
 // - By reading, which leaves out the characters that don't show, and how an accent is encoded. A
 //   world always keeps these rules.
