@@ -1,4 +1,5 @@
 import test_tabs { BrowserTab, css, open_tab }
+import ./testing/driving { download, rename }
 import ./testing/reading { plate_features, plate_names }
 
 with test_tabs
@@ -7,6 +8,24 @@ test "the plate has a dozen birds, and no two look the same" {
   tab = open_tab("/")
   expect plate_names(tab).size == 12
   expect Set.of(plate_features(tab)).size == 12
+}
+
+test "the example in README.md runs as it's shown" {
+  tab = open_tab("/")
+  expect tab.texts(css(".sheet-title")) == ["Birds of the Ysavel Marshes"]
+  tab.click("Lagoon")
+  tab.type("Name", "Far Tiree")
+  expect tab.texts(css(".sheet-title")) == ["Birds of Far Tiree"]
+  expect plate_names(tab)[2] == "3 Sandy Slopwit"
+  rename(tab, 3, "Widow's Lantern")
+  before = plate_features(tab)
+  tab.click("Regrow 11 cousins")
+  expect tab.texts(css(".locked h3")) == ["3 Widow's Lantern"]
+  for i, look in plate_features(tab) { expect (look == before[i]) == (i == 2) }
+
+  svg = download(tab, "Save picture").replace("&#39;", "'")
+  expect svg.contains(">3 Widow's Lantern<") and svg.contains(">Key to the species<")
+  expect tab.downloads()[0].name == "Birds of Far Tiree.svg"
 }
 
 test "each bird's pointers mark what it has and its nearest lookalike lacks" {
