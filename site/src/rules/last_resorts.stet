@@ -158,7 +158,16 @@ fn with_badges(birds: [Bird]) -> List<Bird> {
 
   claim none_caught(looks_of(result))
 
-  birds.map(bird => Bird { ..bird, look: badged(bird.look, bird.number - 1) })
+  marked = birds.map(bird => Bird { ..bird, look: badged(bird.look, bird.number - 1) })
+
+  // Nobody is caught, since each bird's badge is a feature that all the others lack.
+  prove every i, bird in marked {
+    every j, other in marked {
+      other.look.has(bird.look.feature(badges[i].part())) == (i == j)
+    }
+  }
+
+  marked
 }
 
 // The breast and the legs make a second difference between badges of the same part.
